@@ -1,0 +1,39 @@
+// The floor is divided into square cells. A carpet is always `side` cells across, whatever its real
+// width, so resizing it changes weights and distances but never its regions.
+
+pub const side = 100
+pub const radius = side / 2
+pub const cell_count = side * side
+
+// A cell of the square around the carpet, numbered row by row from the top left.
+pub type Cell = Int where 0 <= it < cell_count
+
+// A position on the floor, in cells from the square's top left. It may be outside the square.
+pub data Point { x: Int, y: Int }
+
+pub fn point_of(cell: Cell) -> Point { Point { x: cell % side, y: cell / side } }
+
+pub fn Point.cell(self) -> Cell? {
+  if 0 <= @x < side and 0 <= @y < side { @y * side + @x } else { none }
+}
+
+// Returns how far the point's middle is to the right of the carpet's center, and above it.
+pub fn Point.offset(self) -> (F64, F64) { (F64(@x - radius) + 0.5, F64(radius - @y) - 0.5) }
+
+pub fn Point.distance_from_center(self) -> F64 {
+  (right, up) = @offset()
+  (right * right + up * up).sqrt()
+}
+
+// Returns the direction from the center, in radians clockwise from the top.
+pub fn Point.bearing(self) -> F64 {
+  (right, up) = @offset()
+  right.atan2(up)
+}
+
+pub fn Point.is_on_carpet(self) -> Bool { @distance_from_center() < F64(radius) }
+
+test "a cell's point leads back to it" (cell: Cell) { expect point_of(cell).cell() == cell }
+
+expect Point { x: 0, y: 50 }.is_on_carpet() and not Point { x: 0, y: 0 }.is_on_carpet()
+expect Point { x: side, y: 0 }.cell() is none

@@ -1,0 +1,61 @@
+// Rings, arcs and petals, and the cells that they cover.
+import math { pi, tau }
+import ./grid { Point }
+
+pub type Kind = ring | arc | petal
+
+// A distance from the center, in cells.
+pub type Radius = Int where 0 <= it <= grid.radius
+
+// More repeats than this would be too fine for the cells.
+pub const max_repeats = 32
+pub type Repeats = Int where 1 <= it <= max_repeats
+
+// How wide each repeat is, as a percentage of its share of the circle.
+pub type Girth = Int where 10 <= it <= 200
+
+// How far the shape is turned clockwise, in eighths of the angle between two repeats.
+pub const turn_steps = 8
+pub type Turn = Int where 0 <= it < turn_steps
+
+// A ring goes all the way around, so it ignores `repeats`, `girth` and `turn`.
+pub data Shape {
+  kind: Kind,
+  inner: Radius,
+  outer: Radius,
+  repeats: Repeats = 1,
+  girth: Girth = 100,
+  turn: Turn = 0,
+} where inner < outer, "the inner edge has to be inside the outer one"
+
+// Returns which repeat covers this point, counting clockwise from the top. Where two would overlap,
+// the nearer one has it.
+pub fn Shape.repeat_at(self, point: Point) -> Int? {
+  distance = point.distance_from_center()
+  if not F64(@inner) <= distance < F64(@outer) { return none }
+  if @kind is :ring { return 0 }
+
+  spacing = tau / F64(@repeats)
+  position = point.bearing() / spacing - F64(@turn) / F64(turn_steps)
+  nearest = position.round()
+  angle = (position - nearest).abs() * spacing
+  is_covered = if @kind is :petal {
+    @petal_covers(along: distance * angle.cos(), across: distance * angle.sin())
+  } else {
+    angle <= spacing / 2.0 * F64(@girth) / 100.0
+  }
+
+  if not is_covered { return none }
+  (nearest.to_int() else panic("a bearing is finite")).floor_mod(@repeats)
+}
+
+// A petal is pointed at both ends. `along` is measured from the carpet's center along the petal's
+// middle line, and `across` from that line.
+fn Shape.petal_covers(self, along: F64, across: F64) -> Bool {
+  progress = (along - F64(@inner)) / F64(@outer - @inner)
+
+  // With very few repeats, a full share of the circle would be a blob and not a petal.
+  share = pi * F64(@inner + @outer) / F64(max(@repeats, 6))
+  widest = share / 2.0 * F64(@girth) / 100.0
+  across <= widest * 4.0 * progress * (1.0 - progress)
+}

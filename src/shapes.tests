@@ -1,0 +1,46 @@
+fn covered_cells(shape: Shape, repeat: Int) -> Int {
+  var count = 0
+  for cell in 0..grid.cell_count {
+    if shape.repeat_at(grid.point_of(cell)) == repeat { count += 1 }
+  }
+
+  count
+}
+
+test "a ring has the area of a real one" {
+  area = pi * F64(40 * 40 - 20 * 20)
+  expect (F64(covered_cells(Shape { kind: :ring, inner: 20, outer: 40 }, 0)) - area).abs() < 20.0
+}
+
+test "arcs of half girth cover half of their ring" {
+  arcs = Shape { kind: :arc, inner: 20, outer: 40, repeats: 4, girth: 50 }
+  area = pi * F64(40 * 40 - 20 * 20) / 8.0
+  expect (F64(covered_cells(arcs, each(0..4))) - area).abs() < 10.0
+}
+
+test "repeats are counted clockwise from the top" {
+  petals = Shape { kind: :petal, inner: 10, outer: 40, repeats: 4, girth: 50 }
+  expect petals.repeat_at(Point { x: 50, y: 25 }) == 0
+  expect petals.repeat_at(Point { x: 75, y: 50 }) == 1
+  expect petals.repeat_at(Point { x: 25, y: 50 }) == 3
+  expect petals.repeat_at(Point { x: 68, y: 32 }) is none
+  expect Shape { ..petals, turn: 4 }.repeat_at(Point { x: 68, y: 32 }) == 0
+}
+
+test "a petal is widest in the middle" {
+  petal = Shape { kind: :petal, inner: 10, outer: 40, repeats: 8 }
+  expect petal.repeat_at(Point { x: 57, y: 25 }) == 0
+  expect petal.repeat_at(Point { x: 57, y: 12 }) is none
+}
+
+test "the repeats are alike" {
+  petals = Shape { kind: :petal, inner: 10, outer: 45, repeats: 4, turn: each(0, 1, 3) }
+  expect covered_cells(petals, each(1..4)) == covered_cells(petals, 0)
+}
+
+test "a shape stays on the carpet" (shape: Shape, cell: grid.Cell) {
+  point = grid.point_of(cell)
+  if shape.repeat_at(point) is some(repeat) {
+    expect point.is_on_carpet() and 0 <= repeat < shape.repeats
+  }
+}
