@@ -33,6 +33,26 @@ pub fn Point.bearing(self) -> F64 {
 
 pub fn Point.is_on_carpet(self) -> Bool { @distance_from_center() < F64(radius) }
 
+// Returns the cells that share a side or a corner with this one.
+pub fn neighbors(cell: Cell) -> List<Cell> {
+  point = point_of(cell)
+  var found = List<Cell>()
+  for y in point.y - 1..=point.y + 1 {
+    for x in point.x - 1..=point.x + 1 {
+      if Point { x, y }.cell() is some(other) and other != cell { found.push(other) }
+    }
+  }
+
+  found
+}
+
+pub fn Point.squared_distance(self, other: Point) -> Int {
+  (@x - other.x) * (@x - other.x) + (@y - other.y) * (@y - other.y)
+}
+
+expect neighbors(side - 1) == [side - 2, 2 * side - 2, 2 * side - 1]
+expect neighbors(side + 1).size == 8
+
 test "a cell's point leads back to it" (cell: Cell) { expect point_of(cell).cell() == cell }
 
 expect Point { x: 0, y: 50 }.is_on_carpet() and not Point { x: 0, y: 0 }.is_on_carpet()
