@@ -1,0 +1,26 @@
+// A design as it will lie on the floor.
+import ./design { Design }
+import ./flowers { Flower }
+import ./grid { Point }
+import ./regions { Region }
+
+// `region_at` and `flower_at` have an item for each cell.
+pub data Carpet { regions: List<Region>, region_at: List<Size?>, flower_at: List<Flower?> }
+
+pub fn Carpet.of(design: Design) -> Carpet {
+  layout = design.layout()
+  var flower_at: List<Flower?> = List.filled(grid.cell_count, none)
+  for region in layout.regions {
+    flower = design.flower_of(region)
+    for cell in region.cells { flower_at[cell] = flower }
+  }
+
+  Carpet { regions: layout.regions, region_at: layout.region_at, flower_at }
+}
+
+pub fn Carpet.region_under(self, point: Point) -> read Region? {
+  index = try @region_at[try point.cell()]
+  @regions[index]
+}
+
+pub fn Carpet.flower_under(self, point: Point) -> Flower? { @flower_at[try point.cell()] }

@@ -1,0 +1,57 @@
+import ./carpet { Carpet }
+
+const petals = Shape { kind: :petal, inner: 10, outer: 40, repeats: 4, girth: 60 }
+const band = Shape { kind: :ring, inner: 22, outer: 28 }
+
+fn design_of(drawn: [Shape]) -> Design { Design { layers: drawn.map(shape => Layer { shape }) } }
+
+fn Design.fill_at(edit self, index: Size, spread: Spread, flower: Flower?) {
+  @fill(@layout().regions[index], spread, flower)
+}
+
+fn Design.region_flowers(self) -> List<Flower?> {
+  @layout().regions.map(region => @flower_of(region))
+}
+
+test "a fill covers one region, every other repeat or the whole shape" {
+  var design = design_of([petals])
+  design.fill_at(1, :one_region, :lotus)
+  expect design.region_flowers() == [none, :lotus, none, none]
+  design.fill_at(2, :alternate_repeats, :fern)
+  expect design.region_flowers() == [:fern, :lotus, :fern, none]
+  design.fill_at(3, :whole_shape, :aster)
+  design.fill_at(0, :one_region, none)
+  expect design.region_flowers() == [none, :aster, :aster, :aster]
+}
+
+test "a pattern survives turning, cutting and adding repeats" {
+  var design = design_of([petals])
+  design.fill_at(0, :whole_shape, :lotus)
+  design.fill_at(0, :alternate_repeats, :fern)
+  design.layers[0].shape.turn = 7
+  expect design.region_flowers() == [:fern, :lotus, :fern, :lotus]
+  design.layers[0].shape.repeats = 6
+  expect design.region_flowers() == [:fern, :lotus, :fern, :lotus, :fern, :lotus]
+  design.layers.push(Layer { shape: band })
+  expect design.region_flowers()[..4] == [:fern, :fern, :lotus, :lotus]
+}
+
+test "the pieces of a cut ring keep their own flowers when it's widened" {
+  var design = design_of([band, petals])
+  design.fill_at(0, :whole_shape, :lotus)
+  design.fill_at(2, :one_region, :fern)
+  anchor = design.layout().regions[2].anchor
+  design.layers[0].shape.outer = 30
+  expect Carpet.of(design).flower_at[anchor] == :fern
+  expect design.region_flowers().count(flower => flower == :lotus) == 3
+}
+
+test "filling one region changes its cells and no others" (layers: [Layer; 3], cell: Cell) {
+  var design = Design { layers: copy layers[..] }
+  before = Carpet.of(design)
+  index = before.region_at[cell] else return
+  design.fill(before.regions[index], :one_region, :tulsi)
+  for other, flower in Carpet.of(design).flower_at {
+    expect flower == if before.region_at[other] == index { :tulsi } else { before.flower_at[other] }
+  }
+}
