@@ -1,8 +1,8 @@
-// The state of the interface, and what the user can do to it.
-import ./shapes { Shape }
+// The state of the interface.
+import ./design { Design }
+import ./pages/draw { DrawPage }
+import ./project { Project }
 
-pub data App { shapes: List<Shape> }
+pub data App { project: Project, draw: DrawPage = DrawPage {} }
 
-pub fn App.new() -> App {
-  App { shapes: [Shape { kind: :petal, inner: 8, outer: 48, repeats: 8 }] }
-}
+pub fn App.new(take design: Design) -> App { App { project: Project.new(design) } }

@@ -13,7 +13,7 @@ type Repeat = Int where 0 <= it < shapes.max_repeats
 pub data Layer { shape: Shape, fills: List<Fill> = [] }
 
 // The layers go from the bottom to the top.
-pub data Design { layers: List<Layer> = [] }
+pub data Design { layers: List<Layer> = [], width_cm: grid.WidthCm = 200 }
 
 pub fn Design.layout(self) -> Layout { regions.divide(@layers.map(layer => layer.shape)) }
 

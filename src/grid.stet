@@ -5,6 +5,9 @@ pub const side = 100
 pub const radius = side / 2
 pub const cell_count = side * side
 
+// The carpet's real width. With 100 cells across it, that's also a cell's side in millimeters.
+pub type WidthCm = Int where 50 <= it <= 1000
+
 // A cell of the square around the carpet, numbered row by row from the top left.
 pub type Cell = Int where 0 <= it < cell_count
 

@@ -10,6 +10,17 @@ pub fn rgb(hex: u32) -> Rgb {
 
 pub fn Rgb.color(self) -> tui.Color { :rgb(@red, @green, @blue) }
 
+// Returns this color with `percent` of the other mixed in.
+pub fn Rgb.mixed(self, other: Rgb, percent: Int) -> Rgb {
+  Rgb {
+    red: mix(@red, other.red, percent),
+    green: mix(@green, other.green, percent),
+    blue: mix(@blue, other.blue, percent),
+  }
+}
+
+fn mix(from: Int, to: Int, percent: Int) -> u8 { u8(from + (to - from) * percent / 100) }
+
 fn Rgb.difference(self, other: Rgb) -> Int {
   (Int(@red) - other.red).abs()
     + (Int(@green) - other.green).abs()

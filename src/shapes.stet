@@ -59,3 +59,31 @@ fn Shape.petal_covers(self, along: F64, across: F64) -> Bool {
   widest = share / 2.0 * F64(@girth) / 100.0
   across <= widest * 4.0 * progress * (1.0 - progress)
 }
+
+// Something about a shape that the user can adjust.
+pub table Setting | title: Str {
+  inner           | "Inner edge"
+  outer           | "Outer edge"
+  repeats         | "Repeats"
+  girth           | "Girth"
+  turn            | "Turn"
+}
+
+pub fn Kind.settings(self) -> List<Setting> {
+  if self is :ring { [:inner, :outer] } else { copy Setting.all[..] }
+}
+
+// Returns the shape with a setting moved by so many steps, or none if it can't go that far.
+pub fn Shape.adjusted(self, setting: Setting, steps: Int) -> Shape? {
+  match setting {
+    :inner => @with_edges(@inner + steps, @outer)
+    :outer => @with_edges(@inner, @outer + steps)
+    :repeats => Shape { ..self, repeats: try Repeats.of(@repeats + steps) }
+    :girth => Shape { ..self, girth: try Girth.of(@girth + 10 * steps) }
+    :turn => Shape { ..self, turn: (@turn + steps).floor_mod(turn_steps) }
+  }
+}
+
+fn Shape.with_edges(self, inner: Int, outer: Int) -> Shape? {
+  if 0 <= inner < outer <= grid.radius { Shape { ..self, inner, outer } } else { none }
+}

@@ -44,3 +44,10 @@ test "a shape stays on the carpet" (shape: Shape, cell: grid.Cell) {
     expect point.is_on_carpet() and 0 <= repeat < shape.repeats
   }
 }
+
+test "a setting stops at its limits, but a turn goes around" {
+  thin = Shape { kind: :arc, inner: 49, outer: 50 }
+  expect thin.adjusted(:inner, 1) is none and thin.adjusted(:outer, each(-1, 1)) is none
+  expect thin.adjusted(:repeats, -1) is none
+  expect thin.adjusted(:turn, -1) == Shape { ..thin, turn: 7 }
+}

@@ -1,17 +1,10 @@
-// What the screen shows, and what each key does.
+// The frame around the pages, and the keys that work on all of them.
 import extra/term_ui as ui
 import ./app { App }
-import ./picture { Viewport }
 
+// This runs again after every key or timer, so it changes the state only inside a handler.
 pub fn show(edit app: App) {
   ui.label("Pookkalam")
-  ui.canvas((edit frame) => {
-    Viewport { rows: max(frame.rows, 1) }.draw(edit frame, point => {
-      is_covered = app.shapes.any(shape => shape.repeat_at(point) is not none)
-      picture.rgb(if is_covered { 0xffd21f } else { 0x1c1815 })
-    })
-  })
-
-  if ui.is_pressed(:char('q'), help: "quit") { ui.quit() }
-  ui.key_help()
+  app.draw.show(edit app.project)
+  if ui.is_pressed(:char('q')) { ui.quit() }
 }

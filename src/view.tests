@@ -1,13 +1,58 @@
 // A Session runs the view with no terminal.
+import extra/tui { Frame }
+import ./design { Design }
+import ./sample
+import ./shapes { Shape }
 
-// Returns the text on the screen after these keys are typed.
-fn screen_after(keys: Str) -> Text {
-  var app = App.new(), session = ui.Session.new((40, 10))
-  session.send_keys(keys)
-  frame = session.render((edit provider) => with ui.View = edit provider { show(edit app) })
-  frame.text()
+const up = "\x1b[A"
+const down = "\x1b[B"
+const right = "\x1b[C"
+const left = "\x1b[D"
+
+type Screen { app: App, session: ui.Session }
+
+fn Screen.new(take design: Design) -> Screen {
+  Screen { app: App.new(design), session: ui.Session.new((80, 24)) }
 }
 
-test "the screen shows a picture and the keys" {
-  expect screen_after("").contains("▄") and screen_after("").contains("quit")
+fn Screen.frame(edit self) -> Frame {
+  @session.render((edit provider) => with ui.View = edit provider { show(edit @app) })
+}
+
+// Types these keys, and returns the text on the screen.
+fn Screen.press(edit self, keys: Str) -> Text {
+  @session.send_keys(keys)
+  @frame().text()
+}
+
+fn Screen.shapes(self) -> List<Shape> { @app.project.design.layers.map(layer => layer.shape) }
+
+test "the sample is drawn beside its shapes" {
+  var screen = Screen(sample.design())
+  text = screen.press("")
+  expect text.contains("▄") and text.contains("16 arcs    82 to 94 cm")
+}
+
+test "a new shape is selected, and can be adjusted" {
+  var screen = Screen(Design {})
+  text = screen.press("p{right}\t{left}{left}\t{right}\t{left}\t{right}")
+  expect screen.shapes()
+    == [Shape { kind: :petal, inner: 7, outer: 30, repeats: 9, girth: 70, turn: 1 }]
+  expect text.contains("◂ 5.0° ▸")
+}
+
+test "shapes can be reordered and deleted" {
+  var screen = Screen(Design {})
+  _ = screen.press("rap[[[")
+  expect screen.shapes().map(shape => shape.kind) == [:petal, :ring, :arc]
+  _ = screen.press("{down}x")
+  expect screen.shapes().map(shape => shape.kind) == [:petal, :arc]
+  _ = screen.press("Nx]")
+  expect screen.shapes().is_empty()
+}
+
+test "the width stops at its limit" {
+  var screen = Screen(Design {})
+  expect screen.press(right).contains("◂ 210 cm ▸")
+  expect screen.press(left.repeat(20)).contains("◂ 50 cm ▸")
 }

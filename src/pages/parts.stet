@@ -1,0 +1,57 @@
+// What the pages have in common: the layout, and how the carpet looks.
+import extra/term_ui as ui
+import extra/tui { Frame }
+import /src/carpet { Carpet }
+import /src/grid { Point }
+import /src/picture { Rgb, Viewport, rgb }
+
+pub const floor = rgb(0x171412)
+const chalk = rgb(0xb5ada3)
+const min_panel_columns = 36
+
+// Puts the picture on the left, as large as it can be, and the page's panel on the right.
+pub fn beside(margin: Int = 0, draw: fn(edit Frame, Viewport), panel: fn(Viewport)) {
+  ui.with_size((columns, rows) => {
+    viewport = Viewport { rows: max(min(rows, (columns - min_panel_columns - 2) / 2), 1), margin }
+    ui.row(height: :fill, gap: 2, () => {
+      ui.canvas(width: :fixed(viewport.columns()), (edit frame) => draw(edit frame, viewport))
+      ui.column(width: :fill, () => panel(viewport))
+    })
+  })
+}
+
+// Returns the color of the finished carpet. Regions with no flower are in shades of chalk, so that
+// they can be told apart.
+pub fn color_at(carpet: Carpet, point: Point) -> Rgb {
+  if carpet.flower_under(point) is some(flower) { return rgb(flower.shade) }
+  if carpet.region_under(point) is some(region) {
+    return floor.mixed(chalk, 25 + 15 * (region.layer % 4) + 7 * (region.repeat % 2))
+  }
+
+  if point.is_on_carpet() { floor.mixed(chalk, 8) } else { floor }
+}
+
+// For what isn't selected.
+pub fn faded(color: Rgb) -> Rgb { color.mixed(floor, 60) }
+
+// For what's selected, where its own color wouldn't stand out.
+pub fn lit(color: Rgb) -> Rgb { color.mixed(rgb(0x7fe9ff), 50) }
+
+// Returns -1 or 1 if one of the two keys is pressed.
+pub fn step_keys(less: tui.Key, more: tui.Key) -> Int? {
+  if ui.is_pressed(less) { return -1 }
+  if ui.is_pressed(more) { 1 } else { none }
+}
+
+// Shows a row of keys, each with what it does.
+pub fn key_row(keys: [(Str, Str)]) {
+  var runs = List<tui.Run>()
+  for (key, action) in keys {
+    runs.push(tui.Run { text: key, style: tui.Style { color: :yellow, bold: true } })
+    runs.push(tui.Run { text: " {action}  " })
+  }
+
+  ui.styled_text(runs)
+}
+
+pub fn heading(text: Str) { ui.label(text, style: tui.Style { bold: true }) }
