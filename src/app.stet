@@ -1,8 +1,19 @@
 // The state of the interface.
 import ./design { Design }
 import ./pages/draw { DrawPage }
+import ./pages/fill { FillPage }
 import ./project { Project }
 
-pub data App { project: Project, draw: DrawPage = DrawPage {} }
+pub table Page | key: Char | title: Str {
+  draw         | '1'       | "Draw"
+  fill         | '2'       | "Fill"
+}
+
+pub data App {
+  project: Project,
+  page: Page = :draw,
+  draw: DrawPage = DrawPage {},
+  fill: FillPage = FillPage {},
+}
 
 pub fn App.new(take design: Design) -> App { App { project: Project.new(design) } }

@@ -1,5 +1,5 @@
 // All that the pupils have chosen. Everything else is worked out from this.
-import ./flowers { Flower }
+import ./flowers { Flower, Prices }
 import ./grid { Cell }
 import ./regions { Layout, Region }
 import ./shapes { Shape }
@@ -13,7 +13,11 @@ type Repeat = Int where 0 <= it < shapes.max_repeats
 pub data Layer { shape: Shape, fills: List<Fill> = [] }
 
 // The layers go from the bottom to the top.
-pub data Design { layers: List<Layer> = [], width_cm: grid.WidthCm = 200 }
+pub data Design {
+  layers: List<Layer> = [],
+  width_cm: grid.WidthCm = 200,
+  prices: Prices = Prices {},
+}
 
 pub fn Design.layout(self) -> Layout { regions.divide(@layers.map(layer => layer.shape)) }
 

@@ -27,3 +27,8 @@ pub table Flower  | title: Str        | color: Color | shade: u32 | cover: Cover
   tulsi           | "Tulsi"           | :green       | 0x4f9a3a   | 700          | 150
   fern            | "Fern leaves"     | :green       | 0x1f6e35   | 600          | 60
 }
+
+// Market prices swing from day to day around Onam, so a design keeps its own.
+pub data Prices { changed: Map<Flower, Price> = Map() }
+
+pub fn Prices.of(self, flower: Flower) -> Price { @changed.get(flower) else flower.usual_price }

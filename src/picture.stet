@@ -66,6 +66,13 @@ pub fn Viewport.draw(self, edit frame: Frame, paint: fn(Point) -> Rgb) {
   }
 }
 
+// Writes text over the picture, centered on a point.
+pub fn Viewport.label(self, edit frame: Frame, point: Point, text: Str, style: Style) {
+  column = (2 * (point.x + @margin) + 1) * @columns() / (2 * @span())
+  row = (2 * (point.y + @margin) + 1) * @rows / (2 * @span())
+  frame.put(column - text.char_count() / 2, row, text, style)
+}
+
 // Bit 0 of the index is the top left quarter, and bit 3 is the bottom right.
 const blocks: List<Char> = " ▘▝▀▖▌▞▛▗▚▐▜▄▙▟█".char_list()
 

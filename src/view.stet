@@ -1,10 +1,33 @@
 // The frame around the pages, and the keys that work on all of them.
 import extra/term_ui as ui
-import ./app { App }
+import extra/tui { Run, Style }
+import ./app { App, Page }
+import ./pages/parts
 
 // This runs again after every key or timer, so it changes the state only inside a handler.
 pub fn show(edit app: App) {
-  ui.label("Pookkalam")
-  app.draw.show(edit app.project)
+  header(app)
+  match app.page {
+    :draw => app.draw.show(edit app.project)
+    :fill => app.fill.show(edit app.project)
+  }
+
+  for page in Page.all {
+    if ui.is_pressed(:char(page.key)) { app.page = page }
+  }
+
   if ui.is_pressed(:char('q')) { ui.quit() }
+}
+
+fn header(app: App) {
+  var tabs: List<Run> = [Run { text: "Pookkalam  ", style: Style { bold: true } }]
+  for page in Page.all {
+    tabs.push(Run { text: " {page.key} {page.title} ", style: Style { reverse: page == app.page } })
+  }
+
+  ui.row(() => {
+    ui.styled_text(tabs, wraps: false)
+    ui.spacer()
+    parts.key_row([("q", "quit")])
+  })
 }

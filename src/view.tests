@@ -1,6 +1,7 @@
 // A Session runs the view with no terminal.
 import extra/tui { Frame }
 import ./design { Design }
+import ./flowers { Flower }
 import ./sample
 import ./shapes { Shape }
 
@@ -55,4 +56,34 @@ test "the width stops at its limit" {
   var screen = Screen(Design {})
   expect screen.press(right).contains("◂ 210 cm ▸")
   expect screen.press(left.repeat(20)).contains("◂ 50 cm ▸")
+}
+
+fn Screen.region_flowers(self) -> List<Flower?> {
+  @app.project.carpet.regions.map(region => @app.project.carpet.flower_at[region.anchor])
+}
+
+test "regions are filled and cleared from the cursor" {
+  var screen = Screen(Design {})
+  expect screen.press("p\t\t{left.repeat(4)}2\r").contains("Here: no shape")
+  expect screen.press("\t").contains("Here: not filled yet")
+  expect screen.press("m\ret\ti ").contains("Here: Lotus")
+  expect screen.region_flowers() == [:red_rose, :lotus, :red_rose, :jasmine]
+  _ = screen.press("x")
+  expect screen.region_flowers() == [:red_rose, none, :red_rose, :jasmine]
+  _ = screen.press("X")
+  expect screen.region_flowers().all(flower => flower is none)
+}
+
+test "the arrows move the cursor, and leave the flower alone" {
+  var screen = Screen(sample.design())
+  expect screen.press("2c").contains("Here: Yellow marigold")
+  expect screen.press(up.repeat(2)).contains("Here: Red rose")
+  expect screen.press(up.repeat(30)).contains("Here: Fern leaves")
+  expect screen.app.fill.flower == :orange_marigold
+}
+
+test "a price can be changed, but not to nothing" {
+  var screen = Screen(Design {})
+  expect screen.press("2p++").contains("₹80/kg")
+  expect screen.press("-".repeat(9)).contains("₹10/kg")
 }

@@ -2,11 +2,13 @@
 import extra/term_ui as ui
 import extra/tui { Frame }
 import /src/carpet { Carpet }
+import /src/flowers { Flower }
 import /src/grid { Point }
 import /src/picture { Rgb, Viewport, rgb }
 
 pub const floor = rgb(0x171412)
 const chalk = rgb(0xb5ada3)
+pub const marker = tui.Style { color: :rgb(0, 0, 0), background: :rgb(127, 233, 255), bold: true }
 const min_panel_columns = 36
 
 // Puts the picture on the left, as large as it can be, and the page's panel on the right.
@@ -55,3 +57,17 @@ pub fn key_row(keys: [(Str, Str)]) {
 }
 
 pub fn heading(text: Str) { ui.label(text, style: tui.Style { bold: true }) }
+
+// Shows a row with a swatch of the flower's color in it.
+pub fn flower_row(before: Str, flower: Flower, after: Str) {
+  shade = rgb(flower.shade).color()
+  ui.styled_text(
+    [
+      tui.Run { text: before },
+      // It has both colors, since a list reverses them in its selected row.
+      tui.Run { text: "██", style: tui.Style { color: shade, background: shade } },
+      tui.Run { text: " {after}" },
+    ],
+    wraps: false,
+  )
+}
