@@ -1,5 +1,6 @@
 // The state of the interface.
 import ./design { Design }
+import ./pages/buy { BuyPage }
 import ./pages/draw { DrawPage }
 import ./pages/fill { FillPage }
 import ./project { Project }
@@ -7,6 +8,7 @@ import ./project { Project }
 pub table Page | key: Char | title: Str {
   draw         | '1'       | "Draw"
   fill         | '2'       | "Fill"
+  buy          | '3'       | "Buy"
 }
 
 pub data App {
@@ -14,6 +16,7 @@ pub data App {
   page: Page = :draw,
   draw: DrawPage = DrawPage {},
   fill: FillPage = FillPage {},
+  buy: BuyPage = BuyPage {},
 }
 
 pub fn App.new(take design: Design) -> App { App { project: Project.new(design) } }

@@ -5,7 +5,7 @@ pub const side = 100
 pub const radius = side / 2
 pub const cell_count = side * side
 
-// The carpet's real width. With 100 cells across it, that's also a cell's side in millimeters.
+// The carpet's real width. Beyond 10 m, the cells would be too coarse to plan a child's reach on.
 pub type WidthCm = Int where 50 <= it <= 1000
 
 // A cell of the square around the carpet, numbered row by row from the top left.

@@ -1,13 +1,19 @@
 // The design that's being edited, and all that's worked out from it.
 import ./carpet { Carpet }
 import ./design { Design }
+import ./shopping { Item }
 
 // The screen's library copies its state at each key, so the large parts are shared.
-pub type Project { pub readonly design: Frozen<Design>, pub readonly carpet: Frozen<Carpet> }
+pub type Project {
+  pub readonly design: Frozen<Design>,
+  pub readonly carpet: Frozen<Carpet>,
+  pub readonly items: List<Item>,
+}
 
 pub fn Project.new(take design: Design) -> Project {
   carpet = Carpet.of(design)
-  Project { design: Frozen.of(design), carpet: Frozen.of(carpet) }
+  items = shopping.list(carpet.flower_at, design.width_cm, design.prices)
+  Project { design: Frozen.of(design), carpet: Frozen.of(carpet), items }
 }
 
 // Every edit goes through here, so nothing that's shown can be out of date.

@@ -3,6 +3,7 @@ import extra/term_ui as ui
 import extra/tui { Run, Style }
 import ./app { App, Page }
 import ./pages/parts
+import ./shopping
 
 // This runs again after every key or timer, so it changes the state only inside a handler.
 pub fn show(edit app: App) {
@@ -10,6 +11,7 @@ pub fn show(edit app: App) {
   match app.page {
     :draw => app.draw.show(edit app.project)
     :fill => app.fill.show(edit app.project)
+    :buy => app.buy.show(edit app.project)
   }
 
   for page in Page.all {
@@ -28,6 +30,7 @@ fn header(app: App) {
   ui.row(() => {
     ui.styled_text(tabs, wraps: false)
     ui.spacer()
+    ui.label("{parts.money(shopping.total_rupees(app.project.items))}  ")
     parts.key_row([("q", "quit")])
   })
 }

@@ -1,6 +1,6 @@
 // A Session runs the view with no terminal.
 import extra/tui { Frame }
-import ./design { Design }
+import ./design { Design, Layer }
 import ./flowers { Flower }
 import ./sample
 import ./shapes { Shape }
@@ -86,4 +86,15 @@ test "a price can be changed, but not to nothing" {
   var screen = Screen(Design {})
   expect screen.press("2p++").contains("₹80/kg")
   expect screen.press("-".repeat(9)).contains("₹10/kg")
+}
+
+const disc = Layer { shape: Shape { kind: :ring, inner: 0, outer: 50 } }
+
+test "the shopping list follows the fills and the width" {
+  var screen = Screen(Design { layers: [disc] })
+  expect screen.press("3").contains("Total                0 g      ₹0")
+
+  // A 2 m disc has an area of 3.14 square meters, and marigolds cover one with 1.2 kg.
+  expect screen.press("2a\r3").contains("Yellow marigold  3.78 kg    ₹453")
+  expect screen.press("1{left.repeat(10)}3").contains("Yellow marigold    944 g    ₹114")
 }

@@ -80,7 +80,7 @@ fn FillPage.flower_list(edit self, design: Design) {
   // The arrows move the cursor, so the list is only used to keep the chosen flower in view.
   row = ui.list("flowers", Flower.all.size, Int(@flower), takes_focus: false, index => {
     flower = Flower.all[index]
-    price = "₹{design.prices.of(flower).with_commas()}/kg"
+    price = "{parts.money(design.prices.of(flower))}/kg"
     parts.flower_row(
       "{key_for(flower)} ",
       flower,

@@ -1,0 +1,40 @@
+// The page with the shopping list.
+import extra/term_ui as ui
+import /src/project { Project }
+import /src/shopping { Item }
+import ./parts
+
+// The list's first row is the total, and the flowers follow.
+pub data BuyPage { row: Size = 0 }
+
+pub fn BuyPage.show(edit self, edit project: Project) {
+  selected = project.items.get(@row - 1)?.flower
+  parts.beside(
+    draw: (edit frame, viewport) => viewport.draw(edit frame, point => {
+      color = parts.color_at(project.carpet.value, point)
+      is_selected = selected is none or project.carpet.value.flower_under(point) == selected
+      if is_selected { color } else { parts.faded(color) }
+    }),
+    panel: _ => {
+      parts.heading("Flowers to buy")
+      @row = ui.list("items", project.items.size + 1, @row, row => {
+        if row == 0 { total_row(project.items) } else { item_row(project.items[row - 1]) }
+      })
+    },
+  )
+
+  ui.label("Weights are estimates. Prices can be changed on the Fill page.")
+  parts.key_row([("↑↓", "flower")])
+}
+
+fn columns(title: Str, grams: Int, rupees: Int) -> Text {
+  "{title.pad_end(15)} {parts.weight(grams).pad_start(8)} {parts.money(rupees).pad_start(7)}"
+}
+
+fn total_row(items: [Item]) {
+  ui.label("   " + columns("Total", items.sum(item => item.grams), shopping.total_rupees(items)))
+}
+
+fn item_row(item: Item) {
+  parts.flower_row("", item.flower, columns(item.flower.title, item.grams, item.rupees))
+}
