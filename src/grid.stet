@@ -36,8 +36,14 @@ pub fn Point.bearing(self) -> F64 {
 
 pub fn Point.is_on_carpet(self) -> Bool { @distance_from_center() < F64(radius) }
 
-// Returns the cells that share a side or a corner with this one.
+// Two cells touch if they share a side or a corner.
+pub spec fn touch(a: Int, b: Int) -> Bool {
+  a != b and (a % side - b % side).abs() <= 1 and (a / side - b / side).abs() <= 1
+}
+
 pub fn neighbors(cell: Cell) -> List<Cell> {
+  claim every other in 0..cell_count { result.has(other) == touch(cell, other) }
+
   point = point_of(cell)
   var found = List<Cell>()
   for y in point.y - 1..=point.y + 1 {
