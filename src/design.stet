@@ -62,3 +62,11 @@ pub fn Design.fill(edit self, chosen: Region, spread: Spread, flower: Flower?) {
     flower: if spread.covers(chosen, region) { flower } else { @flower_of(region) },
   })
 }
+
+pub fn Design.replace_flower(edit self, from: Flower, to: Flower) {
+  for edit layer in @layers {
+    for edit fill in layer.fills {
+      if fill.flower == from { fill.flower = to }
+    }
+  }
+}

@@ -2,18 +2,21 @@
 import ./carpet { Carpet }
 import ./design { Design }
 import ./shopping { Item }
+import ./substitutes { Substitute }
 
 // The screen's library copies its state at each key, so the large parts are shared.
 pub type Project {
   pub readonly design: Frozen<Design>,
   pub readonly carpet: Frozen<Carpet>,
   pub readonly items: List<Item>,
+  pub readonly offers: List<Substitute>,
 }
 
 pub fn Project.new(take design: Design) -> Project {
   carpet = Carpet.of(design)
   items = shopping.list(carpet.flower_at, design.width_cm, design.prices)
-  Project { design: Frozen.of(design), carpet: Frozen.of(carpet), items }
+  offers = substitutes.suggest(carpet.flower_at, design.width_cm, design.prices)
+  Project { design: Frozen.of(design), carpet: Frozen.of(carpet), items, offers }
 }
 
 // Every edit goes through here, so nothing that's shown can be out of date.

@@ -1,7 +1,10 @@
 // The page with the shopping list.
 import extra/term_ui as ui
+import extra/tui { Style }
+import /src/flowers { Flower }
 import /src/project { Project }
 import /src/shopping { Item }
+import /src/substitutes { Substitute }
 import ./parts
 
 // The list's first row is the total, and the flowers follow.
@@ -18,13 +21,22 @@ pub fn BuyPage.show(edit self, edit project: Project) {
     panel: _ => {
       parts.heading("Flowers to buy")
       @row = ui.list("items", project.items.size + 1, @row, row => {
-        if row == 0 { total_row(project.items) } else { item_row(project.items[row - 1]) }
+        if row == 0 { return total_row(project.items) }
+        item = project.items[row - 1]
+        item_row(item)
+        if offer_for(project, item.flower) is some(offer) { offer_row(offer) }
       })
     },
   )
 
+  if offer_for(project, selected) is some(offer) and ui.is_pressed(:enter) {
+    project.change((edit design) => design.replace_flower(offer.from, offer.to))
+    @row =
+      1 + (project.items.find_where(item => item.flower == offer.to) else panic("it's now used"))
+  }
+
   ui.label("Weights are estimates. Prices can be changed on the Fill page.")
-  parts.key_row([("↑↓", "flower")])
+  parts.key_row([("↑↓", "flower"), ("Enter", "use the cheaper one")])
 }
 
 fn columns(title: Str, grams: Int, rupees: Int) -> Text {
@@ -37,4 +49,14 @@ fn total_row(items: [Item]) {
 
 fn item_row(item: Item) {
   parts.flower_row("", item.flower, columns(item.flower.title, item.grams, item.rupees))
+}
+
+fn offer_for(project: Project, flower: Flower?) -> Substitute? {
+  project.offers.first_where(offer => offer.from == flower)
+}
+
+fn offer_row(offer: Substitute) {
+  ui.label("   ↳ {offer.to.title} saves {parts.money(offer.saving)}", style: Style {
+    color: :green,
+  })
 }
