@@ -1,0 +1,98 @@
+// What a kneeling child can reach, and how much floor they take up.
+//
+// A spot is a circle around the middle of a point. Each test is made on the part of a cell that's
+// worst for the child, and in whole numbers, so rounding can't tip it.
+import ./grid { Point, WidthCm }
+
+// Measured from the middle of the spot.
+pub type ReachCm = Int where 30 <= it <= 200
+
+pub const spot_radius_cm = 20
+
+pub data Scale { width_cm: WidthCm, reach_cm: ReachCm }
+
+// Returns the square of the distance from a spot to a cell's farthest corner, in half cells.
+pub fn stretch(spot: Point, point: Point) -> Int {
+  across = 2 * (spot.x - point.x).abs() + 1
+  down = 2 * (spot.y - point.y).abs() + 1
+  across * across + down * down
+}
+
+// Returns the largest `stretch` that's no longer than this.
+pub fn Scale.stretch_for(self, length_cm: Int) -> Int {
+  (2 * grid.side * length_cm).pow(2) / (@width_cm * @width_cm)
+}
+
+// Returns how many cells it takes to span this length.
+pub fn Scale.cells_in(self, length_cm: Int) -> Int { (length_cm * grid.side).ceil_div(@width_cm) }
+
+pub fn Scale.can_reach(self, spot: Point, point: Point) -> Bool {
+  stretch(spot, point) * @width_cm * @width_cm <= (2 * grid.side * @reach_cm).pow(2)
+}
+
+// Returns whether a child on this spot would cover any part of the cell at `point`.
+pub fn Scale.kneels_on(self, spot: Point, point: Point) -> Bool {
+  across = max(2 * (spot.x - point.x).abs() - 1, 0)
+  down = max(2 * (spot.y - point.y).abs() - 1, 0)
+  (across * across + down * down) * @width_cm * @width_cm < (2 * grid.side * spot_radius_cm).pow(2)
+}
+
+pub fn Scale.spots_overlap(self, one: Point, other: Point) -> Bool {
+  one.squared_distance(other) * @width_cm * @width_cm < (2 * spot_radius_cm * grid.side).pow(2)
+}
+
+// Returns the square of the real distance from the middle of a spot to a place in a cell, in
+// 10,000ths of a centimeter. The place is in hundredths of a cell from the cell's top left.
+spec fn squared_gap(scale: Scale, spot: Point, point: Point, right: Int, down: Int) -> Int {
+  squared_length(
+    100 * (point.x - spot.x) + right - 50,
+    100 * (point.y - spot.y) + down - 50,
+    scale.width_cm,
+  )
+}
+
+spec fn squared_length(x: Int, y: Int, unit: Int) -> Int { (x * x + y * y) * unit * unit }
+
+// These two tie the tests above to real lengths, for every place in the cell.
+pub proof fn all_of_a_cell_is_reached(
+  scale: Scale,
+  spot: Point,
+  point: Point,
+  right: Int,
+  down: Int,
+) {
+  require 0 <= right <= 100 and 0 <= down <= 100
+  claim if scale.can_reach(spot, point) {
+    squared_gap(scale, spot, point, right, down)
+      <= (scale.reach_cm * 10_000) * (scale.reach_cm * 10_000)
+  }
+
+  (x, y) = (point.x - spot.x, point.y - spot.y)
+  (far_x, far_y) = (2 * x.abs() + 1, 2 * y.abs() + 1)
+  length_grows(100 * x + right - 50, 100 * y + down - 50, 50 * far_x, 50 * far_y, scale.width_cm)
+}
+
+pub proof fn none_of_a_cell_is_knelt_on(
+  scale: Scale,
+  spot: Point,
+  point: Point,
+  right: Int,
+  down: Int,
+) {
+  require 0 <= right <= 100 and 0 <= down <= 100
+  claim if not scale.kneels_on(spot, point) {
+    squared_gap(scale, spot, point, right, down) >= (20 * 10_000) * (20 * 10_000)
+  }
+
+  (x, y) = (point.x - spot.x, point.y - spot.y)
+  (near_x, near_y) = (max(2 * x.abs() - 1, 0), max(2 * y.abs() - 1, 0))
+  length_grows(50 * near_x, 50 * near_y, 100 * x + right - 50, 100 * y + down - 50, scale.width_cm)
+}
+
+proof fn length_grows(x: Int, y: Int, larger_x: Int, larger_y: Int, unit: Int) {
+  require x.abs() <= larger_x.abs() and y.abs() <= larger_y.abs()
+  claim squared_length(x, y, unit) <= squared_length(larger_x, larger_y, unit)
+
+  prove x * x <= larger_x * larger_x
+  prove y * y <= larger_y * larger_y
+}
