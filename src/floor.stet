@@ -1,0 +1,107 @@
+// Finds where a child can kneel, given the cells that have petals on them.
+import ./grid { Point }
+import ./reach { Scale }
+
+// The square around the carpet, with enough floor outside it to walk all the way around.
+type Room { margin: Int }
+
+fn Room.side(self) -> Int { grid.side + 2 * @margin }
+
+fn Room.index(self, x: Int, y: Int) -> Int { (y + @margin) * @side() + x + @margin }
+
+// Returns the spots that are on bare floor, are right up against petals, and have a way out that's
+// as wide as a spot. Any other spot with a way out is farther from every petal than one of these.
+pub fn edge_spots(is_covered: [Bool], scale: Scale) -> List<Point> {
+  room = Room { margin: scale.cells_in(reach.spot_radius_cm) + 1 }
+  is_blocked = blocked_spots(is_covered, scale, room)
+  (first, last) = (-room.margin, grid.side - 1 + room.margin)
+  var is_seen = List.filled(is_blocked.size, false), edge = List<Point>()
+  var pending: List<Point> = [Point { x: first, y: first }]
+  is_seen[0] = true
+  while pending.pop() is some(spot) {
+    var is_at_edge = false
+    for (x, y) in [
+      (spot.x - 1, spot.y),
+      (spot.x + 1, spot.y),
+      (spot.x, spot.y - 1),
+      (spot.x, spot.y + 1),
+    ] {
+      if not (first <= x <= last and first <= y <= last) { continue }
+      index = room.index(x, y)
+      if is_blocked[index] {
+        is_at_edge = true
+      } else if not replace(edit is_seen[index], true) {
+        pending.push(Point { x, y })
+      }
+    }
+
+    if is_at_edge { edge.push(spot) }
+  }
+
+  edge
+}
+
+// Each run of covered cells blocks a run of spots in each row near it. Only the ends of those are
+// recorded, and a running total then fills them in.
+fn blocked_spots(is_covered: [Bool], scale: Scale, room: Room) -> List<Bool> {
+  widths = half_widths(scale)
+  var changes = List.filled(room.side() * room.side(), 0)
+  for y in 0..grid.side {
+    for (start, end) in runs(is_covered[y * grid.side..(y + 1) * grid.side]) {
+      for down in 1 - widths.size..widths.size {
+        changes[room.index(start - widths[down.abs()], y + down)] += 1
+        changes[room.index(end + widths[down.abs()], y + down)] -= 1
+      }
+    }
+  }
+
+  var total = 0
+  changes.map(change => {
+    total += change
+    total > 0
+  })
+}
+
+// Returns how far a spot extends sideways in its middle row, and in each row from there down.
+fn half_widths(scale: Scale) -> List<Int> {
+  middle = Point { x: 0, y: 0 }
+  var widths = List<Int>()
+  while scale.kneels_on(middle, Point { x: 0, y: widths.size }) {
+    var width = 0
+    while scale.kneels_on(middle, Point { x: width + 1, y: widths.size }) { width += 1 }
+    widths.push(width)
+  }
+
+  widths
+}
+
+// Returns where each run of covered cells starts, and the position after its end.
+fn runs(row: [Bool]) -> List<(Int, Int)> {
+  var found = List<(Int, Int)>(), start = 0
+  for x, is_covered in row {
+    if not is_covered {
+      start = x + 1
+    } else if x + 1 == row.size or not row[x + 1] {
+      found.push((start, x + 1))
+    }
+  }
+
+  found
+}
+
+// Returns each cell's `stretch` from the nearest of these spots. It's only exact for the cells that
+// are in reach, and is too large for the others.
+pub fn least_stretches(spots: [Point], scale: Scale) -> List<Int> {
+  limit = scale.cells_in(scale.reach_cm)
+  var least = List.filled(grid.cell_count, Int.max_value())
+  for spot in spots {
+    for y in max(spot.y - limit, 0)..min(spot.y + limit + 1, grid.side) {
+      for x in max(spot.x - limit, 0)..min(spot.x + limit + 1, grid.side) {
+        cell = y * grid.side + x
+        least[cell] = min(least[cell], reach.stretch(spot, Point { x, y }))
+      }
+    }
+  }
+
+  least
+}
