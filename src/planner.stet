@@ -1,0 +1,43 @@
+// Puts the stages and their rounds together as a plan.
+import ./carpet { Carpet }
+import ./grid
+import ./plan { Job, Plan, TeamSize }
+import ./reach { Scale }
+import ./rounds
+import ./stages
+
+pub fn plan_for(carpet: Carpet, scale: Scale, team: TeamSize) -> Plan {
+  // The search isn't proved, so this holds because each of its answers is checked.
+  claim plan.is_safe(result, carpet.flower_at, scale, team)
+
+  found = search(carpet, scale, team)
+  if not found.passes_check(carpet.flower_at, scale, team) { panic("the laying order isn't safe") }
+  found
+}
+
+fn search(carpet: Carpet, scale: Scale, team: TeamSize) -> Plan {
+  order = stages.order(carpet, scale)
+  var found = Plan { rounds: [], job_at: List.filled(grid.cell_count, Job.bare) }
+  for index in order.unreachable {
+    for cell in carpet.regions[index].cells { found.job_at[cell] = :unreachable }
+  }
+
+  for stage in order.stages {
+    points =
+      stage.regions.flat_map(index => carpet.regions[index].cells.map(cell => grid.point_of(cell)))
+    for round in rounds.share(points, stage.spots, scale, team) { add_round(edit found, round) }
+  }
+
+  found
+}
+
+fn add_round(edit found: Plan, round: [rounds.Patch]) {
+  for child, patch in round {
+    for point in patch.points {
+      found.job_at[point.cell() else panic("a patch is on the carpet")] =
+        :laid(found.rounds.size, child)
+    }
+  }
+
+  found.rounds.push(round.map(patch => patch.spot))
+}

@@ -1,0 +1,105 @@
+// Shares the cells of one stage among the children, in as few rounds as it can find.
+import ./grid { Point }
+import ./plan { TeamSize }
+import ./reach { Scale }
+
+// What one child lays in one round.
+pub data Patch { spot: Point, points: List<Point> }
+
+pub type Round = List<Patch>
+
+// Cuts the work like a cake, into more and more slices, and keeps the best try. Each point has to
+// be in reach of one of `spots`.
+pub fn share(points: [Point], spots: [Point], scale: Scale, team: TeamSize) -> List<Round> {
+  clockwise = points.sorted_by(point => point.bearing())
+  var best = pack(cover(clockwise, spots, scale), scale, team), slices = 2
+  while slices <= min(best.size * team, points.size) {
+    var patches = List<Patch>()
+    for slice in 0..slices {
+      patches.append(
+        cover(
+          clockwise[points.size * slice / slices..points.size * (slice + 1) / slices],
+          spots,
+          scale,
+        )
+      )
+    }
+
+    rounds = pack(patches, scale, team)
+    if effort(rounds) < effort(best) { best = rounds }
+
+    // Past the first round, only try the counts that would keep the whole team busy.
+    slices += if slices < team { 1 } else { team }
+  }
+
+  best
+}
+
+// Fewer rounds are better, and then a smaller share for whoever has the most to do.
+fn effort(rounds: [Round]) -> (Int, Int) {
+  var largest = 0
+  for round in rounds {
+    for patch in round { largest = max(largest, patch.points.size) }
+  }
+
+  (rounds.size, largest)
+}
+
+// Makes one patch of these points if a spot reaches them all, and otherwise halves them.
+fn cover(points: [Point], spots: [Point], scale: Scale) -> List<Patch> {
+  if best_spot(points, spots, scale) is some(spot) { return [Patch { spot, points: copy points }] }
+  if points.size == 1 { panic("each cell of a stage is in reach of a spot") }
+
+  is_wide = extent(points.map(point => point.x)) > extent(points.map(point => point.y))
+  in_line = points.sorted_by(point => if is_wide { point.x } else { point.y })
+  cover(in_line[..points.size / 2], spots, scale) + cover(in_line[points.size / 2..], spots, scale)
+}
+
+fn extent(values: [Int]) -> Int {
+  (some(low), some(high)) = (values.min(), values.max()) else panic("a patch has a cell")
+  high - low
+}
+
+// Returns the spot with the shortest stretch to the farthest point, if that's within reach.
+fn best_spot(points: [Point], spots: [Point], scale: Scale) -> Point? {
+  var best: Point? = none, to_beat = scale.stretch_for(scale.reach_cm) + 1
+
+  // The point that was farthest from one spot usually rules out the next at once.
+  var hardest = points[0]
+  for spot in spots {
+    if reach.stretch(spot, hardest) >= to_beat { continue }
+    hardest = points.max_by(point => reach.stretch(spot, point)) else panic("a patch has a cell")
+    if reach.stretch(spot, hardest) < to_beat {
+      (best, to_beat) = (spot, reach.stretch(spot, hardest))
+    }
+  }
+
+  best
+}
+
+// Deals the patches out like cards, so that each round's children are spread around the carpet.
+// One that's crowded out goes to the next round that has room, or to a new one.
+fn pack(take patches: List<Patch>, scale: Scale, team: TeamSize) -> List<Round> {
+  var rounds = List.filled(patches.size.ceil_div(team), List<Patch>()), next = 0
+  for patch in take patches {
+    var tries = 0
+    while tries < rounds.size
+        and not has_room(rounds[(next + tries) % rounds.size], patch.spot, scale, team) {
+      tries += 1
+    }
+
+    if tries == rounds.size {
+      rounds.push([patch])
+    } else {
+      next = (next + tries) % rounds.size
+      rounds[next].push(patch)
+      next += 1
+    }
+  }
+
+  rounds
+}
+
+fn has_room(round: [Patch], spot: Point, scale: Scale, team: TeamSize) -> Bool {
+  round.size < team and not round.any(patch => scale.spots_overlap(patch.spot, spot))
+}
