@@ -3,12 +3,14 @@ import ./design { Design }
 import ./pages/buy { BuyPage }
 import ./pages/draw { DrawPage }
 import ./pages/fill { FillPage }
+import ./pages/lay { LayPage }
 import ./project { Project }
 
 pub table Page | key: Char | title: Str {
   draw         | '1'       | "Draw"
   fill         | '2'       | "Fill"
   buy          | '3'       | "Buy"
+  lay          | '4'       | "Lay"
 }
 
 pub data App {
@@ -17,6 +19,7 @@ pub data App {
   draw: DrawPage = DrawPage {},
   fill: FillPage = FillPage {},
   buy: BuyPage = BuyPage {},
+  lay: LayPage = LayPage {},
 }
 
 pub fn App.new(take design: Design) -> App { App { project: Project.new(design) } }

@@ -1,6 +1,8 @@
 // All that the pupils have chosen. Everything else is worked out from this.
 import ./flowers { Flower, Prices }
 import ./grid { Cell }
+import ./plan { TeamSize }
+import ./reach { ReachCm, Scale }
 import ./regions { Layout, Region }
 import ./shapes { Shape }
 
@@ -16,8 +18,12 @@ pub data Layer { shape: Shape, fills: List<Fill> = [] }
 pub data Design {
   layers: List<Layer> = [],
   width_cm: grid.WidthCm = 200,
+  reach_cm: ReachCm = 75,
+  team: TeamSize = 6,
   prices: Prices = Prices {},
 }
+
+pub fn Design.scale(self) -> Scale { Scale { width_cm: @width_cm, reach_cm: @reach_cm } }
 
 pub fn Design.layout(self) -> Layout { regions.divide(@layers.map(layer => layer.shape)) }
 

@@ -66,6 +66,23 @@ pub fn Viewport.draw(self, edit frame: Frame, paint: fn(Point) -> Rgb) {
   }
 }
 
+// Scatters a mark over the characters that lie wholly in an area.
+pub fn Viewport.hatch(
+  self,
+  edit frame: Frame,
+  mark: Str,
+  style: Style,
+  is_inside: fn(Point) -> Bool,
+) {
+  for row in 0..@rows {
+    for column in 2 * (row % 2)..@columns() by 4 {
+      if @quarters(column, row).all(point => is_inside(point)) {
+        frame.put(column, row, mark, style)
+      }
+    }
+  }
+}
+
 // Writes text over the picture, centered on a point.
 pub fn Viewport.label(self, edit frame: Frame, point: Point, text: Str, style: Style) {
   column = (2 * (point.x + @margin) + 1) * @columns() / (2 * @span())

@@ -11,6 +11,10 @@ pub type Job = bare | unreachable | laid(round: Size, child: Size)
 // Each round has a spot for each child who works in it, and `job_at` has an item for each cell.
 pub data Plan { rounds: List<List<Point>>, job_at: List<Job> }
 
+pub fn Plan.job_under(self, point: Point) -> Job {
+  if point.cell() is some(cell) { @job_at[cell] } else { :bare }
+}
+
 pub spec fn is_safe(plan: Plan, flower_at: [Flower?], scale: Scale, team: Int) -> Bool {
   plan.job_at.size == grid.cell_count
     and flower_at.size == grid.cell_count

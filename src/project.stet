@@ -1,6 +1,9 @@
 // The design that's being edited, and all that's worked out from it.
 import ./carpet { Carpet }
 import ./design { Design }
+import ./grid { Cell }
+import ./plan { Plan }
+import ./planner
 import ./shopping { Item }
 import ./substitutes { Substitute }
 
@@ -10,13 +13,26 @@ pub type Project {
   pub readonly carpet: Frozen<Carpet>,
   pub readonly items: List<Item>,
   pub readonly offers: List<Substitute>,
+  pub readonly plan: Frozen<Plan>,
+  // The anchor of each unreachable region.
+  pub readonly unreachable: List<Cell>,
 }
 
 pub fn Project.new(take design: Design) -> Project {
   carpet = Carpet.of(design)
   items = shopping.list(carpet.flower_at, design.width_cm, design.prices)
   offers = substitutes.suggest(carpet.flower_at, design.width_cm, design.prices)
-  Project { design: Frozen.of(design), carpet: Frozen.of(carpet), items, offers }
+  plan = planner.plan_for(carpet, design.scale(), design.team)
+  unreachable =
+    carpet.regions.map(region => region.anchor).filter(cell => plan.job_at[cell] is :unreachable)
+  Project {
+    design: Frozen.of(design),
+    carpet: Frozen.of(carpet),
+    items,
+    offers,
+    plan: Frozen.of(plan),
+    unreachable,
+  }
 }
 
 // Every edit goes through here, so nothing that's shown can be out of date.

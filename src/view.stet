@@ -12,6 +12,7 @@ pub fn show(edit app: App) {
     :draw => app.draw.show(edit app.project)
     :fill => app.fill.show(edit app.project)
     :buy => app.buy.show(edit app.project)
+    :lay => app.lay.show(edit app.project)
   }
 
   for page in Page.all {
@@ -27,10 +28,15 @@ fn header(app: App) {
     tabs.push(Run { text: " {page.key} {page.title} ", style: Style { reverse: page == app.page } })
   }
 
-  ui.row(() => {
+  ui.row(gap: 1, () => {
     ui.styled_text(tabs, wraps: false)
     ui.spacer()
-    ui.label("{parts.money(shopping.total_rupees(app.project.items))}  ")
+    if app.project.unreachable.is_empty() {
+      ui.label(parts.money(shopping.total_rupees(app.project.items)))
+    } else {
+      ui.label("× {app.project.unreachable.size} unreachable", style: parts.warning)
+    }
+
     parts.key_row([("q", "quit")])
   })
 }

@@ -106,3 +106,28 @@ test "a substitute is offered, and Enter takes it" {
   expect text.contains("White jamanthi   3.46 kg  ₹1,107") and not text.contains("↳")
   expect screen.region_flowers() == [:white_jamanthi]
 }
+
+test "the rounds are shown one at a time, with a spot and flowers for each child" {
+  var screen = Screen(sample.design())
+  count = screen.app.project.plan.rounds.size
+  expect screen.press("4{left}").contains("Round 1 of {count}")
+  expect screen.press(down).contains("cm from the center")
+  text = screen.press(right.repeat(count + 1))
+  expect text.contains("Round {count} of {count}") and text.contains("Fern leaves")
+  expect screen.press("[[[[[[").contains("1 child, reaching 75 cm")
+}
+
+test "an unreachable region is marked on every page, until the reach is long enough" {
+  var screen = Screen(Design { layers: [disc] })
+  _ = screen.press("2\r")
+  text = screen.press(each("1", "2", "3", "4"))
+  expect text.contains("× 1 unreachable") and text.count("×") > 20
+  expect screen.press("4").contains("Nothing to lay")
+  expect not screen.press("+".repeat(10)).contains("×")
+}
+
+test "a region that's too small to see is still marked" {
+  dot = Layer { shape: Shape { kind: :ring, inner: 0, outer: 1 } }
+  var screen = Screen(Design { layers: [dot], width_cm: 1000, reach_cm: 30 })
+  expect screen.press("2\r3").count("×") == 2
+}

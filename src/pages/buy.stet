@@ -13,7 +13,7 @@ pub data BuyPage { row: Size = 0 }
 pub fn BuyPage.show(edit self, edit project: Project) {
   selected = project.items.get(@row - 1)?.flower
   parts.beside(
-    draw: (edit frame, viewport) => viewport.draw(edit frame, point => {
+    draw: (edit frame, viewport) => parts.draw_carpet(edit frame, viewport, project, point => {
       color = parts.color_at(project.carpet.value, point)
       is_selected = selected is none or project.carpet.value.flower_under(point) == selected
       if is_selected { color } else { parts.faded(color) }

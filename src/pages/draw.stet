@@ -24,13 +24,13 @@ fn DrawPage.layer(self, design: Design) -> Size? {
 
 pub fn DrawPage.show(edit self, edit project: Project) {
   layer = @layer(project.design.value)
-  carpet = copy project.carpet
+  shown = copy project
   parts.beside(
-    draw: (edit frame, viewport) => viewport.draw(edit frame, point => {
-      color = parts.color_at(carpet.value, point)
+    draw: (edit frame, viewport) => parts.draw_carpet(edit frame, viewport, shown, point => {
+      color = parts.color_at(shown.carpet.value, point)
       if layer is none { return color }
-      if carpet.value.region_under(point)?.layer != layer { return parts.faded(color) }
-      if carpet.value.flower_under(point) is none { parts.lit(color) } else { color }
+      if shown.carpet.value.region_under(point)?.layer != layer { return parts.faded(color) }
+      if shown.carpet.value.flower_under(point) is none { parts.lit(color) } else { color }
     }),
     panel: _ => {
       @shape_list(project.design.value)

@@ -27,12 +27,12 @@ const arrows: List<(tui.Key, Int, Int)> = [
 ]
 
 pub fn FillPage.show(edit self, edit project: Project) {
-  (shown, carpet) = (copy self, copy project.carpet)
+  (page, shown) = (copy self, copy project)
   parts.beside(
-    draw: (edit frame, viewport) => shown.draw(edit frame, viewport, carpet.value),
+    draw: (edit frame, viewport) => page.draw(edit frame, viewport, shown),
     panel: viewport => {
-      @cursor_keys(viewport, carpet.value)
-      parts.heading("Here: {describe(carpet.value, @cursor)}")
+      @cursor_keys(viewport, project.carpet.value)
+      parts.heading("Here: {describe(project.carpet.value, @cursor)}")
       @flower_list(project.design.value)
     },
   )
@@ -54,9 +54,10 @@ pub fn FillPage.show(edit self, edit project: Project) {
   ])
 }
 
-fn FillPage.draw(self, edit frame: Frame, viewport: Viewport, carpet: Carpet) {
+fn FillPage.draw(self, edit frame: Frame, viewport: Viewport, project: Project) {
+  carpet = project.carpet.value
   current = carpet.region_under(@cursor)?.anchor
-  viewport.draw(edit frame, point => {
+  parts.draw_carpet(edit frame, viewport, project, point => {
     color = parts.color_at(carpet, point)
     is_current = current is not none and carpet.region_under(point)?.anchor == current
     if @is_lit and is_current { parts.lit(color) } else { color }

@@ -5,10 +5,18 @@ import /src/carpet { Carpet }
 import /src/flowers { Flower }
 import /src/grid { Point }
 import /src/picture { Rgb, Viewport, rgb }
+import /src/project { Project }
 
 pub const floor = rgb(0x171412)
 const chalk = rgb(0xb5ada3)
 pub const marker = tui.Style { color: :rgb(0, 0, 0), background: :rgb(127, 233, 255), bold: true }
+
+pub const warning = tui.Style {
+  color: :rgb(255, 255, 255),
+  background: :rgb(190, 0, 0),
+  bold: true,
+}
+
 const min_panel_columns = 36
 
 // Puts the picture on the left, as large as it can be, and the page's panel on the right.
@@ -22,10 +30,37 @@ pub fn beside(margin: Int = 0, draw: fn(edit Frame, Viewport), panel: fn(Viewpor
   })
 }
 
-// Returns the color of the finished carpet. Regions with no flower are in shades of chalk, so that
-// they can be told apart.
+// Draws the picture, and marks the unreachable regions on it, however small they are.
+pub fn draw_carpet(
+  edit frame: Frame,
+  viewport: Viewport,
+  project: Project,
+  paint: fn(Point) -> Rgb,
+) {
+  viewport.draw(edit frame, paint)
+  viewport.hatch(
+    edit frame,
+    "×",
+    warning,
+    point => project.plan.value.job_under(point) is :unreachable,
+  )
+  for anchor in project.unreachable {
+    viewport.label(edit frame, grid.point_of(anchor), "×", warning)
+  }
+}
+
+// Returns the color of the finished carpet.
 pub fn color_at(carpet: Carpet, point: Point) -> Rgb {
-  if carpet.flower_under(point) is some(flower) { return rgb(flower.shade) }
+  if carpet.flower_under(point) is some(flower) {
+    rgb(flower.shade)
+  } else {
+    chalk_at(carpet, point)
+  }
+}
+
+// Returns the color of the floor, on which regions are in shades of chalk so that they can be told
+// apart.
+pub fn chalk_at(carpet: Carpet, point: Point) -> Rgb {
   if carpet.region_under(point) is some(region) {
     return floor.mixed(chalk, 25 + 15 * (region.layer % 4) + 7 * (region.repeat % 2))
   }

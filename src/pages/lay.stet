@@ -1,0 +1,140 @@
+// The page with the laying order, one round at a time.
+import extra/term_ui as ui
+import extra/tui { Frame, Style }
+import /src/flowers { Flower }
+import /src/grid { Point }
+import /src/picture { Rgb, Viewport, rgb }
+import /src/plan { Job }
+import /src/project { Project }
+import /src/reach
+import /src/shopping
+import ./parts
+
+// The list's first row is the whole team, and the children follow.
+pub data LayPage { round: Size = 0, row: Size = 0 }
+
+const reach_step_cm = 5
+const spot_color = rgb(0x2b7f94)
+
+pub fn LayPage.show(edit self, edit project: Project) {
+  // A change to the design may have left fewer rounds.
+  last_round = max(project.plan.rounds.size - 1, 0)
+  @round = min(@round, last_round)
+
+  shown = copy self
+  parts.beside(
+    margin: project.design.value.scale().cells_in(2 * reach.spot_radius_cm) + 1,
+    draw: (edit frame, viewport) => shown.draw(edit frame, viewport, project),
+    panel: _ => @panel(project),
+  )
+
+  if parts.step_keys(:left, :right) is some(steps) and 0 <= @round + steps <= last_round {
+    self = LayPage { round: @round + steps }
+  }
+
+  team_keys(edit project)
+  ui.label("Kneel on the blue spots. Lay what's bright. What's dim is finished.")
+  parts.key_row([("←→", "round"), ("↑↓", "child"), ("+ -", "reach"), ("[ ]", "team size")])
+}
+
+fn team_keys(edit project: Project) {
+  if parts.step_keys(:char('-'), :char('+')) is some(steps)
+      and reach.ReachCm.of(project.design.reach_cm + steps * reach_step_cm) is some(reach_cm) {
+    project.change((edit design) => design.reach_cm = reach_cm)
+  }
+
+  if parts.step_keys(:char('['), :char(']')) is some(steps)
+      and plan.TeamSize.of(project.design.team + steps) is some(team) {
+    project.change((edit design) => design.team = team)
+  }
+}
+
+// There are none if there's nothing to lay.
+fn LayPage.spots(self, project: Project) -> List<Point> { project.plan.rounds.get(@round) else [] }
+
+fn LayPage.is_selected(self, child: Size) -> Bool { @row == 0 or @row == child + 1 }
+
+fn LayPage.shows(self, job: Job) -> Bool {
+  job is :laid(round, child) and round == @round and @is_selected(child)
+}
+
+fn LayPage.draw(self, edit frame: Frame, viewport: Viewport, project: Project) {
+  spots = @spots(project)
+  scale = project.design.value.scale()
+  parts.draw_carpet(edit frame, viewport, project, point => {
+    job = project.plan.value.job_under(point)
+    if job is :laid(round, _) and round <= @round {
+      color = parts.color_at(project.carpet.value, point)
+      return if @shows(job) { color } else { parts.faded(color) }
+    }
+
+    child =
+      spots.find_where(spot => scale.kneels_on(spot, point)) else return bare_color(project, point)
+    if @is_selected(child) { spot_color } else { parts.faded(spot_color) }
+  })
+
+  for child, spot in spots {
+    viewport.label(edit frame, spot, "{child + 1}", parts.marker)
+  }
+}
+
+// What isn't laid yet shows only as a faint drawing on the floor.
+fn bare_color(project: Project, point: Point) -> Rgb {
+  parts.floor.mixed(parts.chalk_at(project.carpet.value, point), 25)
+}
+
+fn LayPage.panel(edit self, project: Project) {
+  (design, spots) = (project.design.value, @spots(project))
+  parts.heading(
+    if spots.is_empty() {
+      "Nothing to lay"
+    } else {
+      "Round {@round + 1} of {project.plan.rounds.size}"
+    }
+  )
+  ui.label("{design.team.with_noun("child", "children")}, reaching {design.reach_cm} cm")
+  if not project.unreachable.is_empty() {
+    ui.text(
+      "× is out of reach, and stays bare. Split it with a shape, or reach farther.",
+      style: Style { color: :red },
+    )
+  }
+
+  if spots.is_empty() { return }
+  ui.separator()
+  @row = ui.list("children", spots.size + 1, @row, row => {
+    ui.label(
+      if row == 0 {
+        "Everyone (angles from the top)"
+      } else {
+        "{"{row}".pad_start(2)}  {place(spots[row - 1], design.width_cm)}"
+      }
+    )
+  })
+
+  ui.separator()
+  ui.column(height: :fill, () => @basket(project))
+}
+
+fn place(spot: Point, width_cm: grid.WidthCm) -> Text {
+  degrees = spot.bearing().to_degrees().round().to_int() else panic("a bearing is finite")
+  distance_cm = spot.distance_from_center() * F64(width_cm) / F64(grid.side)
+  "{"{degrees.floor_mod(360)}".pad_start(3)}°, {distance_cm.to_fixed(0)} cm from the center"
+}
+
+// Lists the flowers that the selected children need in this round.
+fn LayPage.basket(self, project: Project) {
+  flower_at: List<Flower?> = List.filled_by(grid.cell_count, cell => {
+    if @shows(project.plan.job_at[cell]) { project.carpet.flower_at[cell] } else { none }
+  })
+
+  items = shopping.list(flower_at, project.design.width_cm, project.design.prices)
+  ui.scroll_list("basket", items.size, takes_focus: false, index => {
+    item = items[index]
+    parts.flower_row(
+      "",
+      item.flower,
+      "{item.flower.title.pad_end(15)} {parts.weight(item.grams).pad_start(8)}",
+    )
+  })
+}
