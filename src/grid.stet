@@ -59,6 +59,15 @@ pub fn Point.squared_distance(self, other: Point) -> Int {
   (@x - other.x) * (@x - other.x) + (@y - other.y) * (@y - other.y)
 }
 
+pub fn centroid(points: [Point]) -> Point {
+  require not points.is_empty()
+
+  Point {
+    x: points.sum(point => point.x) / points.size,
+    y: points.sum(point => point.y) / points.size,
+  }
+}
+
 expect neighbors(side - 1) == [side - 2, 2 * side - 2, 2 * side - 1]
 expect neighbors(side + 1).size == 8
 

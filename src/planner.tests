@@ -20,6 +20,11 @@ test "a team shares a ring evenly, in one round" {
   expect sizes.all(size => (size - sizes[0]).abs() <= 1)
 }
 
+test "the whole team gets a place around a disc" {
+  // Every spot is equally far from the center, which is the hardest cell of each slice.
+  expect plan_for(Carpet.of(filled([ring(0, 15)])), usual, 6).rounds.map(spots => spots.size) == [6]
+}
+
 test "one child lays a ring over several rounds" {
   found = plan_for(Carpet.of(filled([ring(25, 30)])), usual, 1)
   expect found.rounds.size > 1 and not found.job_at.has(:unreachable)

@@ -60,18 +60,22 @@ fn extent(values: [Int]) -> Int {
   high - low
 }
 
-// Returns the spot with the shortest stretch to the farthest point, if that's within reach.
+// Of the spots that reach every point, returns the nearest to their middle. That puts each child in
+// front of their own slice, and out of the next one's way.
 fn best_spot(points: [Point], spots: [Point], scale: Scale) -> Point? {
-  var best: Point? = none, to_beat = scale.stretch_for(scale.reach_cm) + 1
+  middle = grid.centroid(points)
+  limit = scale.stretch_for(scale.reach_cm)
 
-  // The point that was farthest from one spot usually rules out the next at once.
-  var hardest = points[0]
+  // The point that ruled out one spot usually rules out the next at once.
+  var hardest = points[0], best: Point? = none
   for spot in spots {
-    if reach.stretch(spot, hardest) >= to_beat { continue }
-    hardest = points.max_by(point => reach.stretch(spot, point)) else panic("a patch has a cell")
-    if reach.stretch(spot, hardest) < to_beat {
-      (best, to_beat) = (spot, reach.stretch(spot, hardest))
+    if reach.stretch(spot, hardest) > limit { continue }
+    if best is some(rival) and rival.squared_distance(middle) <= spot.squared_distance(middle) {
+      continue
     }
+
+    hardest = points.max_by(point => reach.stretch(spot, point)) else panic("a patch has a cell")
+    if reach.stretch(spot, hardest) <= limit { best = spot }
   }
 
   best
