@@ -16,6 +16,8 @@ pub type Project {
   pub readonly plan: Frozen<Plan>,
   // The anchor of each unreachable region.
   pub readonly unreachable: List<Cell>,
+  undoable: List<Frozen<Design>> = [],
+  redoable: List<Frozen<Design>> = [],
 }
 
 pub fn Project.new(take design: Design) -> Project {
@@ -39,5 +41,23 @@ pub fn Project.new(take design: Design) -> Project {
 pub fn Project.change(edit self, apply: fn(edit Design)) {
   var next = @design.value
   apply(edit next)
-  if next != @design.value { self = Project.new(next) }
+  if next == @design.value { return }
+  @undoable.push(@design)
+  self = Project { ..Project.new(next), undoable: @undoable }
+}
+
+pub fn Project.undo(edit self) {
+  earlier = @undoable.pop() else return
+  @redoable.push(@design)
+  @restore(earlier.value)
+}
+
+pub fn Project.redo(edit self) {
+  later = @redoable.pop() else return
+  @undoable.push(@design)
+  @restore(later.value)
+}
+
+fn Project.restore(edit self, design: Design) {
+  self = Project { ..Project.new(design), undoable: @undoable, redoable: @redoable }
 }

@@ -19,11 +19,13 @@ pub fn show(edit app: App) {
     if ui.is_pressed(:char(page.key)) { app.page = page }
   }
 
+  if ui.is_pressed(:char('u')) { app.project.undo() }
+  if ui.is_pressed(:char('U')) { app.project.redo() }
   if ui.is_pressed(:char('q')) { ui.quit() }
 }
 
 fn header(app: App) {
-  var tabs: List<Run> = [Run { text: "Pookkalam  ", style: Style { bold: true } }]
+  var tabs: List<Run> = [Run { text: "Pookkalam", style: Style { bold: true } }]
   for page in Page.all {
     tabs.push(Run { text: " {page.key} {page.title} ", style: Style { reverse: page == app.page } })
   }
@@ -34,9 +36,9 @@ fn header(app: App) {
     if app.project.unreachable.is_empty() {
       ui.label(parts.money(shopping.total_rupees(app.project.items)))
     } else {
-      ui.label("× {app.project.unreachable.size} unreachable", style: parts.warning)
+      ui.label("× {app.project.unreachable.size} too far", style: parts.warning)
     }
 
-    parts.key_row([("q", "quit")])
+    parts.key_row([("u U", "undo/redo"), ("q", "quit")])
   })
 }

@@ -121,7 +121,7 @@ test "an unreachable region is marked on every page, until the reach is long eno
   var screen = Screen(Design { layers: [disc] })
   _ = screen.press("2\r")
   text = screen.press(each("1", "2", "3", "4"))
-  expect text.contains("× 1 unreachable") and text.count("×") > 20
+  expect text.contains("× 1 too far") and text.count("×") > 20
   expect screen.press("4").contains("Nothing to lay")
   expect not screen.press("+".repeat(10)).contains("×")
 }
@@ -130,4 +130,32 @@ test "a region that's too small to see is still marked" {
   dot = Layer { shape: Shape { kind: :ring, inner: 0, outer: 1 } }
   var screen = Screen(Design { layers: [dot], width_cm: 1000, reach_cm: 30 })
   expect screen.press("2\r3").count("×") == 2
+}
+
+test "changes can be undone and redone, until a new one is made" {
+  var screen = Screen(sample.design())
+  _ = screen.press("NNpuuu")
+  expect screen.app.project.design.value == sample.design()
+  _ = screen.press("UUU")
+  expect screen.shapes().map(shape => shape.kind) == [:petal]
+  _ = screen.press("urU")
+  expect screen.shapes().map(shape => shape.kind) == [:ring]
+}
+
+test "no keys break the screen, and undo leads back to the start" (
+  choices: [u8; 24],
+  columns: u8,
+  rows: u8,
+) {
+  var screen = Screen(sample.design())
+  screen.session.resize((columns, rows / 4))
+  _ = screen.frame()
+  for choice in choices {
+    events = screen.session.active_events().filter(event => event is not :key(:char('q'), _))
+    screen.session.send_event(events[choice % events.size])
+    _ = screen.frame()
+  }
+
+  for _ in choices { screen.app.project.undo() }
+  expect screen.app.project.design.value == sample.design()
 }
