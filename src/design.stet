@@ -1,4 +1,5 @@
 // All that the pupils have chosen. Everything else is worked out from this.
+import json { Json }
 import ./flowers { Flower, Prices }
 import ./grid { Cell }
 import ./plan { TeamSize }
@@ -22,6 +23,8 @@ pub data Design {
   team: TeamSize = 6,
   prices: Prices = Prices {},
 }
+
+pub Design is Json { is_saved = true }
 
 pub fn Design.scale(self) -> Scale { Scale { width_cm: @width_cm, reach_cm: @reach_cm } }
 

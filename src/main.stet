@@ -1,26 +1,46 @@
-// pookkalam
+// pookkalam [FILE]
 //
-// Plans a flower carpet on the terminal.
+// Plans a flower carpet on the terminal, and saves it in FILE as it changes.
 import cli
 import io
+import json
 import screen_io { ScreenIo }
 import terminal
 import extra/term_ui as ui
 import ./app { App }
+import ./pages/parts
 import ./sample
+import ./storage { Storage }
 import ./view
 
-// Plans a flower carpet.
-data Options is cli.Cli {}
+// Plans a flower carpet, and keeps it in FILE, or else in pookkalam.json.
+data Options { file: cli.File? }
+
+Options is cli.Cli { file as "FILE" }
 
 // How long the program has to finish after a signal such as SIGTERM.
 const time_to_stop = 5s
+const save_interval = 1s
+
+type State { app: App, storage: Storage, save_problem: Text? = none }
+
+fn State.save(edit self, path: Path) {
+  @save_problem = none
+  @storage.save(path, @app.project.design.value) catch e { @save_problem = "{e}" }
+}
+
+// The work goes on after a failed save, which is tried again.
+fn State.show(edit self, path: Path) {
+  if ui.every("save", save_interval) { @save(path) }
+  if @save_problem is some(problem) { ui.label("Not saved: {problem}", style: parts.warning) }
+  view.show(edit @app)
+}
 
 // Takes over the terminal, runs the view until it ends, and then puts the terminal back.
-fn run_on_screen(edit app: App) -> ui.Ending {
+fn run_on_screen(edit state: State, path: Path) -> ui.Ending {
   (ending, received) = terminal.full_screen(time_to_stop, screen => with ScreenIo = screen.io() {
-    ui.run(edit app, (edit draft, edit provider) => with ui.View = edit provider {
-      view.show(edit draft)
+    ui.run(edit state, (edit draft, edit provider) => with ui.View = edit provider {
+      draft.show(path)
     })
   })
 
@@ -30,13 +50,23 @@ fn run_on_screen(edit app: App) -> ui.Ending {
 }
 
 fn main() -> u8 {
-  _ = cli.read<Options>("pookkalam") catch e { return cli.report(e) }
-  var app = App.new(sample.design())
-  ending = run_on_screen(edit app) catch e {
+  options = cli.read<Options>("pookkalam") catch e { return cli.report(e) }
+  path: Path = if options.file is some(file) { file.path() } else { "pookkalam.json" }
+  opened = Storage.open(path, sample.design()) catch e {
+    return io.report(1, "pookkalam: can't read the design: {e}")
+  }
+
+  var state = State { app: App.new(opened.design()), storage: opened }
+  ending = run_on_screen(edit state, path) catch e {
     return io.report(1, "pookkalam: can't use the terminal: {e}")
   }
 
-  // Save the user's work however it ended, but act on what they chose only after a quit.
+  state.save(path)
+  if state.save_problem is some(problem) {
+    Console.print(json.encode(state.app.project.design.value))
+    return io.report(1, "pookkalam: can't save the design, so it's printed above: {problem}")
+  }
+
   match ending {
     :quit => 0
     :interrupted => 130  // as a shell reports Ctrl-C

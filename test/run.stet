@@ -2,6 +2,7 @@
 //
 // Keep this to starting, a key or two and quitting. Test whole screens with a ui.Session.
 import exec
+import io
 import net
 import settings
 import tasks
@@ -30,9 +31,14 @@ fn main() {
   terminal = Exec.stream(child, :input) else panic("it has no terminal")
   var screen = tui.Pane.new(80, 24, 0)
   wait_for(terminal, edit screen, "Pookkalam")
+  terminal.add("Np2\t\r3".bytes)
+  wait_for(terminal, edit screen, "██ Yellow marigold")
+  terminal.add("4".bytes)
+  wait_for(terminal, edit screen, "Round 1 of")
   terminal.add("q".bytes)
 
   // Read to the end, since it can't end while the terminal's buffer is full.
   while tasks.limit_waits(10s, () => terminal.next()) is not none {}
   if not exec.wait_for_end(child) is :exited(0) { panic("it didn't end cleanly") }
+  if not io.read_text("pookkalam.json").contains("yellow_marigold") { panic("it didn't save") }
 }

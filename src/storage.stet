@@ -1,0 +1,41 @@
+// Keeps the design in a JSON file.
+import io
+import json
+import ./design { Design }
+
+pub data ChangedElsewhere {}
+
+ChangedElsewhere is Shown {
+  fn text(self) -> LogLine { "something else has changed the file" }
+}
+
+// `known` is what the file may hold if nobody else has touched it. A save that fails may still have
+// gone through, so it adds a version to those, and leaves the file in doubt.
+pub type Storage { saved: Design, known: List<List<u8>>, is_in_doubt: Bool = false }
+
+// If there's no file, `fresh` stands in for it, and nothing is written until that's changed.
+pub fn Storage.open(path: Path, take fresh: Design) -> Storage {
+  contents = io.read(path) catch io.Error { reason: :missing, .. } {
+    return Storage { saved: fresh, known: [] }
+  }
+
+  Storage { saved: json.decode_saved<Design>(contents), known: [contents] }
+}
+
+pub fn Storage.design(self) -> read Design { @saved }
+
+pub fn Storage.save(edit self, path: Path, design: Design) {
+  if design == @saved and not @is_in_doubt { return }
+  encoded = json.encode(design).into_bytes()
+  io.update(path, contents => {
+    if contents is some(found) {
+      if not @known.any(version => version == found) { fail ChangedElsewhere {} }
+    }
+
+    @known.push_unique(encoded)
+    @is_in_doubt = true
+    encoded
+  })
+
+  self = Storage { saved: design, known: [encoded] }
+}

@@ -1,0 +1,39 @@
+import system { FakeDisk }
+import tasks
+
+with Fs, Disk, FileInfo, FileControl = FakeDisk.new()
+
+fn stored() -> Design { Storage.open("carpet.json", Design {}).saved }
+
+test "a design reads back as it was saved" (design: Design) {
+  run_as_written()
+  var storage = Storage.open("carpet.json", Design {})
+  storage.save("carpet.json", design)
+  expect stored() == design
+}
+
+fn save_team(take storage: Storage, team: Int) -> Bool {
+  storage.save("carpet.json", Design { team }) catch _ { return false }
+  true
+}
+
+test "of two runs that save at once, the second doesn't overwrite the first" {
+  if each(false, true) { io.save("carpet.json", "\{}") }
+  opened = Storage.open("carpet.json", Design {})
+  saves = tasks.map([1, 2], team => save_team(opened, team))
+  expect saves.count(is_saved => is_saved) == 1 and saves[stored().team - 1]
+}
+
+test "after any failed saves, the next one that works leaves the latest design" {
+  var storage = Storage.open("carpet.json", Design {})
+  simulate(
+    () => for team in 1..=3 {
+      storage.save("carpet.json", Design { team }) catch io.Error(_) {}
+    }
+  )
+
+  // A team of 6 is the design that it began with.
+  latest = Design { team: each(6, 4) }
+  storage.save("carpet.json", latest)
+  expect stored() == latest
+}
