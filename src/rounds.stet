@@ -52,7 +52,9 @@ fn cover(points: [Point], spots: [Point], scale: Scale) -> List<Patch> {
 
   is_wide = extent(points.map(point => point.x)) > extent(points.map(point => point.y))
   in_line = points.sorted_by(point => if is_wide { point.x } else { point.y })
-  cover(in_line[..points.size / 2], spots, scale) + cover(in_line[points.size / 2..], spots, scale)
+  var patches = cover(in_line[..points.size / 2], spots, scale)
+  patches.append(cover(in_line[points.size / 2..], spots, scale))
+  patches
 }
 
 fn extent(values: [Int]) -> Int {
