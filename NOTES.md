@@ -18,3 +18,23 @@
 6. A suggested substitute is cheaper and of a similar color, and never gives two neighboring
    regions the same color.
 7. A design isn't lost: a file that can't be read, or that someone else changed, isn't overwritten.
+
+## Other rules
+- A carpet is 100 cells across, and from 50 cm to 10 m wide. Changing the width scales the design.
+- A later shape covers an earlier one. A region is a connected piece of what shows of one repeat.
+- Cells that meet only at a corner count as touching, both within a region and between neighbors.
+- A shape repeats up to 32 times. Its flowers follow it when it's moved, cut or given more repeats.
+- Two flowers have the same color if it has the same name, such as yellow. The families are yellow
+  with orange, red with pink, purple with blue, white, and green.
+- A substitute replaces a flower everywhere. One of the very same color is preferred, and then the
+  largest saving. The dearest flower gets the first choice.
+- A price is from ₹1 to ₹99,999 a kilogram. Each flower's cost is rounded up to a rupee.
+- A kneeling spot is a circle 40 cm across, and a way out is a bare path as wide as that. The floor
+  around the carpet is taken to be clear.
+- Reach is measured from the middle of the spot, and is from 30 to 200 cm. A team has 1 to 40
+  children, some of whom may sit a round out.
+- A child may kneel on a region that isn't begun, has no flower or is unreachable.
+- An unreachable region stays on the shopping list. When regions block each other, a rule of thumb
+  picks which to mark, so it may not be the fewest.
+- A failed save is shown and tried again each second. If it still fails at the end, the design is
+  printed and the exit code is 1.
