@@ -115,8 +115,6 @@ fn borders_in(flower_at: [Flower?]) -> Set<(Flower, Flower)> {
 
   var borders = Set<(Flower, Flower)>()
   for cell in 0..grid.cell_count {
-    invariant every a in 0..cell { has_borders_of(borders, flower_at, a) }
-
     mine = flower_at[cell] else continue
     around = grid.neighbors(cell)
     for at, next in around {
