@@ -33,7 +33,8 @@
   around the carpet is taken to be clear.
 - Reach is measured from the middle of the spot, and is from 30 to 200 cm. A team has 1 to 40
   children, some of whom may sit a round out.
-- A spot's place is shown to the nearest degree, clockwise from the top, and centimeter.
+- A spot's place is shown to the nearest tenth of a degree, clockwise from the top, and centimeter.
+  That's always less than 1 cm from the spot that was checked.
 - A child may kneel on a region that isn't begun, has no flower or is unreachable.
 - An unreachable region stays on the shopping list. When regions block each other, a rule of thumb
   picks which to mark, so it may not be the fewest.

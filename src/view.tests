@@ -1,30 +1,8 @@
-// A Session runs the view with no terminal.
-import extra/tui { Frame }
 import ./design { Design, Layer }
 import ./flowers { Flower }
 import ./sample
+import ./screens { Screen, down, left, right, up }
 import ./shapes { Shape }
-
-const up = "\x1b[A"
-const down = "\x1b[B"
-const right = "\x1b[C"
-const left = "\x1b[D"
-
-type Screen { app: App, session: ui.Session }
-
-fn Screen.new(take design: Design) -> Screen {
-  Screen { app: App.new(design), session: ui.Session.new((80, 24)) }
-}
-
-fn Screen.frame(edit self) -> Frame {
-  @session.render((edit provider) => with ui.View = edit provider { show(edit @app) })
-}
-
-// Types these keys, and returns the text on the screen.
-fn Screen.press(edit self, keys: Str) -> Text {
-  @session.send_keys(keys)
-  @frame().text()
-}
 
 fn Screen.shapes(self) -> List<Shape> { @app.project.design.layers.map(layer => layer.shape) }
 

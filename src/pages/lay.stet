@@ -105,7 +105,7 @@ fn LayPage.panel(edit self, project: Project) {
   @row = ui.list("children", spots.size + 1, @row, row => {
     ui.label(
       if row == 0 {
-        "Everyone (angles from the top)"
+        "Everyone (° clockwise from the top)"
       } else {
         "{"{row}".pad_start(2)}  {place(spots[row - 1], design.width_cm)}"
       }
@@ -116,10 +116,13 @@ fn LayPage.panel(edit self, project: Project) {
   ui.column(height: :fill, () => @basket(project))
 }
 
+// A spot is right up against petals, and on the widest carpet half a degree is over 4 cm. So the
+// angle is given in tenths.
 fn place(spot: Point, width_cm: grid.WidthCm) -> Text {
-  degrees = spot.bearing().to_degrees().round().to_int() else panic("a bearing is finite")
+  tenths = (spot.bearing().to_degrees() * 10.0).round().to_int() else panic("a bearing is finite")
+  degrees = F64(tenths.floor_mod(3600)) / 10.0
   distance_cm = spot.distance_from_center() * F64(width_cm) / F64(grid.side)
-  "{"{degrees.floor_mod(360)}".pad_start(3)}°, {distance_cm.to_fixed(0)} cm from the center"
+  "{degrees.to_fixed(1).pad_start(5)}°, {distance_cm.to_fixed(0)} cm from the center"
 }
 
 // Lists the flowers that the selected children need in this round.
