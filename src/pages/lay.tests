@@ -1,7 +1,8 @@
 // The children only see the screen, so these tests read it and set it against the checked plan.
-import /src/design { Design }
+import /src/design { Design, Layer }
+import /src/fixtures { filled, ring }
 import /src/sample
-import /src/screens { Screen, right }
+import /src/screens { Screen, down, right }
 
 // Follows a place as a child would, with a protractor and a tape measure. Returns how many
 // centimeters that ends up from the spot.
@@ -51,4 +52,142 @@ test "each child of each round is listed with the place of their own spot" {
       expect miss_cm("{angle} {distance}", spots[child], width_cm) < 1.0
     }
   }
+}
+
+// On a screen of this size, half of a character is exactly one cell, so the picture loses nothing.
+// It has room around the carpet for a whole spot and one more cell.
+fn exact_screen(design: Design) -> (Screen, Int) {
+  margin = (4000).ceil_div(design.width_cm) + 1
+  rows = grid.radius + margin
+  var screen = Screen(design, (2 * rows + 38, rows + 3))
+  _ = screen.press("4")
+  (screen, margin)
+}
+
+// What can be read from the picture: the color of each point that has no writing over it, and the
+// writing. A label's point is that of its first character's top half.
+data Picture { colors: Map<Point, tui.Color>, labels: List<(Point, Text)> }
+
+fn Picture.read(frame: Frame, margin: Int) -> Picture {
+  var picture = Picture { colors: Map(), labels: [] }
+  for row, runs in frame.runs()[1..frame.rows - 2] {
+    var x = -margin
+    y = 2 * row - margin
+    for run in runs {
+      if run.style == parts.marker { picture.labels.push((Point { x, y }, run.text)) }
+      for glyph in run.text.chars {
+        if x < grid.side + margin and not run.style.bold {
+          (front, back) = (run.style.color, run.style.background)
+          expect glyph is ' ' | '▀' | '▄' | '█'
+          picture.colors[Point { x, y }] = if glyph is '▀' | '█' { front } else { back }
+          picture.colors[Point { x, y: y + 1 }] = if glyph is '▄' | '█' { front } else { back }
+        }
+
+        x += 1
+      }
+    }
+  }
+
+  picture
+}
+
+// Returns the color that the plan calls for, or none for bare floor. `chosen` is none for everyone.
+fn due_color(project: Project, point: Point, round: Size, chosen: Size?) -> Rgb? {
+  if point.cell() is some(cell) and project.plan.job_at[cell] is :laid(when, child) {
+    shade = rgb((project.carpet.flower_at[cell] else panic("a laid cell is filled")).shade)
+    if when == round and (chosen is none or chosen == child) { return shade }
+    if when <= round { return parts.faded(shade) }
+  }
+
+  child = try project.plan.rounds[round].find_where(spot => {
+    project.design.value.scale().kneels_on(spot, point)
+  })
+
+  if chosen is none or chosen == child { spot_color } else { parts.faded(spot_color) }
+}
+
+// Every color that means petals or a spot.
+const signals: List<tui.Color> = (Flower.all.map(flower => rgb(flower.shade)) + [spot_color])
+  .flat_map(color => List.filled_by(2, i => if i == 0 { color } else { parts.faded(color) }))
+  .map(color => color.color())
+
+fn expect_picture(picture: Picture, project: Project, round: Size, chosen: Size?) {
+  expect picture.colors.size > grid.cell_count
+  for point, color in picture.colors {
+    if due_color(project, point, round, chosen) is some(due) {
+      expect color == due.color()
+    } else {
+      expect not signals.has(color)
+    }
+  }
+}
+
+fn expect_basket(text: Str, project: Project, round: Size, chosen: Size?) {
+  var cells = Map<Flower, Int>()
+  for cell, job in project.plan.job_at {
+    if job is :laid(when, child) and when == round and (chosen is none or chosen == child) {
+      cells.increment(project.carpet.flower_at[cell] else panic("a laid cell is filled"))
+    }
+  }
+
+  expect Flower.all.count(flower => text.contains("██ {flower.title} ")) == cells.size
+  for flower, count in cells {
+    weight = parts.weight(shopping.grams_for(flower, count, project.design.width_cm))
+    expect text.lines()
+      .any(line => line.contains("██ {flower.title} ") and line.ends_with(" {weight}"))
+  }
+}
+
+// The first has several flowers in a round, and the second has a region that's out of reach.
+fn walked_designs() -> List<Design> {
+  [
+    Design { ..sample.design(), team: 4 },
+    Design { ..filled([ring(0, 6), ring(6, 45), ring(45, 50)]), width_cm: 300, team: 3 },
+  ]
+}
+
+test "in each round, each child is shown their own patch, spot and flowers, and what's finished" {
+  var (screen, margin) = exact_screen(walked_designs()[each(0, 1)])
+  project = copy screen.app.project
+  expect project.plan.rounds.size > 1
+  for round, spots in project.plan.rounds {
+    for row in 0..=spots.size {
+      chosen = Size.of(row - 1)
+      frame = screen.frame()
+      expect_picture(Picture.read(frame, margin), project, round, chosen)
+      expect_basket(frame.text(), project, round, chosen)
+      screen.session.send_keys(if row < spots.size { down } else { right })
+    }
+  }
+}
+
+test "each child's number is written on their own spot" {
+  var (screen, margin) = exact_screen(walked_designs()[each(0, 1)])
+  for spots in copy screen.app.project.plan.rounds {
+    labels = Picture.read(screen.frame(), margin).labels
+    expect labels.size == spots.size
+    for child, spot in spots {
+      expect labels.any(((at, text)) => {
+        text == "{child + 1}" and at.x == spot.x and at.y <= spot.y <= at.y + 1
+      })
+    }
+
+    _ = screen.press(right)
+  }
+}
+
+test "any design's rounds are shown as they were planned" (
+  layers: [Layer; 3],
+  team: plan.TeamSize,
+  picks: (u8, u8),
+) {
+  var (screen, margin) = exact_screen(Design { layers: sample.design().layers + layers, team })
+  project = copy screen.app.project
+  if project.plan.rounds.is_empty() { return }
+  round = picks.0 % project.plan.rounds.size
+  row = picks.1 % (project.plan.rounds[round].size + 1)
+  screen.app.lay = LayPage { round, row }
+  frame = screen.frame()
+  expect_picture(Picture.read(frame, margin), project, round, Size.of(row - 1))
+  expect_basket(frame.text(), project, round, Size.of(row - 1))
 }
