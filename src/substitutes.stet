@@ -15,6 +15,10 @@ table is_similar(from: Color, to: Color) -> Bool {
   _                  | _                  => false
 }
 
+claim every from: Color {
+  every to: Color { is_similar(from, to) == (family_of(from) == family_of(to)) }
+}
+
 // A flower that's cheaper by the kilogram may need more kilograms, so compare what an area costs.
 fn area_cost(flower: Flower, prices: Prices) -> Int { prices.of(flower) * flower.cover }
 
@@ -52,8 +56,21 @@ pub fn suggest(flower_at: [Flower?], width_cm: WidthCm, prices: Prices) -> List<
   offers
 }
 
+// The families in NOTES.md. This is kept apart from `is_similar`, so that a slip there is caught.
+type Family = sunny | rosy | violet | white | leafy
+
+spec fn family_of(color: Color) -> Family {
+  match color {
+    :yellow | :orange => :sunny
+    :red | :pink => :rosy
+    :purple | :blue => :violet
+    :white => :white
+    :green => :leafy
+  }
+}
+
 spec fn is_bargain(offer: Substitute, prices: Prices) -> Bool {
-  is_similar(offer.from.color, offer.to.color)
+  family_of(offer.from.color) == family_of(offer.to.color)
     and prices.of(offer.to) * offer.to.cover < prices.of(offer.from) * offer.from.cover
     and offer.saving > 0
 }

@@ -50,3 +50,23 @@ test "a substitute saves exactly what it says" (
     expect shopping.total_rupees(shopping.list(swapped, width_cm, prices)) == before - offer.saving
   }
 }
+
+const lookalikes: List<List<Flower>> = [
+  [:yellow_marigold, :yellow_jamanthi, :orange_marigold, :kanakambaram],
+  [:red_rose, :chethi, :cockscomb, :arali, :lotus],
+  [:vadamalli, :aster, :shankhupushpam],
+  [:jasmine, :white_jamanthi],
+  [:tulsi, :fern],
+]
+
+test "however cheap a flower is, it only stands in for one that looks like it" {
+  (from, to) = (each(Flower.all), each(Flower.all))
+
+  // Every other flower costs more for the same area than the one that's used.
+  var prices = Prices { changed: Map.of(Flower.all, flower => (flower, 99_999)) }
+  prices.changed[from] = 10_000
+  prices.changed[to] = 1
+  is_alike = from != to and lookalikes.any(group => group.has(from) and group.has(to))
+  expect swaps_for(stripes([from, none, none, none]), prices)
+    == if is_alike { [(from, to)] } else { [] }
+}
