@@ -15,7 +15,21 @@ pub fn grams_for(flower: Flower, cells: Int, width_cm: WidthCm) -> Int {
   (cells * width_cm * width_cm * flower.cover).ceil_div(grid.cell_count * square_cm_in_meter)
 }
 
+// The rupees that so many cells cost: their weight in whole grams, at today's price for a kilogram,
+// rounded up.
+pub spec fn cost_of(flower: Flower, cells: Int, width_cm: WidthCm, prices: Prices) -> Int {
+  opaque
+
+  grams = (cells * width_cm * width_cm * flower.cover).ceil_div(10_000 * 10_000)
+  (grams * (prices.changed.get(flower) else flower.usual_price)).ceil_div(1000)
+}
+
 pub fn Item.of(flower: Flower, cells: Int, width_cm: WidthCm, prices: Prices) -> Item {
+  claim result.rupees == cost_of(flower, cells, width_cm, prices)
+
+  // The team is never short of money for what it's told to buy, or a whole rupee over.
+  claim 0 <= result.rupees * 1000 - result.grams * prices.of(flower) < 1000
+
   grams = grams_for(flower, cells, width_cm)
   Item { flower, cells, grams, rupees: (grams * prices.of(flower)).ceil_div(1000) }
 }
@@ -29,6 +43,9 @@ pub fn list(flower_at: [Flower?], width_cm: WidthCm, prices: Prices) -> List<Ite
 
   claim every item in result { item.cells == flower_at.count(here => here == item.flower) }
   claim every item in result { item.grams == grams_for(item.flower, item.cells, width_cm) }
+  claim every item in result {
+    item.rupees == cost_of(item.flower, item.cells, width_cm, prices)
+  }
 
   // No cell is left out or paid for twice.
   claim result.sum(item => item.cells) == flower_at.count(here => here is not none)
@@ -36,6 +53,12 @@ pub fn list(flower_at: [Flower?], width_cm: WidthCm, prices: Prices) -> List<Ite
   counts = tally(flower_at)
   var items = List<Item>()
   for at, count in counts {
+    invariant every item in items {
+      item.cells == flower_at.count(here => here == item.flower)
+        and item.grams == grams_for(item.flower, item.cells, width_cm)
+        and item.rupees == cost_of(item.flower, item.cells, width_cm, prices)
+    }
+
     invariant items.sum(item => item.cells) == counts[..at].sum(each => each.cells)
     invariant every flower: Flower {
       items.count(item => item.flower == flower)
