@@ -1,4 +1,6 @@
 // Suggests cheaper flowers of a similar color. A substitute replaces a flower wherever it's used.
+part lemmas/substitutes
+
 import ./flowers { Color, Flower, Prices }
 import ./grid { WidthCm }
 import ./shopping { Item }
@@ -26,7 +28,7 @@ fn area_cost(flower: Flower, prices: Prices) -> Int { prices.of(flower) * flower
 pub fn suggest(flower_at: [Flower?], width_cm: WidthCm, prices: Prices) -> List<Substitute> {
   require flower_at.size == grid.cell_count
 
-  claim every offer in result { is_bargain(offer, prices) }
+  claim every offer in result { is_bargain(offer.from, offer.to, offer.saving, prices) }
 
   // Wherever two different flowers touch, a substitute for one doesn't have the color of the other,
   // or of the other's substitute. So the team can take any of them, or all.
@@ -41,16 +43,65 @@ pub fn suggest(flower_at: [Flower?], width_cm: WidthCm, prices: Prices) -> List<
     }
   }
 
+  // Each offer is for a flower that's used, and says just what it saves. No flower has two.
+  claim every offer in result {
+    flower_at.has(offer.from)
+      and offer.saving == saving_of(flower_at, offer.from, offer.to, width_cm, prices)
+  }
+
+  claim every flower: Flower { result.count(offer => offer.from == flower) <= 1 }
+
+  // A flower only goes without an offer if each bargain for it would match a neighbor.
+  claim every from: Flower {
+    if flower_at.has(from) { is_served(result, flower_at, from, width_cm, prices) }
+  }
+
   items = shopping.list(flower_at, width_cm, prices)
   borders = borders_in(flower_at)
   var offers = List<Substitute>()
-  for item in items {
+  for at, item in items {
     invariant every border in borders { stays_distinct(offers, border.0, border.1) }
+    invariant every offer in offers {
+      flower_at.has(offer.from)
+        and offer.saving == saving_of(flower_at, offer.from, offer.to, width_cm, prices)
+    }
+
+    invariant every flower: Flower {
+      offers.count(offer => offer.from == flower)
+        <= items[..at].count(each => each.flower == flower)
+    }
+
+    invariant every done in items[..at] {
+      is_served(offers, flower_at, done.flower, width_cm, prices)
+    }
 
     options = cheaper_options(item, items, width_cm, prices)
+    prove every to: Flower {
+      listed_saving(item, items, to, width_cm, prices)
+        == saving_of(flower_at, item.flower, to, width_cm, prices)
+    } by {
+      list_gives_saving(flower_at, item, items, to, width_cm, prices)
+    }
+
+    prove every option in options {
+      if not is_safe(option, borders, offers) {
+        would_match(offers, flower_at, item.flower, option.to.color)
+      }
+    } by {
+      refusal_has_cause(flower_at, option, borders, offers)
+    }
+
+    spec before = offers
     if options.first_where(option => is_safe(option, borders, offers)) is some(offer) {
       offers.push(offer)
+      prove every done in items[..at] {
+        is_served(offers, flower_at, done.flower, width_cm, prices)
+      } by {
+        stays_served(before, offer, flower_at, done.flower, width_cm, prices)
+      }
     }
+
+    prove is_served(offers, flower_at, item.flower, width_cm, prices)
   }
 
   offers
@@ -69,10 +120,65 @@ spec fn family_of(color: Color) -> Family {
   }
 }
 
-spec fn is_bargain(offer: Substitute, prices: Prices) -> Bool {
-  family_of(offer.from.color) == family_of(offer.to.color)
-    and prices.of(offer.to) * offer.to.cover < prices.of(offer.from) * offer.from.cover
-    and offer.saving > 0
+spec fn is_bargain(from: Flower, to: Flower, saving: Int, prices: Prices) -> Bool {
+  family_of(from.color) == family_of(to.color)
+    and prices.of(to) * to.cover < prices.of(from) * from.cover
+    and saving > 0
+}
+
+// How much the shopping list's total falls if one flower's cells are all given to another.
+spec fn saving_of(
+  flower_at: [Flower?],
+  from: Flower,
+  to: Flower,
+  width_cm: WidthCm,
+  prices: Prices,
+) -> Int {
+  opaque
+
+  moved = flower_at.count(here => here == from)
+  kept = flower_at.count(here => here == to)
+  shopping.cost_of(from, moved, width_cm, prices)
+    + shopping.cost_of(to, kept, width_cm, prices)
+    - shopping.cost_of(to, moved + kept, width_cm, prices)
+}
+
+spec fn is_served(
+  offers: [Substitute],
+  flower_at: [Flower?],
+  from: Flower,
+  width_cm: WidthCm,
+  prices: Prices,
+) -> Bool {
+  (any offer in offers { offer.from == from }) or every to: Flower {
+    if is_bargain(from, to, saving_of(flower_at, from, to, width_cm, prices), prices) {
+      would_match(offers, flower_at, from, to.color)
+    }
+  }
+}
+
+// A different flower that touches this one has the color, or has been offered it.
+spec fn would_match(
+  offers: [Substitute],
+  flower_at: [Flower?],
+  mine: Flower,
+  color: Color,
+) -> Bool {
+  any theirs: Flower {
+    meet(flower_at, mine, theirs)
+      and (theirs.color == color
+        or any offer in offers { offer.from == theirs and offer.to.color == color })
+  }
+}
+
+spec fn meet(flower_at: [Flower?], mine: Flower, theirs: Flower) -> Bool {
+  opaque
+
+  mine != theirs and any a in 0..flower_at.size {
+    any b in 0..flower_at.size {
+      grid.touch(a, b) and flower_at[a] == mine and flower_at[b] == theirs
+    }
+  }
 }
 
 spec fn stays_distinct(offers: [Substitute], mine: Flower, theirs: Flower) -> Bool {
@@ -92,15 +198,32 @@ fn cheaper_options(
   width_cm: WidthCm,
   prices: Prices,
 ) -> List<Substitute> {
-  claim every option in result { is_bargain(option, prices) }
+  claim every option in result {
+    option.from == item.flower
+      and option.saving == listed_saving(item, items, option.to, width_cm, prices)
+      and is_bargain(option.from, option.to, option.saving, prices)
+  }
+
+  claim every to: Flower {
+    if is_bargain(item.flower, to, listed_saving(item, items, to, width_cm, prices), prices) {
+      any option in result { option.to == to }
+    }
+  }
 
   from = item.flower
   var options = List<Substitute>()
-  for to in Flower.all {
+  for at, to in Flower.all {
+    invariant every done in Flower.all[..at] {
+      if is_bargain(from, done, listed_saving(item, items, done, width_cm, prices), prices) {
+        any option in options { option.to == done }
+      }
+    }
+
     // The new flower may be on the list already, and its weight and cost are only rounded once.
     listed = items.first_where(other => other.flower == to)
     combined = Item.of(to, item.cells + (listed?.cells else 0), width_cm, prices)
     saving = item.rupees + (listed?.rupees else 0) - combined.rupees
+    prove saving == listed_saving(item, items, to, width_cm, prices)
     if is_similar(from.color, to.color)
         and area_cost(to, prices) < area_cost(from, prices)
         and saving > 0 {
@@ -109,6 +232,21 @@ fn cheaper_options(
   }
 
   options.sorted_by(option => (option.to.color != from.color, -option.saving))
+}
+
+spec fn listed_saving(
+  item: Item,
+  items: [Item],
+  to: Flower,
+  width_cm: WidthCm,
+  prices: Prices,
+) -> Int {
+  opaque
+
+  listed = items.first_where(other => other.flower == to)
+  item.rupees
+    + (listed?.rupees else 0)
+    - shopping.cost_of(to, item.cells + (listed?.cells else 0), width_cm, prices)
 }
 
 fn is_safe(option: Substitute, borders: Set<(Flower, Flower)>, offers: [Substitute]) -> Bool {
@@ -128,6 +266,10 @@ fn borders_in(flower_at: [Flower?]) -> Set<(Flower, Flower)> {
   require flower_at.size == grid.cell_count
 
   claim every border in result { border.0 != border.1 }
+  claim every border in result {
+    meet(flower_at, border.0, border.1) and meet(flower_at, border.1, border.0)
+  }
+
   claim every a in 0..grid.cell_count { has_borders_of(result, flower_at, a) }
 
   var borders = Set<(Flower, Flower)>()

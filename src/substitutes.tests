@@ -70,3 +70,50 @@ test "however cheap a flower is, it only stands in for one that looks like it" {
   expect swaps_for(stripes([from, none, none, none]), prices)
     == if is_alike { [(from, to)] } else { [] }
 }
+
+// A plain reading of NOTES.md, for a row of stripes. It prices each swap by making it.
+fn plain_swaps(pattern: [Flower?], prices: Prices) -> List<(Flower, Flower)> {
+  items = shopping.list(stripes(pattern), 200, prices)
+  var swaps = List<(Flower, Flower)>()
+  for item in items.sorted_by(item => -item.rupees) {
+    from = item.flower
+    var taken = List<Color>()
+    for i in 1..pattern.size {
+      for (mine, theirs) in [(pattern[i - 1], pattern[i]), (pattern[i], pattern[i - 1])] {
+        if mine == from and theirs is some(neighbor) and neighbor != from {
+          taken.push(neighbor.color)
+          taken.extend(swaps.filter(swap => swap.0 == neighbor).map(swap => swap.1.color))
+        }
+      }
+    }
+
+    var choices = List<(Flower, Int)>()
+    for to in lookalikes.first_where(group => group.has(from)) else panic("it's in a group") {
+      swapped = stripes(pattern.map(flower => if flower == from { to } else { flower }))
+      total = shopping.total_rupees(shopping.list(swapped, 200, prices))
+      if prices.of(to) * to.cover < prices.of(from) * from.cover
+          and total < shopping.total_rupees(items)
+          and not taken.has(to.color) {
+        choices.push((to, total))
+      }
+    }
+
+    best = choices.min_by(((to, total)) => (to.color != from.color, total)) else continue
+    swaps.push((from, best.0))
+  }
+
+  swaps
+}
+
+test "the best substitute is chosen, and the dearest flower chooses first" (
+  pattern: [Flower?; 5],
+  prices: Prices,
+) {
+  expect swaps_for(stripes(pattern), prices) == plain_swaps(pattern, prices)
+}
+
+test "neighbors of one family get the best that's left" {
+  // Each is a red or a pink, so every choice is contested.
+  pattern: List<Flower?> = [each(lookalikes[1]), each(lookalikes[1]), each(lookalikes[1])]
+  expect swaps_for(stripes(pattern)) == plain_swaps(pattern, Prices {})
+}
