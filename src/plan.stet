@@ -31,15 +31,15 @@ spec fn is_laid_safely(plan: Plan, cell: Cell, scale: Scale) -> Bool {
   :laid(round, child) = (plan.job_at.get(cell) else :bare) else return true
   round < plan.rounds.size
     and child < plan.rounds[round].size
-    and scale.can_reach(plan.rounds[round][child], grid.point_of(cell))
+    and reach.reaches(scale, plan.rounds[round][child], grid.point_of(cell))
     and every later in round..plan.rounds.size {
-      every spot in plan.rounds[later] { not scale.kneels_on(spot, grid.point_of(cell)) }
+      every spot in plan.rounds[later] { not reach.covers(scale, spot, grid.point_of(cell)) }
     }
 }
 
 spec fn are_apart(spots: [Point], scale: Scale) -> Bool {
   every i in 0..spots.size {
-    every j in 0..i { not scale.spots_overlap(spots[i], spots[j]) }
+    every j in 0..i { not reach.overlap(scale, spots[i], spots[j]) }
   }
 }
 

@@ -27,18 +27,49 @@ pub fn Scale.stretch_for(self, length_cm: Int) -> Int {
 pub fn Scale.cells_in(self, length_cm: Int) -> Int { (length_cm * grid.side).ceil_div(@width_cm) }
 
 pub fn Scale.can_reach(self, spot: Point, point: Point) -> Bool {
+  claim result == reaches(self, spot, point)
+
   stretch(spot, point) * @width_cm * @width_cm <= (2 * grid.side * @reach_cm).pow(2)
 }
 
 // Returns whether a child on this spot would cover any part of the cell at `point`.
 pub fn Scale.kneels_on(self, spot: Point, point: Point) -> Bool {
+  claim result == covers(self, spot, point)
+
   across = max(2 * (spot.x - point.x).abs() - 1, 0)
   down = max(2 * (spot.y - point.y).abs() - 1, 0)
   (across * across + down * down) * @width_cm * @width_cm < (2 * grid.side * spot_radius_cm).pow(2)
 }
 
 pub fn Scale.spots_overlap(self, one: Point, other: Point) -> Bool {
+  claim result == overlap(self, one, other)
+
   one.squared_distance(other) * @width_cm * @width_cm < (2 * spot_radius_cm * grid.side).pow(2)
+}
+
+// The rules are stated in these terms, which share nothing with the code. Their lengths are real
+// ones, in 10,000ths of a centimeter.
+pub spec fn reaches(scale: Scale, spot: Point, point: Point) -> Bool {
+  opaque
+
+  (x, y) = ((point.x - spot.x).abs(), (point.y - spot.y).abs())
+  squared_length(100 * x + 50, 100 * y + 50, scale.width_cm)
+    <= (scale.reach_cm * 10_000) * (scale.reach_cm * 10_000)
+}
+
+pub spec fn covers(scale: Scale, spot: Point, point: Point) -> Bool {
+  opaque
+
+  (x, y) = ((point.x - spot.x).abs(), (point.y - spot.y).abs())
+  squared_length(max(100 * x - 50, 0), max(100 * y - 50, 0), scale.width_cm)
+    < (20 * 10_000) * (20 * 10_000)
+}
+
+pub spec fn overlap(scale: Scale, one: Point, other: Point) -> Bool {
+  opaque
+
+  squared_length(100 * (one.x - other.x), 100 * (one.y - other.y), scale.width_cm)
+    < (40 * 10_000) * (40 * 10_000)
 }
 
 // Returns the square of the real distance from the middle of a spot to a place in a cell, in
@@ -53,7 +84,7 @@ spec fn squared_gap(scale: Scale, spot: Point, point: Point, right: Int, down: I
 
 spec fn squared_length(x: Int, y: Int, unit: Int) -> Int { (x * x + y * y) * unit * unit }
 
-// These two tie the tests above to real lengths, for every place in the cell.
+// These two show that the worst part of a cell stands for every place in it.
 pub proof fn all_of_a_cell_is_reached(
   scale: Scale,
   spot: Point,
@@ -62,14 +93,14 @@ pub proof fn all_of_a_cell_is_reached(
   down: Int,
 ) {
   require 0 <= right <= 100 and 0 <= down <= 100
-  claim if scale.can_reach(spot, point) {
+  claim if reaches(scale, spot, point) {
     squared_gap(scale, spot, point, right, down)
       <= (scale.reach_cm * 10_000) * (scale.reach_cm * 10_000)
   }
 
   (x, y) = (point.x - spot.x, point.y - spot.y)
-  (far_x, far_y) = (2 * x.abs() + 1, 2 * y.abs() + 1)
-  length_grows(100 * x + right - 50, 100 * y + down - 50, 50 * far_x, 50 * far_y, scale.width_cm)
+  (far_x, far_y) = (100 * x.abs() + 50, 100 * y.abs() + 50)
+  length_grows(100 * x + right - 50, 100 * y + down - 50, far_x, far_y, scale.width_cm)
 }
 
 pub proof fn none_of_a_cell_is_knelt_on(
@@ -80,13 +111,13 @@ pub proof fn none_of_a_cell_is_knelt_on(
   down: Int,
 ) {
   require 0 <= right <= 100 and 0 <= down <= 100
-  claim if not scale.kneels_on(spot, point) {
+  claim if not covers(scale, spot, point) {
     squared_gap(scale, spot, point, right, down) >= (20 * 10_000) * (20 * 10_000)
   }
 
   (x, y) = (point.x - spot.x, point.y - spot.y)
-  (near_x, near_y) = (max(2 * x.abs() - 1, 0), max(2 * y.abs() - 1, 0))
-  length_grows(50 * near_x, 50 * near_y, 100 * x + right - 50, 100 * y + down - 50, scale.width_cm)
+  (near_x, near_y) = (max(100 * x.abs() - 50, 0), max(100 * y.abs() - 50, 0))
+  length_grows(near_x, near_y, 100 * x + right - 50, 100 * y + down - 50, scale.width_cm)
 }
 
 proof fn length_grows(x: Int, y: Int, larger_x: Int, larger_y: Int, unit: Int) {
