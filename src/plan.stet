@@ -1,5 +1,5 @@
 // A laying order, and the rules that it has to keep. Nothing here knows how one is found.
-import ./flowers { Flower }
+import ./carpet { Carpet }
 import ./grid { Cell, Point }
 import ./reach { Scale }
 
@@ -9,32 +9,51 @@ pub type TeamSize = Int where 1 <= it <= 40
 pub type Job = bare | unreachable | laid(round: Size, child: Size)
 
 // Each round has a spot for each child who works in it, and `job_at` has an item for each cell.
-pub data Plan { rounds: List<List<Point>>, job_at: List<Job> }
+// `begun_in` has the round from which everyone keeps off each region, or none if it stays bare.
+pub data Plan { rounds: List<List<Point>>, job_at: List<Job>, begun_in: List<Size?> }
 
 pub fn Plan.job_under(self, point: Point) -> Job {
   if point.cell() is some(cell) { @job_at[cell] } else { :bare }
 }
 
-pub spec fn is_safe(plan: Plan, flower_at: [Flower?], scale: Scale, team: Int) -> Bool {
+pub spec fn is_safe(plan: Plan, carpet: Carpet, scale: Scale, team: Int) -> Bool {
   plan.job_at.size == grid.cell_count
-    and flower_at.size == grid.cell_count
+    and carpet.flower_at.size == grid.cell_count
     // Each filled cell is laid or marked, and no other cell is.
     and (every cell in 0..grid.cell_count {
-      (plan.job_at[cell] is :bare) == (flower_at[cell] is none)
+      (plan.job_at[cell] is :bare) == (carpet.flower_at[cell] is none)
     })
-    and (every cell in 0..grid.cell_count { is_laid_safely(plan, cell, scale) })
+    and (every cell in 0..grid.cell_count { is_laid_safely(plan, carpet, cell, scale) })
     and (every spots in plan.rounds { spots.size <= team and are_apart(spots, scale) })
+    and (every round, spots in plan.rounds {
+      every spot in spots { is_clear(plan, carpet, scale, round, spot) }
+    })
 }
 
-// The cell is in its child's reach, and nobody kneels on it in that round or a later one.
-spec fn is_laid_safely(plan: Plan, cell: Cell, scale: Scale) -> Bool {
-  :laid(round, child) = (plan.job_at.get(cell) else :bare) else return true
-  round < plan.rounds.size
+// The round in which this cell's region is begun.
+spec fn start_of(plan: Plan, carpet: Carpet, cell: Int) -> Size? {
+  some(some(region)) = carpet.region_at.get(cell) else return none
+  plan.begun_in.get(region) else none
+}
+
+// A cell is laid exactly if its region is begun. It isn't laid before that, and is in its child's
+// reach.
+spec fn is_laid_safely(plan: Plan, carpet: Carpet, cell: Cell, scale: Scale) -> Bool {
+  :laid(round, child) =
+    (plan.job_at.get(cell) else :bare) else return start_of(plan, carpet, cell) is none
+  start_of(plan, carpet, cell) is some(start)
+    and start <= round < plan.rounds.size
     and child < plan.rounds[round].size
     and reach.reaches(scale, plan.rounds[round][child], grid.point_of(cell))
-    and every later in round..plan.rounds.size {
-      every spot in plan.rounds[later] { not reach.covers(scale, spot, grid.point_of(cell)) }
+}
+
+// A child at this point would cover no part of a region that's begun by this round.
+spec fn is_clear(plan: Plan, carpet: Carpet, scale: Scale, round: Int, point: Point) -> Bool {
+  every cell in 0..grid.cell_count {
+    if start_of(plan, carpet, cell) is some(start) and start <= round {
+      not reach.covers(scale, point, grid.point_of(cell))
     }
+  }
 }
 
 spec fn are_apart(spots: [Point], scale: Scale) -> Bool {
@@ -43,30 +62,75 @@ spec fn are_apart(spots: [Point], scale: Scale) -> Bool {
   }
 }
 
-pub fn Plan.passes_check(self, flower_at: [Flower?], scale: Scale, team: TeamSize) -> Bool {
-  claim result == is_safe(self, flower_at, scale, team)
-
-  if @job_at.size != grid.cell_count or flower_at.size != grid.cell_count { return false }
-  for cell in 0..grid.cell_count {
-    if (@job_at[cell] is :bare) != (flower_at[cell] is none) { return false }
-    if not @cell_passes(cell, scale) { return false }
+// The two harms that those rules are there to prevent.
+pub proof fn nobody_kneels_on_petals(
+  plan: Plan,
+  carpet: Carpet,
+  scale: Scale,
+  team: Int,
+  cell: Cell,
+) {
+  require is_safe(plan, carpet, scale, team)
+  claim if plan.job_at[cell] is :laid(round, _) {
+    every later in round..plan.rounds.size {
+      every spot in plan.rounds[later] { not reach.covers(scale, spot, grid.point_of(cell)) }
+    }
   }
-
-  @rounds.all(spots => spots.size <= team and not has_overlap(spots, scale))
 }
 
-fn Plan.cell_passes(self, cell: Cell, scale: Scale) -> Bool {
-  require @job_at.size == grid.cell_count
-  claim result == is_laid_safely(self, cell, scale)
+pub proof fn no_region_is_half_laid(
+  plan: Plan,
+  carpet: Carpet,
+  scale: Scale,
+  team: Int,
+  one: Cell,
+  other: Cell,
+) {
+  require is_safe(plan, carpet, scale, team)
+  require carpet.region_at.get(one) == carpet.region_at.get(other)
+  claim (plan.job_at[one] is :laid(_, _)) == (plan.job_at[other] is :laid(_, _))
+}
 
-  :laid(round, child) = @job_at[cell] else return true
-  if round >= @rounds.size or child >= @rounds[round].size { return false }
-  point = grid.point_of(cell)
-  for later in round..@rounds.size {
-    if @rounds[later].any(spot => scale.kneels_on(spot, point)) { return false }
+pub fn Plan.passes_check(self, carpet: Carpet, scale: Scale, team: TeamSize) -> Bool {
+  claim result == is_safe(self, carpet, scale, team)
+
+  if @job_at.size != grid.cell_count or carpet.flower_at.size != grid.cell_count { return false }
+  starts = List.filled_by(grid.cell_count, cell => @start_at(carpet, cell))
+  for cell in 0..grid.cell_count {
+    if (@job_at[cell] is :bare) != (carpet.flower_at[cell] is none) { return false }
+    if not @cell_passes(carpet, cell, scale) { return false }
   }
 
-  scale.can_reach(@rounds[round][child], point)
+  for round, spots in @rounds {
+    if spots.size > team or has_overlap(spots, scale) { return false }
+    if spots.any(spot => is_blocked(spot, starts, round, scale)) { return false }
+  }
+
+  true
+}
+
+fn Plan.start_at(self, carpet: Carpet, cell: Cell) -> Size? {
+  claim result == start_of(self, carpet, cell)
+
+  region = try (carpet.region_at.get(cell) else none)
+  @begun_in.get(region) else none
+}
+
+fn Plan.cell_passes(self, carpet: Carpet, cell: Cell, scale: Scale) -> Bool {
+  require @job_at.size == grid.cell_count
+  claim result == is_laid_safely(self, carpet, cell, scale)
+
+  :laid(round, child) = @job_at[cell] else return @start_at(carpet, cell) is none
+  start = @start_at(carpet, cell) else return false
+  start <= round < @rounds.size
+    and child < @rounds[round].size
+    and scale.can_reach(@rounds[round][child], grid.point_of(cell))
+}
+
+fn is_blocked(point: Point, starts: [Size?], round: Size, scale: Scale) -> Bool {
+  require starts.size == grid.cell_count
+
+  scale.kneels_on_any(point, cell => starts[cell] is some(start) and start <= round)
 }
 
 fn has_overlap(spots: [Point], scale: Scale) -> Bool {

@@ -1,14 +1,32 @@
+import ./flowers { Flower }
+
 const scale = Scale { width_cm: 200, reach_cm: 75 }
 
 fn at(x: Int) -> Point { Point { x, y: 0 } }
 
-// Checks a plan for a carpet in which only cells 0 and 30, on the top row, are filled.
-fn passes(rounds: [List<Point>], first: Job, second: Job, team: TeamSize = 2) -> Bool {
-  var job_at: List<Job> = List.filled(grid.cell_count, :bare)
+// Only cells 0 and 30, on the top row, are filled. They're in these two regions.
+fn two_cells(regions: (Size, Size)) -> Carpet {
+  var region_at: List<Size?> = List.filled(grid.cell_count, none)
   var flower_at: List<Flower?> = List.filled(grid.cell_count, none)
-  (job_at[0], job_at[30]) = (first, second)
+  (region_at[0], region_at[30]) = regions
   (flower_at[0], flower_at[30]) = (:fern, :lotus)
-  Plan { rounds: copy rounds, job_at }.passes_check(flower_at, scale, team)
+  Carpet { regions: [], region_at, flower_at }
+}
+
+// Each cell is a region, which is begun when it's laid.
+fn plan_of(rounds: [List<Point>], first: Job, second: Job) -> Plan {
+  var job_at: List<Job> = List.filled(grid.cell_count, :bare)
+  (job_at[0], job_at[30]) = (first, second)
+  var begun_in = List<Size?>()
+  for job in [first, second] {
+    begun_in.push(if job is :laid(round, _) { round } else { none })
+  }
+
+  Plan { rounds: copy rounds, job_at, begun_in }
+}
+
+fn passes(rounds: [List<Point>], first: Job, second: Job, team: TeamSize = 2) -> Bool {
+  plan_of(rounds, first, second).passes_check(two_cells((0, 1)), scale, team)
 }
 
 test "a child may kneel on a cell before it's laid, but not then or later" {
@@ -31,4 +49,13 @@ test "a filled cell is laid or marked" {
 test "a round has room for its children, and no more than the team has" {
   expect not passes([[at(-20), at(-25)]], :laid(0, 0), :unreachable)
   expect not passes([[at(-20), at(60)]], :laid(0, 0), :laid(0, 1), team: 1)
+}
+
+test "a region isn't laid in part, or knelt on once it's begun" {
+  one_region = two_cells((0, 0))
+  expect plan_of([[at(-20)], [at(60)]], :laid(0, 0), :laid(1, 0)).passes_check(one_region, scale, 2)
+  expect not plan_of([[at(30)], [at(60)]], :laid(0, 0), :laid(1, 0))
+    .passes_check(one_region, scale, 2)
+  expect not plan_of([[at(-20)]], :laid(0, 0), :unreachable).passes_check(one_region, scale, 2)
+  expect not plan_of([[at(60)]], :unreachable, :laid(0, 0)).passes_check(one_region, scale, 2)
 }

@@ -8,21 +8,27 @@ import ./stages
 
 pub fn plan_for(carpet: Carpet, scale: Scale, team: TeamSize) -> Plan {
   // The search isn't proved, so this holds because each of its answers is checked.
-  claim plan.is_safe(result, carpet.flower_at, scale, team)
+  claim plan.is_safe(result, carpet, scale, team)
 
   found = search(carpet, scale, team)
-  if not found.passes_check(carpet.flower_at, scale, team) { panic("the laying order isn't safe") }
+  if not found.passes_check(carpet, scale, team) { panic("the laying order isn't safe") }
   found
 }
 
 fn search(carpet: Carpet, scale: Scale, team: TeamSize) -> Plan {
   order = stages.order(carpet, scale)
-  var found = Plan { rounds: [], job_at: List.filled(grid.cell_count, Job.bare) }
+  var found = Plan {
+    rounds: [],
+    job_at: List.filled(grid.cell_count, Job.bare),
+    begun_in: List.filled(carpet.regions.size, none),
+  }
+
   for index in order.unreachable {
     for cell in carpet.regions[index].cells { found.job_at[cell] = :unreachable }
   }
 
   for stage in order.stages {
+    for index in stage.regions { found.begun_in[index] = found.rounds.size }
     points =
       stage.regions.flat_map(index => carpet.regions[index].cells.map(cell => grid.point_of(cell)))
     for round in rounds.share(points, stage.spots, scale, team) { add_round(edit found, round) }

@@ -2,7 +2,7 @@
 //
 // A spot is a circle around the middle of a point. Each test is made on the part of a cell that's
 // worst for the child, and in whole numbers, so rounding can't tip it.
-import ./grid { Point, WidthCm }
+import ./grid { Cell, Point, WidthCm }
 
 // Measured from the middle of the spot.
 pub type ReachCm = Int where 30 <= it <= 200
@@ -39,6 +39,39 @@ pub fn Scale.kneels_on(self, spot: Point, point: Point) -> Bool {
   across = max(2 * (spot.x - point.x).abs() - 1, 0)
   down = max(2 * (spot.y - point.y).abs() - 1, 0)
   (across * across + down * down) * @width_cm * @width_cm < (2 * grid.side * spot_radius_cm).pow(2)
+}
+
+// Returns whether a child on this spot would cover any of the chosen cells.
+pub fn Scale.kneels_on_any(self, spot: Point, is_chosen: fn(Cell) -> Bool) -> Bool {
+  claim result == any cell in 0..grid.cell_count {
+    is_chosen(cell) and covers(self, spot, grid.point_of(cell))
+  }
+
+  near = @cells_in(spot_radius_cm)
+  prove every cell in 0..grid.cell_count {
+    if covers(self, spot, grid.point_of(cell)) {
+      (cell % grid.side - spot.x).abs() <= near and (cell / grid.side - spot.y).abs() <= near
+    }
+  } by {
+    covers_only_near(self, spot, grid.point_of(cell), near)
+  }
+
+  for y in max(spot.y - near, 0)..min(spot.y + near + 1, grid.side) {
+    invariant every cell in 0..min(y * grid.side, grid.cell_count) {
+      not (is_chosen(cell) and covers(self, spot, grid.point_of(cell)))
+    }
+
+    for x in max(spot.x - near, 0)..min(spot.x + near + 1, grid.side) {
+      invariant every cell in 0..y * grid.side + min(x, grid.side) {
+        not (is_chosen(cell) and covers(self, spot, grid.point_of(cell)))
+      }
+
+      prove grid.point_of(y * grid.side + x) == Point { x, y }
+      if is_chosen(y * grid.side + x) and @kneels_on(spot, Point { x, y }) { return true }
+    }
+  }
+
+  false
 }
 
 pub fn Scale.spots_overlap(self, one: Point, other: Point) -> Bool {
@@ -118,6 +151,21 @@ pub proof fn none_of_a_cell_is_knelt_on(
   (x, y) = (point.x - spot.x, point.y - spot.y)
   (near_x, near_y) = (max(100 * x.abs() - 50, 0), max(100 * y.abs() - 50, 0))
   length_grows(near_x, near_y, 100 * x + right - 50, 100 * y + down - 50, scale.width_cm)
+}
+
+proof fn covers_only_near(scale: Scale, spot: Point, point: Point, near: Int) {
+  require near * scale.width_cm >= 20 * 100
+  require covers(scale, spot, point)
+  claim (point.x - spot.x).abs() <= near and (point.y - spot.y).abs() <= near
+
+  (x, y) = ((point.x - spot.x).abs(), (point.y - spot.y).abs())
+  if x > near {
+    length_grows(100 * near, 0, 100 * x - 50, max(100 * y - 50, 0), scale.width_cm)
+  }
+
+  if y > near {
+    length_grows(0, 100 * near, max(100 * x - 50, 0), 100 * y - 50, scale.width_cm)
+  }
 }
 
 proof fn length_grows(x: Int, y: Int, larger_x: Int, larger_y: Int, unit: Int) {
