@@ -35,7 +35,7 @@
   children, some of whom may sit a round out.
 - A spot's place is shown to the nearest tenth of a degree, clockwise from the top, and centimeter.
   That's always less than 1 cm from the spot that was checked.
-- A child may kneel on a region that isn't begun, has no flower or is unreachable.
+- A child may kneel on, or walk over, a region that isn't begun, has no flower or is unreachable.
 - An unreachable region stays on the shopping list. When regions block each other, a rule of thumb
   picks which to mark, so it may not be the fewest.
 - A failed save is shown and tried again each second. If it still fails at the end, the design is

@@ -5,6 +5,8 @@ import ./reach { Scale }
 // The square around the carpet, with enough floor outside it to walk all the way around.
 type Room { margin: Int }
 
+fn Room.around(scale: Scale) -> Room { Room { margin: scale.cells_in(reach.spot_radius_cm) + 1 } }
+
 fn Room.side(self) -> Int { grid.side + 2 * @margin }
 
 fn Room.index(self, x: Int, y: Int) -> Int { (y + @margin) * @side() + x + @margin }
@@ -12,7 +14,7 @@ fn Room.index(self, x: Int, y: Int) -> Int { (y + @margin) * @side() + x + @marg
 // Returns the spots that are on bare floor, are right up against petals, and have a way out that's
 // as wide as a spot. Any other spot with a way out is farther from every petal than one of these.
 pub fn edge_spots(is_covered: [Bool], scale: Scale) -> List<Point> {
-  room = Room { margin: scale.cells_in(reach.spot_radius_cm) + 1 }
+  room = Room.around(scale)
   is_blocked = blocked_spots(is_covered, scale, room)
   (first, last) = (-room.margin, grid.side - 1 + room.margin)
   var is_seen = List.filled(is_blocked.size, false), edge = List<Point>()
@@ -40,6 +42,51 @@ pub fn edge_spots(is_covered: [Bool], scale: Scale) -> List<Point> {
 
   edge
 }
+
+// The shortest ways out of the room. `steps` has each spot's distance from the room's edge, or none
+// if it's on petals or walled in.
+pub type Exits { room: Room, steps: List<Size?> }
+
+pub fn Exits.of(is_covered: [Bool], scale: Scale) -> Exits {
+  room = Room.around(scale)
+  is_blocked = blocked_spots(is_covered, scale, room)
+  side = room.side()
+  var steps: List<Size?> = List.filled(side * side, none), frontier = List<Int>()
+  for at in 0..side {
+    for index in [at, at * side, at * side + side - 1, (side - 1) * side + at] {
+      if replace(edit steps[index], 0) is none { frontier.push(index) }
+    }
+  }
+
+  // A step off one side of the room lands on the opposite edge, which is done already.
+  var count = 0
+  while not frontier.is_empty() {
+    count += 1
+    for from in replace(edit frontier, []) {
+      for index in [from - 1, from + 1, from - side, from + side] {
+        if 0 <= index < steps.size and steps[index] is none and not is_blocked[index] {
+          steps[index] = count
+          frontier.push(index)
+        }
+      }
+    }
+  }
+
+  Exits { room, steps }
+}
+
+// Returns the points from this spot to the room's edge.
+pub fn Exits.way_from(self, spot: Point) -> List<Point> {
+  var way: List<Point> = [spot], here = spot
+  for left in reverse 0..(@steps_at(here) else panic("a spot has a way out")) {
+    here = here.beside().first_where(next => @steps_at(next) == left) else panic("a step leads on")
+    way.push(here)
+  }
+
+  way
+}
+
+fn Exits.steps_at(self, spot: Point) -> Size? { @steps[@room.index(spot.x, spot.y)] }
 
 // Each run of covered cells blocks a run of spots in each row near it. Only the ends of those are
 // recorded, and a running total then fills them in.

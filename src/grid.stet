@@ -55,6 +55,16 @@ pub fn neighbors(cell: Cell) -> List<Cell> {
   found
 }
 
+// Returns the four points that share a side with this one.
+pub fn Point.beside(self) -> [Point; 4] {
+  [
+    Point { x: @x - 1, y: @y },
+    Point { x: @x + 1, y: @y },
+    Point { x: @x, y: @y - 1 },
+    Point { x: @x, y: @y + 1 },
+  ]
+}
+
 pub fn Point.squared_distance(self, other: Point) -> Int {
   (@x - other.x) * (@x - other.x) + (@y - other.y) * (@y - other.y)
 }

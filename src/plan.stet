@@ -8,9 +8,12 @@ pub type TeamSize = Int where 1 <= it <= 40
 // What happens to one cell. A cell that's unreachable stays bare.
 pub type Job = bare | unreachable | laid(round: Size, child: Size)
 
-// Each round has a spot for each child who works in it, and `job_at` has an item for each cell.
+// Where one child kneels in one round. `way_out` leads from there off the carpet, a cell at a time.
+pub data Post { spot: Point, way_out: List<Point> }
+
+// Each round has a post for each child who works in it, and `job_at` has an item for each cell.
 // `begun_in` has the round from which everyone keeps off each region, or none if it stays bare.
-pub data Plan { rounds: List<List<Point>>, job_at: List<Job>, begun_in: List<Size?> }
+pub data Plan { rounds: List<List<Post>>, job_at: List<Job>, begun_in: List<Size?> }
 
 pub fn Plan.job_under(self, point: Point) -> Job {
   if point.cell() is some(cell) { @job_at[cell] } else { :bare }
@@ -24,9 +27,12 @@ pub spec fn is_safe(plan: Plan, carpet: Carpet, scale: Scale, team: Int) -> Bool
       (plan.job_at[cell] is :bare) == (carpet.flower_at[cell] is none)
     })
     and (every cell in 0..grid.cell_count { is_laid_safely(plan, carpet, cell, scale) })
-    and (every spots in plan.rounds { spots.size <= team and are_apart(spots, scale) })
-    and (every round, spots in plan.rounds {
-      every spot in spots { is_clear(plan, carpet, scale, round, spot) }
+    and (every posts in plan.rounds { posts.size <= team and are_apart(posts, scale) })
+    and (every round, posts in plan.rounds {
+      every post in posts {
+        leads_out(post, scale)
+          and every point in post.way_out { is_clear(plan, carpet, scale, round, point) }
+      }
     })
 }
 
@@ -44,7 +50,7 @@ spec fn is_laid_safely(plan: Plan, carpet: Carpet, cell: Cell, scale: Scale) -> 
   start_of(plan, carpet, cell) is some(start)
     and start <= round < plan.rounds.size
     and child < plan.rounds[round].size
-    and reach.reaches(scale, plan.rounds[round][child], grid.point_of(cell))
+    and reach.reaches(scale, plan.rounds[round][child].spot, grid.point_of(cell))
 }
 
 // A child at this point would cover no part of a region that's begun by this round.
@@ -56,14 +62,26 @@ spec fn is_clear(plan: Plan, carpet: Carpet, scale: Scale, round: Int, point: Po
   }
 }
 
-spec fn are_apart(spots: [Point], scale: Scale) -> Bool {
-  every i in 0..spots.size {
-    every j in 0..i { not reach.overlap(scale, spots[i], spots[j]) }
+// Each step is straight up, down, left or right. So a child between two points is no nearer to any
+// cell than at one of them.
+spec fn leads_out(post: Post, scale: Scale) -> Bool {
+  way = post.way_out
+  way.size > 0
+    and way[0] == post.spot
+    and reach.is_beyond_carpet(scale, way[way.size - 1])
+    and every i in 1..way.size {
+      (way[i].x - way[i - 1].x).abs() + (way[i].y - way[i - 1].y).abs() == 1
+    }
+}
+
+spec fn are_apart(posts: [Post], scale: Scale) -> Bool {
+  every i in 0..posts.size {
+    every j in 0..i { not reach.overlap(scale, posts[i].spot, posts[j].spot) }
   }
 }
 
 // The two harms that those rules are there to prevent.
-pub proof fn nobody_kneels_on_petals(
+pub proof fn nobody_kneels_or_steps_on_petals(
   plan: Plan,
   carpet: Carpet,
   scale: Scale,
@@ -73,7 +91,10 @@ pub proof fn nobody_kneels_on_petals(
   require is_safe(plan, carpet, scale, team)
   claim if plan.job_at[cell] is :laid(round, _) {
     every later in round..plan.rounds.size {
-      every spot in plan.rounds[later] { not reach.covers(scale, spot, grid.point_of(cell)) }
+      every post in plan.rounds[later] {
+        not reach.covers(scale, post.spot, grid.point_of(cell))
+          and every point in post.way_out { not reach.covers(scale, point, grid.point_of(cell)) }
+      }
     }
   }
 }
@@ -101,9 +122,12 @@ pub fn Plan.passes_check(self, carpet: Carpet, scale: Scale, team: TeamSize) -> 
     if not @cell_passes(carpet, cell, scale) { return false }
   }
 
-  for round, spots in @rounds {
-    if spots.size > team or has_overlap(spots, scale) { return false }
-    if spots.any(spot => is_blocked(spot, starts, round, scale)) { return false }
+  for round, posts in @rounds {
+    if posts.size > team or has_overlap(posts, scale) { return false }
+    for post in posts {
+      if not post.has_whole_way(scale) { return false }
+      if post.way_out.any(point => is_blocked(point, starts, round, scale)) { return false }
+    }
   }
 
   true
@@ -124,7 +148,7 @@ fn Plan.cell_passes(self, carpet: Carpet, cell: Cell, scale: Scale) -> Bool {
   start = @start_at(carpet, cell) else return false
   start <= round < @rounds.size
     and child < @rounds[round].size
-    and scale.can_reach(@rounds[round][child], grid.point_of(cell))
+    and scale.can_reach(@rounds[round][child].spot, grid.point_of(cell))
 }
 
 fn is_blocked(point: Point, starts: [Size?], round: Size, scale: Scale) -> Bool {
@@ -133,12 +157,24 @@ fn is_blocked(point: Point, starts: [Size?], round: Size, scale: Scale) -> Bool 
   scale.kneels_on_any(point, cell => starts[cell] is some(start) and start <= round)
 }
 
-fn has_overlap(spots: [Point], scale: Scale) -> Bool {
-  claim result == not are_apart(spots, scale)
+fn Post.has_whole_way(self, scale: Scale) -> Bool {
+  claim result == leads_out(self, scale)
 
-  for i in 0..spots.size {
+  end = @way_out.last() else return false
+  for i in 1..@way_out.size {
+    (from, to) = (@way_out[i - 1], @way_out[i])
+    if (to.x - from.x).abs() + (to.y - from.y).abs() != 1 { return false }
+  }
+
+  @way_out[0] == @spot and scale.is_outside(end)
+}
+
+fn has_overlap(posts: [Post], scale: Scale) -> Bool {
+  claim result == not are_apart(posts, scale)
+
+  for i in 0..posts.size {
     for j in 0..i {
-      if scale.spots_overlap(spots[i], spots[j]) { return true }
+      if scale.spots_overlap(posts[i].spot, posts[j].spot) { return true }
     }
   }
 

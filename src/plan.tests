@@ -13,6 +13,13 @@ fn two_cells(regions: (Size, Size)) -> Carpet {
   Carpet { regions: [], region_at, flower_at }
 }
 
+fn leaving_upward(spot: Point) -> Post {
+  Post {
+    spot,
+    way_out: List.filled_by(spot.y + 12, steps => Point { x: spot.x, y: spot.y - steps }),
+  }
+}
+
 // Each cell is a region, which is begun when it's laid.
 fn plan_of(rounds: [List<Point>], first: Job, second: Job) -> Plan {
   var job_at: List<Job> = List.filled(grid.cell_count, :bare)
@@ -22,7 +29,7 @@ fn plan_of(rounds: [List<Point>], first: Job, second: Job) -> Plan {
     begun_in.push(if job is :laid(round, _) { round } else { none })
   }
 
-  Plan { rounds: copy rounds, job_at, begun_in }
+  Plan { rounds: rounds.map(spots => spots.map(leaving_upward)), job_at, begun_in }
 }
 
 fn passes(rounds: [List<Point>], first: Job, second: Job, team: TeamSize = 2) -> Bool {
@@ -58,4 +65,27 @@ test "a region isn't laid in part, or knelt on once it's begun" {
     .passes_check(one_region, scale, 2)
   expect not plan_of([[at(-20)]], :laid(0, 0), :unreachable).passes_check(one_region, scale, 2)
   expect not plan_of([[at(60)]], :unreachable, :laid(0, 0)).passes_check(one_region, scale, 2)
+}
+
+// Cell 30 is laid from a spot that's 30 cm below it, and its child leaves by this way.
+fn passes_with_way(way_out: [Point]) -> Bool {
+  var found = plan_of([[Point { x: 30, y: 15 }]], :unreachable, :laid(0, 0))
+  found.rounds[0][0].way_out = copy way_out
+  found.passes_check(two_cells((0, 1)), scale, 1)
+}
+
+test "a way out is unbroken, misses the petals, and goes from the spot right off the carpet" {
+  // The last of these is the first that's 20 cm past the edge.
+  leftward = List.filled_by(42, steps => Point { x: 30 - steps, y: 15 })
+  expect passes_with_way(leftward)
+  expect not passes_with_way(leftward[..41]) and not passes_with_way(leftward[1..])
+  expect not passes_with_way(leftward[..9] + leftward[10..]) and not passes_with_way([])
+  expect not passes_with_way(leaving_upward(leftward[0]).way_out)
+}
+
+test "a way out is as wide as a spot" {
+  sideways = each(10, 11)
+  along = List.filled_by(sideways, steps => Point { x: 30 + steps, y: 15 })
+  way_out = along + leaving_upward(Point { x: 30 + sideways, y: 15 }).way_out
+  expect passes_with_way(way_out) == (sideways == 11)
 }

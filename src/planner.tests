@@ -22,7 +22,7 @@ test "a team shares a ring evenly, in one round" {
 
 test "the whole team gets a place around a disc" {
   // Every spot is equally far from the center, which is the hardest cell of each slice.
-  expect plan_for(Carpet.of(filled([ring(0, 15)])), usual, 6).rounds.map(spots => spots.size) == [6]
+  expect plan_for(Carpet.of(filled([ring(0, 15)])), usual, 6).rounds.map(posts => posts.size) == [6]
 }
 
 test "one child lays a ring over several rounds" {
@@ -44,11 +44,32 @@ fn centimeters(one: Point, other: Point, scale: Scale) -> F64 {
   F64(one.squared_distance(other)).sqrt() * F64(scale.width_cm) / 100.0
 }
 
-// Acts the plan out with a tape measure, and looks at what the plan's own check leaves out.
+// Walks a child's way out, and measures from each step to the petals around it.
+fn walk_out(found: Plan, round: Size, post: Post, scale: Scale) {
+  near = 2000 / scale.width_cm
+  var here = post.spot
+  for next in post.way_out {
+    expect here.squared_distance(next) <= 1
+    here = next
+    for y in max(here.y - near, 0)..=min(here.y + near, 99) {
+      for x in max(here.x - near, 0)..=min(here.x + near, 99) {
+        if found.job_at[y * 100 + x] is :laid(when, _) and when <= round {
+          expect centimeters(here, Point { x, y }, scale) > 20.0
+        }
+      }
+    }
+  }
+
+  expect here.distance_from_center() * F64(scale.width_cm) / 100.0
+    >= F64(scale.width_cm) / 2.0 + 20.0
+}
+
+// Acts the plan out with a tape measure, without using the plan's own check.
 fn rehearse(design: Design, scale: Scale, team: TeamSize) {
   carpet = Carpet.of(design)
   found = plan_for(carpet, scale, team)
-  for round, _ in found.rounds {
+  for round, posts in found.rounds {
+    for post in posts { walk_out(found, round, post, scale) }
     sizes = patch_sizes(found, round)
     expect not sizes.is_empty() and not sizes.has(0)
   }
@@ -60,12 +81,12 @@ fn rehearse(design: Design, scale: Scale, team: TeamSize) {
     // Once a region is begun, nobody kneels on any of it.
     begun =
       jobs.filter_map(job => if job is :laid(round, _) { round } else { none }).min() else continue
-    spots = found.rounds[begun..].flat_map(each => each)
+    spots = found.rounds[begun..].flat_map(posts => posts.map(post => post.spot))
     for cell in region.cells {
       point = grid.point_of(cell)
       expect spots.all(spot => centimeters(spot, point, scale) > 20.0)
       expect found.job_at[cell] is :laid(round, child)
-        and centimeters(found.rounds[round][child], point, scale) < F64(scale.reach_cm)
+        and centimeters(found.rounds[round][child].spot, point, scale) < F64(scale.reach_cm)
     }
   }
 }
@@ -84,4 +105,15 @@ test "any filled design is safe" (drawn: [shapes.Shape; 4], scale: Scale, team: 
 
 test "a partly filled design is safe" (layers: [Layer; 4], scale: Scale, team: TeamSize) {
   rehearse(Design { layers: copy layers[..] }, scale, team)
+}
+
+test "a child inside a ring leaves by its gap" {
+  // The arc is too wide to lay from outside, and its gap is at the bottom.
+  horseshoe = shapes.Shape { kind: :arc, inner: 20, outer: 50, girth: 80 }
+  found = plan_for(Carpet.of(filled([horseshoe])), Scale { width_cm: 400, reach_cm: 100 }, 6)
+  expect not found.job_at.has(:unreachable)
+  inside =
+    found.rounds.flat_map(posts => posts.filter(post => post.spot.distance_from_center() < 20.0))
+  expect not inside.is_empty()
+  expect inside.all(post => post.way_out.last() is some(end) and end.y >= grid.side)
 }

@@ -80,6 +80,14 @@ pub fn Scale.spots_overlap(self, one: Point, other: Point) -> Bool {
   one.squared_distance(other) * @width_cm * @width_cm < (2 * spot_radius_cm * grid.side).pow(2)
 }
 
+// Returns whether a whole spot here is outside the square around the carpet.
+pub fn Scale.is_outside(self, spot: Point) -> Bool {
+  claim result == is_beyond_carpet(self, spot)
+
+  beyond = max(max(-spot.x, spot.x - (grid.side - 1)), max(-spot.y, spot.y - (grid.side - 1)))
+  (2 * beyond - 1) * @width_cm >= 2 * grid.side * spot_radius_cm
+}
+
 // The rules are stated in these terms, which share nothing with the code. Their lengths are real
 // ones, in 10,000ths of a centimeter.
 pub spec fn reaches(scale: Scale, spot: Point, point: Point) -> Bool {
@@ -103,6 +111,15 @@ pub spec fn overlap(scale: Scale, one: Point, other: Point) -> Bool {
 
   squared_length(100 * (one.x - other.x), 100 * (one.y - other.y), scale.width_cm)
     < (40 * 10_000) * (40 * 10_000)
+}
+
+// The spot's middle is at least 20 cm past one of the square's four edges.
+pub spec fn is_beyond_carpet(scale: Scale, spot: Point) -> Bool {
+  opaque
+
+  [-spot.x, spot.x - 99, -spot.y, spot.y - 99].any(
+    cells => (100 * cells - 50) * scale.width_cm >= 20 * 10_000
+  )
 }
 
 // Returns the square of the real distance from the middle of a spot to a place in a cell, in

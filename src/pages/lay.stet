@@ -50,7 +50,10 @@ fn team_keys(edit project: Project) {
 }
 
 // There are none if there's nothing to lay.
-fn LayPage.spots(self, project: Project) -> List<Point> { project.plan.rounds.get(@round) else [] }
+fn LayPage.spots(self, project: Project) -> List<Point> {
+  posts = project.plan.rounds.get(@round) else return []
+  posts.map(post => post.spot)
+}
 
 fn LayPage.is_selected(self, child: Size) -> Bool { @row == 0 or @row == child + 1 }
 

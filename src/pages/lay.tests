@@ -40,16 +40,16 @@ test "each child of each round is listed with the place of their own spot" {
   var screen = Screen(Design { ..sample.design(), width_cm, reach_cm })
   rounds = copy screen.app.project.plan.rounds
   expect rounds.size > 1
-  for round, spots in rounds {
+  for round, posts in rounds {
     text = screen.press(if round == 0 { "4" } else { right })
     expect text.contains("Round {round + 1} of {rounds.size}")
     expect text.contains("6 children, reaching {reach_cm} cm")
     rows = text.lines().filter(line => line.ends_with(" cm from the center"))
-    expect rows.size == spots.size
+    expect rows.size == posts.size
     for child, row in rows {
       [.., number, angle, distance, _, _, _, _] = row.words().list() else panic("a short row")
       expect number == "{child + 1}"
-      expect miss_cm("{angle} {distance}", spots[child], width_cm) < 1.0
+      expect miss_cm("{angle} {distance}", posts[child].spot, width_cm) < 1.0
     }
   }
 }
@@ -99,8 +99,8 @@ fn due_color(project: Project, point: Point, round: Size, chosen: Size?) -> Rgb?
     if when <= round { return parts.faded(shade) }
   }
 
-  child = try project.plan.rounds[round].find_where(spot => {
-    project.design.value.scale().kneels_on(spot, point)
+  child = try project.plan.rounds[round].find_where(post => {
+    project.design.value.scale().kneels_on(post.spot, point)
   })
 
   if chosen is none or chosen == child { spot_color } else { parts.faded(spot_color) }
@@ -150,25 +150,25 @@ test "in each round, each child is shown their own patch, spot and flowers, and 
   var (screen, margin) = exact_screen(walked_designs()[each(0, 1)])
   project = copy screen.app.project
   expect project.plan.rounds.size > 1
-  for round, spots in project.plan.rounds {
-    for row in 0..=spots.size {
+  for round, posts in project.plan.rounds {
+    for row in 0..=posts.size {
       chosen = Size.of(row - 1)
       frame = screen.frame()
       expect_picture(Picture.read(frame, margin), project, round, chosen)
       expect_basket(frame.text(), project, round, chosen)
-      screen.session.send_keys(if row < spots.size { down } else { right })
+      screen.session.send_keys(if row < posts.size { down } else { right })
     }
   }
 }
 
 test "each child's number is written on their own spot" {
   var (screen, margin) = exact_screen(walked_designs()[each(0, 1)])
-  for spots in copy screen.app.project.plan.rounds {
+  for posts in copy screen.app.project.plan.rounds {
     labels = Picture.read(screen.frame(), margin).labels
-    expect labels.size == spots.size
-    for child, spot in spots {
+    expect labels.size == posts.size
+    for child, post in posts {
       expect labels.any(((at, text)) => {
-        text == "{child + 1}" and at.x == spot.x and at.y <= spot.y <= at.y + 1
+        text == "{child + 1}" and at.x == post.spot.x and at.y <= post.spot.y <= at.y + 1
       })
     }
 
