@@ -86,6 +86,12 @@ pub fn Exits.way_from(self, spot: Point) -> List<Point> {
   way
 }
 
+// Returns how far the room extends past the square, and its rows. A spot is true if it has no way
+// out.
+pub fn Exits.shut_spots(self) -> (Int, List<List<Bool>>) {
+  (@room.margin, @steps.chunks(@room.side()).map(row => row.map(steps => steps is none)))
+}
+
 fn Exits.steps_at(self, spot: Point) -> Size? { @steps[@room.index(spot.x, spot.y)] }
 
 // Each run of covered cells blocks a run of spots in each row near it. Only the ends of those are

@@ -37,7 +37,7 @@ pub spec fn is_safe(plan: Plan, carpet: Carpet, scale: Scale, team: Int) -> Bool
 }
 
 // The round in which this cell's region is begun.
-spec fn start_of(plan: Plan, carpet: Carpet, cell: Int) -> Size? {
+pub spec fn start_of(plan: Plan, carpet: Carpet, cell: Int) -> Size? {
   some(some(region)) = carpet.region_at.get(cell) else return none
   plan.begun_in.get(region) else none
 }
@@ -64,7 +64,7 @@ spec fn is_clear(plan: Plan, carpet: Carpet, scale: Scale, round: Int, point: Po
 
 // Each step is straight up, down, left or right. So a child between two points is no nearer to any
 // cell than at one of them.
-spec fn leads_out(post: Post, scale: Scale) -> Bool {
+pub spec fn leads_out(post: Post, scale: Scale) -> Bool {
   way = post.way_out
   way.size > 0
     and way[0] == post.spot

@@ -1,5 +1,6 @@
 // Puts the stages and their rounds together as a plan.
 import ./carpet { Carpet }
+import ./deadlock { Deadlock }
 import ./floor { Exits }
 import ./grid
 import ./plan { Job, Plan, Post, TeamSize }
@@ -8,16 +9,37 @@ import ./rounds
 import ./stages
 
 pub fn plan_for(carpet: Carpet, scale: Scale, team: TeamSize) -> Plan {
-  // The search isn't proved, so this holds because each of its answers is checked.
+  // The search isn't proved, so these hold because each of its answers is checked.
   claim plan.is_safe(result, carpet, scale, team)
+  claim marks_only_if_stuck(result, carpet, scale)
 
-  found = search(carpet, scale, team)
+  order = stages.order(carpet, scale)
+  found = share_out(order, carpet, scale, team)
   if not found.passes_check(carpet, scale, team) { panic("the laying order isn't safe") }
+  if not order.deadlock.explains(found, carpet, scale) { panic("a region is marked for no reason") }
+  prove every other: Plan {
+    if found.job_at.has(:unreachable) and plan.is_safe(other, carpet, scale, 40) {
+      other.job_at.has(:unreachable)
+    }
+  } by {
+    deadlock.no_plan_lays_it_all(order.deadlock, found, other, carpet, scale, 40)
+  }
+
   found
 }
 
-fn search(carpet: Carpet, scale: Scale, team: TeamSize) -> Plan {
-  order = stages.order(carpet, scale)
+// Only regions in a deadlock are marked. None is if some safe plan lays everything, even one that
+// takes the largest team.
+pub spec fn marks_only_if_stuck(found: Plan, carpet: Carpet, scale: Scale) -> Bool {
+  (any group: Deadlock { deadlock.explains_marks(group, found, carpet, scale) })
+    and every other: Plan {
+      if found.job_at.has(:unreachable) and plan.is_safe(other, carpet, scale, 40) {
+        other.job_at.has(:unreachable)
+      }
+    }
+}
+
+fn share_out(order: stages.Order, carpet: Carpet, scale: Scale, team: TeamSize) -> Plan {
   var found = Plan {
     rounds: [],
     job_at: List.filled(grid.cell_count, Job.bare),

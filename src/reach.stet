@@ -185,6 +185,28 @@ proof fn covers_only_near(scale: Scale, spot: Point, point: Point, near: Int) {
   }
 }
 
+pub proof fn reaches_only_near(scale: Scale, spot: Point, point: Point, near: Int) {
+  require near * scale.width_cm >= scale.reach_cm * 100
+  require reaches(scale, spot, point)
+  claim (point.x - spot.x).abs() < near and (point.y - spot.y).abs() < near
+
+  (x, y) = ((point.x - spot.x).abs(), (point.y - spot.y).abs())
+  prove squared_length(100 * near, 50, scale.width_cm)
+      > (scale.reach_cm * 10_000) * (scale.reach_cm * 10_000) by {
+    length_grows(scale.reach_cm * 10_000, 0, 100 * near * scale.width_cm, 0, 1)
+  }
+
+  prove squared_length(50, 100 * near, scale.width_cm)
+    == squared_length(100 * near, 50, scale.width_cm)
+  if x >= near {
+    length_grows(100 * near, 50, 100 * x + 50, 100 * y + 50, scale.width_cm)
+  }
+
+  if y >= near {
+    length_grows(50, 100 * near, 100 * x + 50, 100 * y + 50, scale.width_cm)
+  }
+}
+
 proof fn length_grows(x: Int, y: Int, larger_x: Int, larger_y: Int, unit: Int) {
   require x.abs() <= larger_x.abs() and y.abs() <= larger_y.abs()
   claim squared_length(x, y, unit) <= squared_length(larger_x, larger_y, unit)

@@ -4,16 +4,17 @@
 // bare floor. Lifting one only ever makes more room, so no choice here can be a wrong one, and if
 // this gets stuck, no order would have laid everything.
 import ./carpet { Carpet }
-import ./floor
-import ./grid { Point }
+import ./deadlock { Deadlock }
+import ./floor { Exits }
+import ./grid { Cell, Point }
 import ./reach { Scale }
 
 // Regions that are laid together, by their positions in the carpet's list. `spots` stay bare and
 // keep their way out until all of those are finished, and each cell is in reach of one.
 pub data Stage { regions: List<Size>, spots: List<Point> }
 
-// `stages` goes from first to last. The unreachable regions stay bare.
-pub data Order { stages: List<Stage>, unreachable: List<Size> }
+// `stages` goes from first to last. The unreachable regions stay bare, and are all in `deadlock`.
+pub data Order { stages: List<Stage>, unreachable: List<Size>, deadlock: Deadlock = Deadlock {} }
 
 // A region that needs the whole reach can only be laid a sliver at a time, so it's left for an
 // earlier stage if that's possible.
@@ -29,11 +30,16 @@ pub fn order(carpet: Carpet, scale: Scale) -> Order {
   comfortable = scale.stretch_for(scale.reach_cm * comfortable_percent / 100)
   while is_covered.has(true) {
     spots = floor.edge_spots(is_covered, scale)
-    remaining = measure(carpet, is_covered, floor.least_stretches(spots, scale), limit)
+    stretches = floor.least_stretches(spots, scale)
+    remaining = measure(carpet, is_covered, stretches, limit)
     var lifted = within(remaining, comfortable)
     if lifted.is_empty() { lifted = within(remaining, limit) }
 
     if lifted.is_empty() {
+      if order.unreachable.is_empty() {
+        order.deadlock = deadlock_of(carpet, is_covered, stretches, scale)
+      }
+
       lifted = [worst_obstacle(remaining)]
       order.unreachable.extend(lifted)
     } else {
@@ -67,6 +73,16 @@ fn measure(carpet: Carpet, is_covered: [Bool], stretches: [Int], limit: Int) -> 
 
 fn within(remaining: [Remaining], stretch: Int) -> List<Size> {
   remaining.filter(each => each.farthest <= stretch).map(each => each.region)
+}
+
+// The regions that are left the first time that none can be lifted.
+fn deadlock_of(carpet: Carpet, is_covered: [Bool], stretches: [Int], scale: Scale) -> Deadlock {
+  hard_cells: List<Cell?> = carpet.regions.map(region => {
+    if is_covered[region.anchor] { region.cells.max_by(cell => stretches[cell]) } else { none }
+  })
+
+  (margin, shut) = Exits.of(is_covered, scale).shut_spots()
+  Deadlock { hard_cells, margin, shut }
 }
 
 // The region with the most cells in reach is large and next to the bare floor, so giving it up

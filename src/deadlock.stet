@@ -1,0 +1,151 @@
+// The reason why a plan has to mark something, in a form that can be checked. Nothing here knows
+// how one is found.
+part lemmas/deadlock
+
+import ./carpet { Carpet }
+import ./grid { Cell, Point }
+import ./plan { Plan }
+import ./reach { Scale }
+
+// A group of filled regions, none of which can be the last to be begun: with all of them on the
+// floor, each has a cell that's out of reach of every spot with a way out.
+//
+// `hard_cells` has that cell for each region in the group, and none for the other regions. `shut`
+// has the rows of the floor, from `margin` cells outside the square, and is true for each spot that
+// has no way out. The default is a group of no regions.
+pub data Deadlock { hard_cells: List<Cell?> = [], margin: Int = 0, shut: List<List<Bool>> = [] }
+
+// Each marked region is in a deadlock.
+pub spec fn explains_marks(deadlock: Deadlock, marked: Plan, carpet: Carpet, scale: Scale) -> Bool {
+  is_deadlock(deadlock, carpet, scale) and every cell, job in marked.job_at {
+    if job is :unreachable { is_in_group(deadlock, carpet, cell) }
+  }
+}
+
+spec fn is_deadlock(deadlock: Deadlock, carpet: Carpet, scale: Scale) -> Bool {
+  (every region, hard in deadlock.hard_cells {
+    if hard is some(cell) { is_hard(deadlock, carpet, scale, region, cell) }
+  })
+    and every y, row in deadlock.shut {
+      every x, is_shut in row {
+        if is_shut {
+          is_sealed(deadlock, carpet, scale, x - deadlock.margin, y - deadlock.margin)
+        }
+      }
+    }
+}
+
+// The cell is a filled one of this region, and only shut spots reach it.
+spec fn is_hard(deadlock: Deadlock, carpet: Carpet, scale: Scale, region: Int, cell: Cell) -> Bool {
+  opaque
+
+  carpet.region_at.get(cell) is some(some(own))
+    and own == region
+    and carpet.flower_at.get(cell) is some(some(_))
+    and every spot: Point {
+      if reach.reaches(scale, spot, grid.point_of(cell)) { shuts(deadlock, spot.x, spot.y) }
+    }
+}
+
+// A shut spot is on the group's petals, or has only shut spots beside it. None is off the carpet.
+spec fn is_sealed(deadlock: Deadlock, carpet: Carpet, scale: Scale, x: Int, y: Int) -> Bool {
+  opaque
+
+  every spot: Point {
+    if spot.x == x and spot.y == y {
+      not reach.is_beyond_carpet(scale, spot)
+        and ((shuts(deadlock, x - 1, y)
+            and shuts(deadlock, x + 1, y)
+            and shuts(deadlock, x, y - 1)
+            and shuts(deadlock, x, y + 1))
+          or any cell in 0..grid.cell_count {
+            is_in_group(deadlock, carpet, cell) and reach.covers(scale, spot, grid.point_of(cell))
+          })
+    }
+  }
+}
+
+spec fn is_in_group(deadlock: Deadlock, carpet: Carpet, cell: Int) -> Bool {
+  carpet.region_at.get(cell) is some(some(region))
+    and deadlock.hard_cells.get(region) is some(some(_))
+}
+
+spec fn shuts(deadlock: Deadlock, x: Int, y: Int) -> Bool {
+  deadlock.shut.get(y + deadlock.margin) is some(row) and row.get(x + deadlock.margin) == true
+}
+
+pub fn Deadlock.explains(self, marked: Plan, carpet: Carpet, scale: Scale) -> Bool {
+  claim if result { explains_marks(self, marked, carpet, scale) }
+
+  for cell, job in marked.job_at {
+    if job is :unreachable and not @includes(carpet, cell) { return false }
+  }
+
+  for region, hard in @hard_cells {
+    if hard is some(cell) and not @has_hard_cell(carpet, scale, region, cell) { return false }
+  }
+
+  for y, row in @shut {
+    for x, is_shut in row {
+      if is_shut and not @seals(carpet, scale, Point { x: x - @margin, y: y - @margin }) {
+        return false
+      }
+    }
+  }
+
+  true
+}
+
+fn Deadlock.has_hard_cell(self, carpet: Carpet, scale: Scale, region: Size, cell: Cell) -> Bool {
+  claim if result { is_hard(self, carpet, scale, region, cell) }
+
+  point = grid.point_of(cell)
+  near = scale.cells_in(scale.reach_cm)
+  prove every spot: Point {
+    if reach.reaches(scale, spot, point) {
+      (point.x - spot.x).abs() < near and (point.y - spot.y).abs() < near
+    }
+  } by {
+    reach.reaches_only_near(scale, spot, point, near)
+  }
+
+  for y in point.y - near..point.y + near {
+    invariant every spot: Point {
+      if spot.y < y and reach.reaches(scale, spot, point) { shuts(self, spot.x, spot.y) }
+    }
+
+    for x in point.x - near..point.x + near {
+      invariant every spot: Point {
+        if spot.y == y and spot.x < x and reach.reaches(scale, spot, point) {
+          shuts(self, spot.x, spot.y)
+        }
+      }
+
+      if not @is_shut(Point { x, y }) and scale.can_reach(Point { x, y }, point) { return false }
+    }
+  }
+
+  carpet.region_at.get(cell) is some(some(own))
+    and own == region
+    and carpet.flower_at.get(cell) is some(some(_))
+}
+
+fn Deadlock.seals(self, carpet: Carpet, scale: Scale, spot: Point) -> Bool {
+  claim if result { is_sealed(self, carpet, scale, spot.x, spot.y) }
+
+  if scale.is_outside(spot) { return false }
+  spot.beside().all(next => @is_shut(next))
+    or scale.kneels_on_any(spot, cell => @includes(carpet, cell))
+}
+
+fn Deadlock.includes(self, carpet: Carpet, cell: Int) -> Bool {
+  claim result == is_in_group(self, carpet, cell)
+
+  carpet.region_at.get(cell) is some(some(region)) and @hard_cells.get(region) is some(some(_))
+}
+
+fn Deadlock.is_shut(self, spot: Point) -> Bool {
+  claim result == shuts(self, spot.x, spot.y)
+
+  @shut.get(spot.y + @margin) is some(row) and row.get(spot.x + @margin) == true
+}

@@ -1,0 +1,110 @@
+// Why no plan can lay all the regions of a deadlock.
+part of deadlock
+
+pub proof fn no_plan_lays_it_all(
+  deadlock: Deadlock,
+  marked: Plan,
+  other: Plan,
+  carpet: Carpet,
+  scale: Scale,
+  team: Int,
+) {
+  require explains_marks(deadlock, marked, carpet, scale), marked.job_at.has(:unreachable)
+  require plan.is_safe(other, carpet, scale, team)
+  claim other.job_at.has(:unreachable)
+
+  if not other.job_at.has(:unreachable)
+      and marked.job_at.find(:unreachable) is some(cell)
+      and carpet.region_at.get(cell) is some(some(region)) {
+    none_is_last(deadlock, other, carpet, scale, team, region)
+  }
+}
+
+// Goes on to a region of the group that's begun later, until it comes to the last. The child who
+// lays that one's hard cell has a way out past the whole group, which can't be.
+proof fn none_is_last(
+  deadlock: Deadlock,
+  other: Plan,
+  carpet: Carpet,
+  scale: Scale,
+  team: Int,
+  region: Int,
+) {
+  require is_deadlock(deadlock, carpet, scale), plan.is_safe(other, carpet, scale, team)
+  require deadlock.hard_cells.get(region) is some(some(_))
+  claim other.job_at.has(:unreachable)
+  decreases other.rounds.size - begun(other, region)
+
+  if other.job_at.has(:unreachable) { return }
+  prove every each, hard in deadlock.hard_cells {
+    if hard is some(cell) {
+      other.begun_in.get(each) is some(some(start))
+        and other.job_at[cell] is :laid(round, _)
+        and start <= round < other.rounds.size
+    }
+  } by {
+    if hard is some(cell) {
+      hard_cell_is_laid(deadlock, other, carpet, scale, team, each, cell)
+    }
+  }
+
+  prove every later, hard in deadlock.hard_cells {
+    if hard is not none { begun(other, later) <= begun(other, region) }
+  } by {
+    if begun(other, later) > begun(other, region) {
+      none_is_last(deadlock, other, carpet, scale, team, later)
+    }
+  }
+
+  if deadlock.hard_cells[region] is some(cell) and other.job_at[cell] is :laid(round, child) {
+    post = other.rounds[round][child]
+    prove is_hard(deadlock, carpet, scale, region, cell)
+    prove reach.reaches(scale, post.spot, grid.point_of(cell))
+    prove shuts(deadlock, post.spot.x, post.spot.y)
+    prove every each in 0..grid.cell_count {
+      if is_in_group(deadlock, carpet, each) {
+        plan.start_of(other, carpet, each) is some(start) and start <= round
+      }
+    }
+
+    stays_shut(deadlock, carpet, scale, post, post.way_out.size - 1)
+  }
+}
+
+spec fn begun(other: Plan, region: Int) -> Int { (other.begun_in.get(region) else none) else 0 }
+
+proof fn hard_cell_is_laid(
+  deadlock: Deadlock,
+  other: Plan,
+  carpet: Carpet,
+  scale: Scale,
+  team: Int,
+  region: Int,
+  cell: Cell,
+) {
+  require is_hard(deadlock, carpet, scale, region, cell), plan.is_safe(other, carpet, scale, team)
+  require not other.job_at.has(:unreachable)
+  claim other.begun_in.get(region) is some(some(start))
+    and other.job_at[cell] is :laid(round, _)
+    and start <= round < other.rounds.size
+}
+
+// A way that starts on a shut spot, and keeps off the group, never leaves the shut spots.
+proof fn stays_shut(deadlock: Deadlock, carpet: Carpet, scale: Scale, post: plan.Post, steps: Int) {
+  require is_deadlock(deadlock, carpet, scale), plan.leads_out(post, scale)
+  require shuts(deadlock, post.spot.x, post.spot.y), 0 <= steps < post.way_out.size
+  require every point in post.way_out {
+    every cell in 0..grid.cell_count {
+      if is_in_group(deadlock, carpet, cell) { not reach.covers(scale, point, grid.point_of(cell)) }
+    }
+  }
+
+  spec here = post.way_out[steps]
+  claim is_sealed(deadlock, carpet, scale, here.x, here.y)
+    and not reach.is_beyond_carpet(scale, here)
+
+  if steps > 0 { stays_shut(deadlock, carpet, scale, post, steps - 1) }
+  prove shuts(deadlock, here.x, here.y)
+  prove deadlock.shut[here.y + deadlock.margin][here.x + deadlock.margin]
+  prove is_sealed(deadlock, carpet, scale, here.x, here.y)
+}
