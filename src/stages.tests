@@ -39,20 +39,99 @@ test "an empty design has no stages" {
   expect order(Carpet.of(Design {}), usual) == Order { stages: [], unreachable: [] }
 }
 
-// This tries every order. It shares the search for spots with the code, but not its choices.
-fn can_finish(carpet: Carpet, scale: Scale, laid: List<Size>) -> Bool {
-  if laid.size == carpet.regions.size { return true }
-  for next, region in carpet.regions {
-    if laid.has(next) { continue }
-    after = laid + [next]
-    is_covered = carpet.region_at.map(here => here is some(index) and after.has(index))
-    spots = floor.edge_spots(is_covered, scale)
-    is_reached =
-      region.cells.all(cell => spots.any(spot => scale.can_reach(spot, grid.point_of(cell))))
-    if is_reached and can_finish(carpet, scale, after) { return true }
+// A plain model of the floor, which shares no geometry with the code. Positions are in cells from
+// the top left of a room that's `pad` cells larger than the square on each side. `blocks` has the
+// spots that each region's petals are under.
+data Model { carpet: Carpet, scale: Scale, pad: Int, side: Int, blocks: List<List<Bool>> = [] }
+
+fn Model.new(carpet: Carpet, scale: Scale) -> Model {
+  pad = 2000 / scale.width_cm + 2
+  var model = Model { carpet, scale, pad, side: 100 + 2 * pad }
+  var under = List<Int>()
+  for y in -pad..=pad {
+    for x in -pad..=pad {
+      if model.compare(max(2 * x.abs() - 1, 0), max(2 * y.abs() - 1, 0), 20) < 0 {
+        under.push(y * model.side + x)
+      }
+    }
   }
 
+  for region in carpet.regions {
+    var is_blocked = List.filled(model.side * model.side, false)
+    for cell in region.cells {
+      middle = (cell / 100 + pad) * model.side + cell % 100 + pad
+      for offset in under { is_blocked[middle + offset] = true }
+    }
+
+    model.blocks.push(is_blocked)
+  }
+
+  model
+}
+
+// The result's sign says whether a line of so many half cells is longer than this.
+fn Model.compare(self, across: Int, down: Int, length_cm: Int) -> Int {
+  (across * @scale.width_cm).pow(2) + (down * @scale.width_cm).pow(2) - (200 * length_cm).pow(2)
+}
+
+fn Model.reaches(self, spot: Int, cell: Int) -> Bool {
+  (across, down) = (spot % @side - @pad - cell % 100, spot / @side - @pad - cell / 100)
+  @compare(2 * across.abs() + 1, 2 * down.abs() + 1, @scale.reach_cm) <= 0
+}
+
+// Returns every spot that a child can walk to from the room's corner.
+fn Model.open_spots(self, laid: [Size]) -> List<Int> {
+  var open: List<Int> = [0], is_seen = List.filled(@side * @side, false), done = 0
+  while open.get(done) is some(spot) {
+    done += 1
+    for next in [spot - 1, spot + 1, spot - @side, spot + @side] {
+      if not 0 <= next < is_seen.size or replace(edit is_seen[next], true) { continue }
+      if not laid.any(region => @blocks[region][next]) { open.push(next) }
+    }
+  }
+
+  open
+}
+
+fn Model.can_lay_last(self, region: Size, laid: [Size]) -> Bool {
+  open = @open_spots(laid)
+  var spot = 0
+  for cell in @carpet.regions[region].cells {
+    if @reaches(spot, cell) { continue }
+    spot = open.first_where(each => @reaches(each, cell)) else return false
+  }
+
+  true
+}
+
+// Tries every order of these regions, with the others left bare. `failed` has the sets that have
+// been tried already.
+fn Model.can_lay(self, regions: List<Size>, edit failed: Set<List<Size>>) -> Bool {
+  if regions.is_empty() { return true }
+  if failed.has(regions) { return false }
+  for last in regions {
+    if @can_lay_last(last, regions)
+        and @can_lay(regions.filter(other => other != last), edit failed) {
+      return true
+    }
+  }
+
+  failed.add(regions)
   false
+}
+
+// What isn't marked can be laid. It couldn't be with the last region that was marked put back.
+fn expect_as_modeled(carpet: Carpet, scale: Scale) {
+  marked = order(carpet, scale).unreachable
+  model = Model.new(carpet, scale)
+  all: List<Size> = List.filled_by(carpet.regions.size, index => index)
+  kept = all.filter(index => not marked.has(index))
+  var failed = Set<List<Size>>()
+  expect marked.is_empty() == model.can_lay(all, edit failed)
+  expect model.can_lay(kept, edit failed)
+  if marked.last() is some(last) {
+    expect not model.can_lay((kept + [last]).sorted(), edit failed)
+  }
 }
 
 test "something is marked only if no order lays everything" {
@@ -66,6 +145,17 @@ test "something is marked only if no order lays everything" {
       girth: each(70, 100),
     },
   ]))
-  scale = Scale { ..usual, reach_cm: each(50, 65, 80) }
-  expect order(carpet, scale).unreachable.is_empty() == can_finish(carpet, scale, [])
+  expect_as_modeled(carpet, Scale { ..usual, reach_cm: each(50, 65, 80) })
+}
+
+test "any few shapes are marked only if no order lays them" (drawn: [Shape; 3], scale: Scale) {
+  // The model tries every order, so it's given few repeats, and at most seven of the regions.
+  var carpet =
+    Carpet.of(filled(drawn.map(shape => Shape { ..shape, repeats: 1 + shape.repeats % 3 })))
+  carpet.regions.truncate(7)
+  for cell, here in carpet.region_at {
+    if here is some(index) and index >= 7 { carpet.flower_at[cell] = none }
+  }
+
+  expect_as_modeled(carpet, scale)
 }
