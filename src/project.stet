@@ -4,6 +4,7 @@ import ./design { Design }
 import ./grid { Cell }
 import ./plan { Plan }
 import ./planner
+import ./reach
 import ./shopping { Item }
 import ./substitutes { Substitute }
 
@@ -18,6 +19,18 @@ pub type Project {
   pub readonly unreachable: List<Cell>,
   undoable: List<Frozen<Design>> = [],
   redoable: List<Frozen<Design>> = [],
+}
+  // Whatever is edited, undone or redone, all of this is for the design as it is now.
+  claim @carpet.value == Carpet.of(@design.value)
+  claim @items == shopping.list(@carpet.flower_at, @design.width_cm, @design.prices)
+  claim @offers == substitutes.suggest(@carpet.flower_at, @design.width_cm, @design.prices)
+  claim is_plan_for(@plan.value, @carpet.value, @design.value)
+
+// The plan keeps the rules at the width, the reach and the team's size that the pupils have set.
+spec fn is_plan_for(found: Plan, carpet: Carpet, design: Design) -> Bool {
+  scale = reach.Scale { width_cm: design.width_cm, reach_cm: design.reach_cm }
+  plan.is_safe(found, carpet, scale, design.team)
+    and planner.marks_only_if_stuck(found, carpet, scale)
 }
 
 pub fn Project.new(take design: Design) -> Project {
