@@ -3,6 +3,7 @@ import /src/design { Design, Layer }
 import /src/fixtures { filled, ring }
 import /src/sample
 import /src/screens { Screen, down, right }
+import /src/shapes
 
 // Follows a place as a child would, with a protractor and a tape measure. Returns how many
 // centimeters that ends up from the spot.
@@ -64,18 +65,19 @@ fn exact_screen(design: Design) -> (Screen, Int) {
   (screen, margin)
 }
 
-// What can be read from the picture: the color of each point that has no writing over it, and the
-// writing. A label's point is that of its first character's top half.
-data Picture { colors: Map<Point, tui.Color>, labels: List<(Point, Text)> }
+// What can be read from the picture: the color of each point that has no writing over it, the
+// children's numbers and the marks. Writing is at the point of its first character's top half.
+data Picture { colors: Map<Point, tui.Color>, labels: List<(Point, Text)>, marks: List<Point> }
 
 fn Picture.read(frame: Frame, margin: Int) -> Picture {
-  var picture = Picture { colors: Map(), labels: [] }
+  var picture = Picture { colors: Map(), labels: [], marks: [] }
   for row, runs in frame.runs()[1..frame.rows - 2] {
     var x = -margin
     y = 2 * row - margin
     for run in runs {
       if run.style == parts.marker { picture.labels.push((Point { x, y }, run.text)) }
       for glyph in run.text.chars {
+        if glyph == '×' and run.style == parts.warning { picture.marks.push(Point { x, y }) }
         if x < grid.side + margin and not run.style.bold {
           (front, back) = (run.style.color, run.style.background)
           expect glyph is ' ' | '▀' | '▄' | '█'
@@ -190,4 +192,22 @@ test "any design's rounds are shown as they were planned" (
   frame = screen.frame()
   expect_picture(Picture.read(frame, margin), project, round, Size.of(row - 1))
   expect_basket(frame.text(), project, round, Size.of(row - 1))
+}
+
+test "each unreachable region has a mark on it and is counted, and no other has one" {
+  // Of these slices that meet in the middle, some are given up so that the rest can be laid.
+  slices = shapes.Shape { kind: :arc, inner: 0, outer: 50, repeats: each(5, 12) }
+  var (screen, margin) = exact_screen(filled([slices]))
+  project = copy screen.app.project
+  marks = Picture.read(screen.frame(), margin).marks
+  marked = project.carpet.regions.filter(
+    region => region.cells.any(cell => project.plan.job_at[cell] is :unreachable)
+  )
+  expect 0 < marked.size < slices.repeats and screen.press("").contains("× {marked.size} too far")
+  expect marks.all(mark => marked.any(region => is_on(mark, region.cells)))
+  expect marked.all(region => marks.any(mark => is_on(mark, region.cells)))
+}
+
+fn is_on(mark: Point, cells: [grid.Cell]) -> Bool {
+  cells.any(cell => cell % 100 == mark.x and mark.y <= cell / 100 <= mark.y + 1)
 }

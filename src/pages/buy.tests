@@ -1,0 +1,91 @@
+// The team buys what the screen says, so these tests set it against the proved list and offers.
+import /src/design { Design, Fill, Layer }
+import /src/fixtures { ring }
+import /src/flowers { Prices }
+import /src/grid { WidthCm }
+import /src/screens { Screen, down }
+
+// Opens the page on rings of these flowers. Each touches the next.
+fn rings_of(pattern: [Flower], width_cm: WidthCm, prices: Prices) -> Screen {
+  layers = List.filled_by(pattern.size, index => Layer {
+    shape: ring(4 * index, 4 * index + 4),
+    fills: [Fill { repeat: 0, anchor: 0, flower: pattern[index] }],
+  })
+
+  Screen(Design { layers, width_cm, reach_cm: 200, prices }, (120, 30))
+}
+
+// Returns the panel's rows from the total down, with single spaces and no commas. The picture takes
+// the first 56 columns.
+fn rows_of(text: Str) -> List<Text> {
+  var rows = List<Text>()
+  for line in text.lines()[2..28] {
+    var row = ""
+    for column, glyph in line.char_list() {
+      if column >= 56 and glyph is not ',' | '█' { row.push_char(glyph) }
+    }
+
+    if not row.is_blank() { rows.push(row.words().list().join(" ")) }
+  }
+
+  rows
+}
+
+test "each flower is shown with its own weight, cost and offer" (
+  pattern: [Flower; 5],
+  width_cm: WidthCm,
+  prices: Prices,
+) {
+  var screen = rings_of(pattern, width_cm, prices)
+  project = copy screen.app.project
+  var due = List<Text>(), grams = 0, rupees = 0
+  for item in project.items {
+    (grams, rupees) = (grams + item.grams, rupees + item.rupees)
+    due.push("{item.flower.title} {parts.weight(item.grams)} ₹{item.rupees}")
+    for offer in project.offers {
+      if offer.from == item.flower { due.push("↳ {offer.to.title} saves ₹{offer.saving}") }
+    }
+  }
+
+  due.insert(0, "Total {parts.weight(grams)} ₹{rupees}")
+  expect rows_of(screen.press("3")) == due
+}
+
+test "Enter takes the selected flower's offer, and gives it no neighbor's color" (
+  pattern: [Flower; 5],
+  prices: Prices,
+  pick: u8,
+) {
+  var screen = rings_of(pattern, 200, prices)
+  before = copy screen.app.project
+  row = pick % before.items.size
+  _ = screen.press("3{down.repeat(row + 1)}\r")
+  after = screen.app.project
+  offer = before.offers.first_where(each => each.from == before.items[row].flower) else {
+    expect after.design.value == before.design.value
+    return
+  }
+
+  swapped = after.carpet.regions.map(
+    region => after.carpet.flower_at[region.anchor] else panic("it's filled")
+  )
+  expect swapped == pattern[..].map(flower => if flower == offer.from { offer.to } else { flower })
+  expect shopping.total_rupees(after.items) == shopping.total_rupees(before.items) - offer.saving
+  for i in 1..pattern.size {
+    if (pattern[i - 1] == offer.from) != (pattern[i] == offer.from) {
+      expect swapped[i - 1].color != swapped[i].color
+    }
+  }
+}
+
+test "a weight is never shown as less than it is, or as over a hundredth more" {
+  // The widest carpet takes at most 130 kg.
+  for grams in 0..=130_000 {
+    text = parts.weight(grams)
+    (number, unit) = text.cut(' ')
+    shown = (
+      (number.to_float() else panic("no number")) * if unit == "kg" { 1000.0 } else { 1.0 }
+    ).round()
+    expect F64(grams) <= shown <= F64(grams) * 1.01
+  }
+}
