@@ -18,6 +18,9 @@ data Options { file: cli.File? }
 
 Options is cli.Cli { file as "FILE" }
 
+// Nothing writes a file except the save, which first looks for someone else's changes.
+claim never uses files except [Storage.open, Storage.save]
+
 // How long the program has to finish after a signal such as SIGTERM.
 const time_to_stop = 5s
 const save_interval = 1s
@@ -49,7 +52,7 @@ fn run_on_screen(edit state: State, path: Path) -> ui.Ending {
   ending
 }
 
-fn main() -> u8 {
+pub fn main() -> u8 {
   options = cli.read<Options>("pookkalam") catch e { return cli.report(e) }
   path: Path = if options.file is some(file) { file.path() } else { "pookkalam.json" }
   opened = Storage.open(path, sample.design()) catch e {
