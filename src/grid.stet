@@ -14,7 +14,11 @@ pub type Cell = Int where 0 <= it < cell_count
 // A position on the floor, in cells from the square's top left. It may be outside the square.
 pub data Point { x: Int, y: Int }
 
-pub fn point_of(cell: Cell) -> Point { Point { x: cell % side, y: cell / side } }
+pub fn point_of(cell: Cell) -> Point {
+  claim 0 <= result.x < side and result.y * side + result.x == cell
+
+  Point { x: cell % side, y: cell / side }
+}
 
 pub fn Point.cell(self) -> Cell? {
   if 0 <= @x < side and 0 <= @y < side { @y * side + @x } else { none }

@@ -42,3 +42,20 @@ test "each covered cell is in exactly one region" (shapes: [Shape; 3]) {
     expect count == if is_covered { 1 } else { 0 }
   }
 }
+
+test "a cell is in its top shape's region, with all that it touches of that repeat" (
+  shapes: [Shape; 3],
+) {
+  layout = divide(shapes)
+  for cell, here in layout.region_at {
+    region = layout.regions[here else continue]
+    point = grid.point_of(cell)
+    expect shapes[region.layer].repeat_at(point) == region.repeat
+    expect shapes[region.layer + 1..].all(shape => shape.repeat_at(point) is none)
+    for next in grid.neighbors(cell) {
+      other = layout.regions[layout.region_at[next] else continue]
+      expect (layout.region_at[next] == here)
+        == (other.layer == region.layer and other.repeat == region.repeat)
+    }
+  }
+}
