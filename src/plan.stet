@@ -37,7 +37,7 @@ pub spec fn is_safe(plan: Plan, carpet: Carpet, scale: Scale, team: Int) -> Bool
 }
 
 // The round in which this cell's region is begun.
-pub spec fn start_of(plan: Plan, carpet: Carpet, cell: Int) -> Size? {
+spec fn start_of(plan: Plan, carpet: Carpet, cell: Int) -> Size? {
   some(some(region)) = carpet.region_at.get(cell) else return none
   plan.begun_in.get(region) else none
 }
@@ -80,7 +80,7 @@ spec fn are_apart(posts: [Post], scale: Scale) -> Bool {
   }
 }
 
-// The two harms that those rules are there to prevent.
+// The harms that those rules are there to prevent.
 pub proof fn nobody_kneels_or_steps_on_petals(
   plan: Plan,
   carpet: Carpet,

@@ -174,15 +174,6 @@ proof fn covers_only_near(scale: Scale, spot: Point, point: Point, near: Int) {
   require near * scale.width_cm >= 20 * 100
   require covers(scale, spot, point)
   claim (point.x - spot.x).abs() <= near and (point.y - spot.y).abs() <= near
-
-  (x, y) = ((point.x - spot.x).abs(), (point.y - spot.y).abs())
-  if x > near {
-    length_grows(100 * near, 0, 100 * x - 50, max(100 * y - 50, 0), scale.width_cm)
-  }
-
-  if y > near {
-    length_grows(0, 100 * near, max(100 * x - 50, 0), 100 * y - 50, scale.width_cm)
-  }
 }
 
 pub proof fn reaches_only_near(scale: Scale, spot: Point, point: Point, near: Int) {

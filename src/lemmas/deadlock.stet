@@ -42,10 +42,6 @@ proof fn none_is_last(
         and other.job_at[cell] is :laid(round, _)
         and start <= round < other.rounds.size
     }
-  } by {
-    if hard is some(cell) {
-      hard_cell_is_laid(deadlock, other, carpet, scale, team, each, cell)
-    }
   }
 
   prove every later, hard in deadlock.hard_cells {
@@ -58,36 +54,14 @@ proof fn none_is_last(
 
   if deadlock.hard_cells[region] is some(cell) and other.job_at[cell] is :laid(round, child) {
     post = other.rounds[round][child]
-    prove is_hard(deadlock, carpet, scale, region, cell)
-    prove reach.reaches(scale, post.spot, grid.point_of(cell))
-    prove shuts(deadlock, post.spot.x, post.spot.y)
-    prove every each in 0..grid.cell_count {
-      if is_in_group(deadlock, carpet, each) {
-        plan.start_of(other, carpet, each) is some(start) and start <= round
-      }
-    }
 
+    // The child reaches the hard cell, so their spot is shut, and so is the end of their way out.
+    prove shuts(deadlock, post.spot.x, post.spot.y)
     stays_shut(deadlock, carpet, scale, post, post.way_out.size - 1)
   }
 }
 
 spec fn begun(other: Plan, region: Int) -> Int { (other.begun_in.get(region) else none) else 0 }
-
-proof fn hard_cell_is_laid(
-  deadlock: Deadlock,
-  other: Plan,
-  carpet: Carpet,
-  scale: Scale,
-  team: Int,
-  region: Int,
-  cell: Cell,
-) {
-  require is_hard(deadlock, carpet, scale, region, cell), plan.is_safe(other, carpet, scale, team)
-  require not other.job_at.has(:unreachable)
-  claim other.begun_in.get(region) is some(some(start))
-    and other.job_at[cell] is :laid(round, _)
-    and start <= round < other.rounds.size
-}
 
 // A way that starts on a shut spot, and keeps off the group, never leaves the shut spots.
 proof fn stays_shut(deadlock: Deadlock, carpet: Carpet, scale: Scale, post: plan.Post, steps: Int) {
@@ -105,6 +79,4 @@ proof fn stays_shut(deadlock: Deadlock, carpet: Carpet, scale: Scale, post: plan
 
   if steps > 0 { stays_shut(deadlock, carpet, scale, post, steps - 1) }
   prove shuts(deadlock, here.x, here.y)
-  prove deadlock.shut[here.y + deadlock.margin][here.x + deadlock.margin]
-  prove is_sealed(deadlock, carpet, scale, here.x, here.y)
 }
