@@ -2,8 +2,8 @@
 
 ## Open questions
 - **May a child kneel in the unfinished part of a region?** The spec doesn't say. Here they may
-  not, so a region has to be laid from outside it. That is what makes a very wide region
-  unreachable. Splitting it with a ring or an arc mends it.
+  not, nor walk over it, so a region has to be laid from outside it. That is what makes a very wide
+  region unreachable. Splitting it with a ring or an arc mends it.
 - **What if two neighbors already have the same flower?** Touching petals often do. A substitute
   replaces the flower in both, so they stay as alike as the pupil made them. That isn't counted as
   giving them the same color. Any other match is, even if the two colors matched before.
@@ -30,13 +30,13 @@
   largest saving. The dearest flower gets the first choice.
 - A price is from ₹1 to ₹99,999 a kilogram. Each flower's cost is rounded up to a rupee.
 - A kneeling spot is a circle 40 cm across, and a way out is a bare path as wide as that. The floor
-  around the carpet is taken to be clear.
+  around the carpet is taken to be clear. The way out isn't drawn.
 - Reach is measured from the middle of the spot, and is from 30 to 200 cm. A team has 1 to 40
   children, some of whom may sit a round out.
 - A spot's place is shown to the nearest tenth of a degree, clockwise from the top, and centimeter.
   That's always less than 1 cm from the spot that was checked.
 - A child may kneel on, or walk over, a region that isn't begun, has no flower or is unreachable.
 - An unreachable region stays on the shopping list. When regions block each other, a rule of thumb
-  picks which to mark, so it may not be the fewest.
+  picks which to mark, so it may not be the fewest, and one of them may fit in after all.
 - A failed save is shown and tried again each second. If it still fails at the end, the design is
   printed and the exit code is 1.
