@@ -85,6 +85,15 @@ test "a substitute is offered, and Enter takes it" {
   expect screen.region_flowers() == [:white_jamanthi]
 }
 
+test "neighbors that share a flower get its substitute together" {
+  middle = Layer { shape: Shape { kind: :ring, inner: 0, outer: 25 } }
+  var screen = Screen(Design { layers: [disc, middle] })
+  _ = screen.press("2m\r\t\r")
+  expect screen.region_flowers() == [:jasmine, :jasmine]
+  _ = screen.press("3{down}\r")
+  expect screen.region_flowers() == [:white_jamanthi, :white_jamanthi]
+}
+
 test "the rounds are shown one at a time, with a spot and flowers for each child" {
   var screen = Screen(sample.design())
   count = screen.app.project.plan.rounds.size
