@@ -80,6 +80,21 @@ spec fn are_apart(posts: [Post], scale: Scale) -> Bool {
   }
 }
 
+// Nothing that this plan marks can be laid along with all that it lays, even by the largest team.
+pub spec fn needs_every_mark(plan: Plan, carpet: Carpet, scale: Scale) -> Bool {
+  every other: Plan {
+    if is_safe(other, carpet, scale, 40) and lays_all_of(other, plan) { lays_all_of(plan, other) }
+  }
+}
+
+pub spec fn lays_all_of(plan: Plan, other: Plan) -> Bool {
+  every cell in 0..grid.cell_count {
+    if lays(other, cell) { lays(plan, cell) }
+  }
+}
+
+pub spec fn lays(plan: Plan, cell: Int) -> Bool { plan.job_at.get(cell) is some(:laid(_, _)) }
+
 // The harms that those rules are there to prevent.
 pub proof fn nobody_kneels_or_steps_on_petals(
   plan: Plan,

@@ -12,6 +12,7 @@ pub fn plan_for(carpet: Carpet, scale: Scale, team: TeamSize) -> Plan {
   // The search isn't proved, so these hold because each of its answers is checked.
   claim plan.is_safe(result, carpet, scale, team)
   claim marks_only_if_stuck(result, carpet, scale)
+  claim plan.needs_every_mark(result, carpet, scale)
 
   order = stages.order(carpet, scale)
   found = share_out(order, carpet, scale, team)

@@ -31,6 +31,7 @@ spec fn is_plan_for(found: Plan, carpet: Carpet, design: Design) -> Bool {
   scale = reach.Scale { width_cm: design.width_cm, reach_cm: design.reach_cm }
   plan.is_safe(found, carpet, scale, design.team)
     and planner.marks_only_if_stuck(found, carpet, scale)
+    and plan.needs_every_mark(found, carpet, scale)
 }
 
 pub fn Project.new(take design: Design) -> Project {

@@ -1,5 +1,6 @@
 import ./design { Design }
 import ./fixtures { filled, ring }
+import ./sample
 import ./shapes { Shape }
 
 // A cell is 2 cm wide, so a child can reach some 27 cells past the edge of their spot.
@@ -93,8 +94,7 @@ fn Model.open_spots(self, laid: [Size]) -> List<Int> {
   open
 }
 
-fn Model.can_lay_last(self, region: Size, laid: [Size]) -> Bool {
-  open = @open_spots(laid)
+fn Model.reaches_all(self, region: Size, open: [Int]) -> Bool {
   var spot = 0
   for cell in @carpet.regions[region].cells {
     if @reaches(spot, cell) { continue }
@@ -109,9 +109,9 @@ fn Model.can_lay_last(self, region: Size, laid: [Size]) -> Bool {
 fn Model.can_lay(self, regions: List<Size>, edit failed: Set<List<Size>>) -> Bool {
   if regions.is_empty() { return true }
   if failed.has(regions) { return false }
+  open = @open_spots(regions)
   for last in regions {
-    if @can_lay_last(last, regions)
-        and @can_lay(regions.filter(other => other != last), edit failed) {
+    if @reaches_all(last, open) and @can_lay(regions.filter(other => other != last), edit failed) {
       return true
     }
   }
@@ -120,7 +120,7 @@ fn Model.can_lay(self, regions: List<Size>, edit failed: Set<List<Size>>) -> Boo
   false
 }
 
-// What isn't marked can be laid. It couldn't be with the last region that was marked put back.
+// What isn't marked can be laid. It couldn't be with any one of the marked regions put back.
 fn expect_as_modeled(carpet: Carpet, scale: Scale) {
   marked = order(carpet, scale).unreachable
   model = Model.new(carpet, scale)
@@ -129,8 +129,8 @@ fn expect_as_modeled(carpet: Carpet, scale: Scale) {
   var failed = Set<List<Size>>()
   expect marked.is_empty() == model.can_lay(all, edit failed)
   expect model.can_lay(kept, edit failed)
-  if marked.last() is some(last) {
-    expect not model.can_lay((kept + [last]).sorted(), edit failed)
+  for region in marked {
+    expect not model.can_lay((kept + [region]).sorted(), edit failed)
   }
 }
 
@@ -158,4 +158,49 @@ test "any few shapes are marked only if no order lays them" (drawn: [Shape; 3], 
   }
 
   expect_as_modeled(carpet, scale)
+}
+
+// For more regions than every order can be tried on. Returns those that are left when all that can
+// be laid last have been taken away, again and again.
+fn Model.stuck_among(self, regions: [Size]) -> List<Size> {
+  open = @open_spots(regions)
+  left = regions.filter(region => not @reaches_all(region, open))
+  if left.size == regions.size { left } else { @stuck_among(left) }
+}
+
+fn expect_each_mark_needed(carpet: Carpet, scale: Scale) {
+  marked = order(carpet, scale).unreachable
+  model = Model.new(carpet, scale)
+  stuck = model.stuck_among(List.filled_by(carpet.regions.size, index => index))
+  kept = stuck.filter(region => not marked.has(region))
+  expect marked.all(region => stuck.has(region)) and model.stuck_among(kept).is_empty()
+  for region in marked { expect model.stuck_among(kept + [region]).has(region) }
+}
+
+// Two whorls of petals on a disc, with a center, at a size where they tend to block each other.
+data Rosette { repeats: u8, girth: u8, center: u8, width: u8, reach: u8 }
+
+fn Rosette.carpet(self) -> Carpet {
+  (repeats, girth) = (5 + @repeats % 5, 70 + @girth % 30)
+  Carpet.of(filled([
+    ring(0, 41),
+    Shape { kind: :petal, inner: 14, outer: 41, repeats, girth, turn: 4 },
+    Shape { kind: :petal, inner: 8, outer: 38, repeats, girth },
+    ring(0, 6 + @center % 10),
+  ]))
+}
+
+fn Rosette.scale(self) -> Scale {
+  Scale { width_cm: 250 + Int(@width), reach_cm: 55 + @reach % 20 }
+}
+
+test "where regions block each other, none is marked that the rest leave room for" (
+  rosette: Rosette,
+) {
+  expect_each_mark_needed(rosette.carpet(), rosette.scale())
+}
+
+test "none of the sample is marked that the rest leaves room for" {
+  (width_cm, reach_cm) = each((350, 75), (250, 60), (500, 75), (400, 75), (200, 60))
+  expect_each_mark_needed(Carpet.of(sample.design()), Scale { width_cm, reach_cm })
 }
