@@ -1,15 +1,24 @@
 // Finds where a child can kneel, given the cells that have petals on them.
-import ./grid { Point }
+import ./grid { Cell, Point }
 import ./reach { Scale }
 
 // The square around the carpet, with enough floor outside it to walk all the way around.
-type Room { margin: Int }
+pub type Room { margin: Int }
 
-fn Room.around(scale: Scale) -> Room { Room { margin: scale.cells_in(reach.spot_radius_cm) + 1 } }
+pub fn Room.around(scale: Scale) -> Room {
+  Room { margin: scale.cells_in(reach.spot_radius_cm) + 1 }
+}
 
-fn Room.side(self) -> Int { grid.side + 2 * @margin }
+pub fn Room.side(self) -> Int { grid.side + 2 * @margin }
 
 fn Room.index(self, x: Int, y: Int) -> Int { (y + @margin) * @side() + x + @margin }
+
+pub fn Room.point_at(self, index: Int) -> Point {
+  Point { x: index % @side() - @margin, y: index / @side() - @margin }
+}
+
+// Where a run of cells or spots starts, and the position after its end.
+pub type Run = (Int, Int)
 
 // Returns the spots that are on bare floor, are right up against petals, and have a way out that's
 // as wide as a spot. Any other spot with a way out is farther from every petal than one of these.
@@ -92,12 +101,15 @@ pub fn Exits.shut_spots(self) -> (Int, List<List<Bool>>) {
   (@room.margin, @steps.chunks(@room.side()).map(row => row.map(steps => steps is none)))
 }
 
+// Returns whether each spot in the room has a way out.
+pub fn Exits.open_spots(self) -> List<Bool> { @steps.map(steps => steps is not none) }
+
 fn Exits.steps_at(self, spot: Point) -> Size? { @steps[@room.index(spot.x, spot.y)] }
 
 // Each run of covered cells blocks a run of spots in each row near it. Only the ends of those are
 // recorded, and a running total then fills them in.
 fn blocked_spots(is_covered: [Bool], scale: Scale, room: Room) -> List<Bool> {
-  widths = half_widths(scale)
+  widths = half_widths((spot, point) => scale.kneels_on(spot, point))
   var changes = List.filled(room.side() * room.side(), 0)
   for y in 0..grid.side {
     for (start, end) in runs(is_covered[y * grid.side..(y + 1) * grid.side]) {
@@ -115,22 +127,57 @@ fn blocked_spots(is_covered: [Bool], scale: Scale, room: Room) -> List<Bool> {
   })
 }
 
-// Returns how far a spot extends sideways in its middle row, and in each row from there down.
-fn half_widths(scale: Scale) -> List<Int> {
+// Returns the spots that these cells block, by their indexes in the room.
+pub fn footprint(cells: [Cell], scale: Scale) -> List<Run> {
+  room = Room.around(scale)
+  widths = half_widths((spot, point) => scale.kneels_on(spot, point))
+  var blocked = List<Run>()
+  for (start, end) in joined(cells.map(cell => {
+    point = grid.point_of(cell)
+    index = room.index(point.x, point.y)
+    (index, index + 1)
+  })) {
+    for down in 1 - widths.size..widths.size {
+      (shift, width) = (down * room.side(), widths[down.abs()])
+      blocked.push((start + shift - width, end + shift + width))
+    }
+  }
+
+  joined(blocked)
+}
+
+// Makes one run of any that overlap or meet.
+fn joined(take pieces: List<Run>) -> List<Run> {
+  pieces.sort_by_int(piece => piece.0)
+  var whole = List<Run>()
+  for (start, end) in pieces {
+    if edit whole.last() is some(last) and start <= last.1 {
+      last.1 = max(last.1, end)
+    } else {
+      whole.push((start, end))
+    }
+  }
+
+  whole
+}
+
+// Returns how far a circle around a spot extends sideways in its middle row, and in each row from
+// there down.
+pub fn half_widths(is_inside: fn(Point, Point) -> Bool) -> List<Int> {
   middle = Point { x: 0, y: 0 }
   var widths = List<Int>()
-  while scale.kneels_on(middle, Point { x: 0, y: widths.size }) {
+  while is_inside(middle, Point { x: 0, y: widths.size }) {
     var width = 0
-    while scale.kneels_on(middle, Point { x: width + 1, y: widths.size }) { width += 1 }
+    while is_inside(middle, Point { x: width + 1, y: widths.size }) { width += 1 }
     widths.push(width)
   }
 
   widths
 }
 
-// Returns where each run of covered cells starts, and the position after its end.
-fn runs(row: [Bool]) -> List<(Int, Int)> {
-  var found = List<(Int, Int)>(), start = 0
+// Returns the runs of covered cells.
+fn runs(row: [Bool]) -> List<Run> {
+  var found = List<Run>(), start = 0
   for x, is_covered in row {
     if not is_covered {
       start = x + 1

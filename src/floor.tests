@@ -39,3 +39,18 @@ test "there's a way around a square that's completely covered" (scale: Scale) {
 }
 
 expect runs([true, true, false, false, true]) == [(0, 2), (4, 5)]
+
+test "a footprint has each spot that the cells block, once" (cells: [grid.Cell; 3], scale: Scale) {
+  // Some of the cells are side by side, and some run on to the next row.
+  region = cells[..] + cells[..].filter_map(cell => Cell.of(cell + 1))
+  room = Room.around(scale)
+  var counts = List.filled(room.side() * room.side(), 0)
+  for (start, end) in footprint(region, scale) {
+    for index in start..end { counts[index] += 1 }
+  }
+
+  for index, count in counts {
+    expect count
+      == Int(region.any(cell => scale.kneels_on(room.point_at(index), grid.point_of(cell))))
+  }
+}

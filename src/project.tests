@@ -34,3 +34,9 @@ test "a disc that's too wide is marked, and leaves nothing to lay" {
   project = Project.new(design)
   expect project.unreachable.size == 1 and project.plan.rounds.is_empty()
 }
+
+test "a design gets the same marks however it was come to, and whatever the team's size" {
+  var screen = Screen(sample_at(340, 70).design.value)
+  _ = screen.press("{right}4++u[[")
+  expect screen.app.project.unreachable == sample_at(350, 75).unreachable
+}

@@ -4,9 +4,11 @@
 // bare floor. Lifting one only ever makes more room, so no choice here can be a wrong one, and if
 // this gets stuck, no order would have laid everything.
 import ./carpet { Carpet }
+import ./clearing { Clearing }
 import ./deadlock { Deadlock }
 import ./floor { Exits }
 import ./grid { Cell, Point }
+import ./marks
 import ./reach { Scale }
 
 // Regions that are laid together, by their positions in the carpet's list. `spots` stay bare and
@@ -21,7 +23,7 @@ pub data Order { stages: List<Stage>, unreachable: List<Size>, deadlock: Deadloc
 const comfortable_percent = 85
 
 // A region that's still on the floor, with its greatest `stretch` from the nearest spots.
-data Remaining { region: Size, farthest: Int, cells_in_reach: Int }
+data Remaining { region: Size, farthest: Int }
 
 pub fn order(carpet: Carpet, scale: Scale) -> Order {
   var is_covered = carpet.flower_at.map(flower => flower is not none)
@@ -31,17 +33,15 @@ pub fn order(carpet: Carpet, scale: Scale) -> Order {
   while is_covered.has(true) {
     spots = floor.edge_spots(is_covered, scale)
     stretches = floor.least_stretches(spots, scale)
-    remaining = measure(carpet, is_covered, stretches, limit)
+    remaining = measure(carpet, is_covered, stretches)
     var lifted = within(remaining, comfortable)
     if lifted.is_empty() { lifted = within(remaining, limit) }
 
     if lifted.is_empty() {
-      if order.unreachable.is_empty() {
-        order.deadlock = deadlock_of(carpet, is_covered, stretches, scale)
-      }
-
-      lifted = [worst_obstacle(remaining)]
-      order.unreachable.extend(lifted)
+      // This only happens once, since the rest can be lifted without the marked regions.
+      order.deadlock = deadlock_of(carpet, is_covered, stretches, scale)
+      order.unreachable = marks.choose(Clearing(carpet, is_covered, scale))
+      lifted = order.unreachable
     } else {
       order.stages.push(Stage { regions: lifted, spots })
     }
@@ -55,17 +55,13 @@ pub fn order(carpet: Carpet, scale: Scale) -> Order {
   order
 }
 
-fn measure(carpet: Carpet, is_covered: [Bool], stretches: [Int], limit: Int) -> List<Remaining> {
+fn measure(carpet: Carpet, is_covered: [Bool], stretches: [Int]) -> List<Remaining> {
   var remaining = List<Remaining>()
   for index, region in carpet.regions {
     if not is_covered[region.anchor] { continue }
-    var farthest = 0, cells_in_reach = 0
-    for cell in region.cells {
-      if stretches[cell] <= limit { cells_in_reach += 1 }
-      farthest = max(farthest, stretches[cell])
-    }
-
-    remaining.push(Remaining { region: index, farthest, cells_in_reach })
+    var farthest = 0
+    for cell in region.cells { farthest = max(farthest, stretches[cell]) }
+    remaining.push(Remaining { region: index, farthest })
   }
 
   remaining
@@ -83,10 +79,4 @@ fn deadlock_of(carpet: Carpet, is_covered: [Bool], stretches: [Int], scale: Scal
 
   (margin, shut) = Exits.of(is_covered, scale).shut_spots()
   Deadlock { hard_cells, margin, shut }
-}
-
-// The region with the most cells in reach is large and next to the bare floor, so giving it up
-// widens that floor the most. This is a rule of thumb, and may not mark the fewest regions.
-fn worst_obstacle(remaining: [Remaining]) -> Size {
-  remaining.max_by(each => each.cells_in_reach)?.region else panic("a covered cell has a region")
 }

@@ -168,6 +168,18 @@ fn Model.stuck_among(self, regions: [Size]) -> List<Size> {
   if left.size == regions.size { left } else { @stuck_among(left) }
 }
 
+// The rule of thumb alone. Whenever it's stuck, it gives up the region with the most cells in
+// reach.
+fn Model.given_up(self, stuck: [Size]) -> List<Size> {
+  open = @open_spots(stuck)
+  worst = stuck.max_by(region => @cells_in_reach(region, open)) else return []
+  [worst] + @given_up(@stuck_among(stuck.filter(region => region != worst)))
+}
+
+fn Model.cells_in_reach(self, region: Size, open: [Int]) -> Int {
+  @carpet.regions[region].cells.count(cell => open.any(spot => @reaches(spot, cell)))
+}
+
 fn expect_each_mark_needed(carpet: Carpet, scale: Scale) {
   marked = order(carpet, scale).unreachable
   model = Model.new(carpet, scale)
@@ -198,6 +210,14 @@ test "where regions block each other, none is marked that the rest leave room fo
   rosette: Rosette,
 ) {
   expect_each_mark_needed(rosette.carpet(), rosette.scale())
+}
+
+test "nothing is marked that the rule of thumb alone would lay" {
+  (width_cm, reach_cm, count) = each((350, 75, 9), (500, 75, 7), (400, 75, 5))
+  model = Model.new(Carpet.of(sample.design()), Scale { width_cm, reach_cm })
+  given_up = model.given_up(model.stuck_among(List.filled_by(model.carpet.regions.size, at => at)))
+  expect given_up.size == count
+  expect order(model.carpet, model.scale).unreachable.all(region => given_up.has(region))
 }
 
 test "none of the sample is marked that the rest leaves room for" {

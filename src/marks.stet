@@ -1,0 +1,37 @@
+// Chooses which regions stay bare when they can't all be laid.
+import ./clearing { Clearing }
+
+// The other regions can be laid without these, and can't be with any one of them. Another choice
+// may have fewer.
+pub fn choose(stuck: Clearing) -> List<Size> {
+  // An obstacle that was given up early may only have been in the way because of a later one.
+  needed_among(obstacles(stuck).reversed(), stuck)
+}
+
+// Gives up one region after another, until the rest can be lifted. The one with the most cells in
+// reach is large and next to the bare floor, so giving it up widens that floor the most.
+fn obstacles(take clearing: Clearing) -> List<Size> {
+  var given_up = List<Size>()
+  while clearing.stuck_regions().max_by(region => clearing.cells_in_reach(region)) is some(worst) {
+    given_up.push(worst)
+    clearing.leave_bare([worst])
+  }
+
+  given_up
+}
+
+// Without all of `doubtful`, nothing would be stuck. This puts each back in turn, and returns those
+// that then get stuck. Putting back more never makes room, so none has to be tried again.
+//
+// A clearing can only lose regions, so the first half is tried on a copy that's without the second.
+fn needed_among(doubtful: [Size], take clearing: Clearing) -> List<Size> {
+  if not doubtful.any(region => clearing.is_stuck(region)) { return [] }
+  if doubtful is [region] { return [region] }
+
+  (first, second) = (doubtful[..doubtful.size / 2], doubtful[doubtful.size / 2..])
+  var without_second = copy clearing
+  without_second.leave_bare(second)
+  needed = needed_among(first, without_second)
+  clearing.leave_bare(needed)
+  needed + needed_among(second, clearing)
+}
