@@ -3,8 +3,9 @@
 // src/floor.stet looks at the whole floor each time. Choosing the marks can take thousands of
 // tries, so this only visits the spots that a lifted region sets free.
 import ./carpet { Carpet }
+import ./deadlock { Deadlock }
 import ./floor { Exits, Room, Run }
-import ./grid { Point }
+import ./grid { Cell, Point }
 import ./reach { Scale }
 
 // What never changes, and so is shared by the copies of a clearing. `footprints` has the spots that
@@ -62,6 +63,17 @@ pub fn Clearing.stuck_regions(self) -> List<Size> {
 
 pub fn Clearing.cells_in_reach(self, region: Size) -> Int {
   @site.carpet.regions[region].cells.size - @too_far_counts[region]
+}
+
+// The regions that are stuck, and the reason why.
+pub fn Clearing.deadlock(self) -> Deadlock {
+  var hard_cells: List<Cell?> = List.filled(@too_far_counts.size, none)
+  for region in @stuck_regions() {
+    hard_cells[region] = @site.carpet.regions[region].cells.first_where(cell => @is_too_far[cell])
+  }
+
+  shut = @is_open.chunks(@site.room.side()).map(row => row.map(is_open => not is_open))
+  Deadlock { hard_cells, margin: @site.room.margin, shut }
 }
 
 // Takes these regions away, and then lifts each one that comes wholly into reach.

@@ -1,4 +1,4 @@
-// The reason why a plan has to mark something, in a form that can be checked. Nothing here knows
+// The reason why a plan has to mark a region, in a form that can be checked. Nothing here knows
 // how one is found.
 part lemmas/deadlock
 
@@ -12,14 +12,29 @@ import ./reach { Scale }
 //
 // `hard_cells` has that cell for each region in the group, and none for the other regions. `shut`
 // has the rows of the floor, from `margin` cells outside the square, and is true for each spot that
-// has no way out. The default is a group of no regions.
-pub data Deadlock { hard_cells: List<Cell?> = [], margin: Int = 0, shut: List<List<Bool>> = [] }
+// has no way out.
+pub data Deadlock { hard_cells: List<Cell?>, margin: Int, shut: List<List<Bool>> }
 
-// Each marked region is in a deadlock.
-pub spec fn explains_marks(deadlock: Deadlock, marked: Plan, carpet: Carpet, scale: Scale) -> Bool {
-  is_deadlock(deadlock, carpet, scale) and every cell, job in marked.job_at {
-    if job is :unreachable { is_in_group(deadlock, carpet, cell) }
-  }
+// A region that stays bare, and the deadlock that it would make with regions that are laid.
+pub data Mark { region: Size, deadlock: Deadlock }
+
+// Each marked region is in a deadlock whose other regions are all laid.
+pub spec fn are_explained(marks: [Mark], found: Plan, carpet: Carpet, scale: Scale) -> Bool {
+  (every mark in marks { is_justified(mark, found, carpet, scale) })
+    and every cell, job in found.job_at {
+      if job is :unreachable {
+        carpet.region_at.get(cell) is some(some(region))
+          and any mark in marks { mark.region == region }
+      }
+    }
+}
+
+spec fn is_justified(mark: Mark, found: Plan, carpet: Carpet, scale: Scale) -> Bool {
+  is_deadlock(mark.deadlock, carpet, scale)
+    and mark.deadlock.hard_cells.get(mark.region) is some(some(_))
+    and every region, hard in mark.deadlock.hard_cells {
+      if hard is some(cell) { region == mark.region or plan.lays(found, cell) }
+    }
 }
 
 spec fn is_deadlock(deadlock: Deadlock, carpet: Carpet, scale: Scale) -> Bool {
@@ -74,12 +89,33 @@ spec fn shuts(deadlock: Deadlock, x: Int, y: Int) -> Bool {
   deadlock.shut.get(y + deadlock.margin) is some(row) and row.get(x + deadlock.margin) == true
 }
 
-pub fn Deadlock.explains(self, marked: Plan, carpet: Carpet, scale: Scale) -> Bool {
-  claim if result { explains_marks(self, marked, carpet, scale) }
+pub fn explains(marks: [Mark], found: Plan, carpet: Carpet, scale: Scale) -> Bool {
+  claim if result { are_explained(marks, found, carpet, scale) }
 
-  for cell, job in marked.job_at {
-    if job is :unreachable and not @includes(carpet, cell) { return false }
+  marked = Set.of(marks.map(mark => mark.region))
+  for cell, job in found.job_at {
+    if job is :unreachable
+        and not (carpet.region_at.get(cell) is some(some(region)) and marked.has(region)) {
+      return false
+    }
   }
+
+  marks.all(mark => mark.passes_check(found, carpet, scale))
+}
+
+fn Mark.passes_check(self, found: Plan, carpet: Carpet, scale: Scale) -> Bool {
+  claim if result { is_justified(self, found, carpet, scale) }
+
+  for region, hard in @deadlock.hard_cells {
+    cell = hard else continue
+    if region != @region and found.job_at.get(cell) is not some(:laid(_, _)) { return false }
+  }
+
+  @deadlock.hard_cells.get(@region) is some(some(_)) and @deadlock.passes_check(carpet, scale)
+}
+
+fn Deadlock.passes_check(self, carpet: Carpet, scale: Scale) -> Bool {
+  claim if result { is_deadlock(self, carpet, scale) }
 
   for region, hard in @hard_cells {
     if hard is some(cell) and not @has_hard_cell(carpet, scale, region, cell) { return false }

@@ -7,42 +7,53 @@ const usual = Scale { width_cm: 200, reach_cm: 75 }
 // The middle ring is too wide to lay, and walls in the disc. The rim can be lifted off.
 fn stuck_carpet() -> Carpet { Carpet.of(filled([ring(0, 10), ring(10, 45), ring(45, 50)])) }
 
+// The check only asks which cells are laid and which are marked.
 fn marking(regions: [Size], carpet: Carpet) -> Plan {
-  job_at = carpet.region_at.map(here => if here is some(index) and regions.has(index) {
-    Job.unreachable
-  } else {
-    Job.bare
+  job_at: List<Job> = carpet.region_at.map(here => match here {
+    some(index) => if regions.has(index) { Job.unreachable } else { Job.laid(0, 0) }
+    none => Job.bare
   })
 
   Plan { rounds: [], job_at, begun_in: [] }
 }
 
-test "a deadlock only explains marks on its own regions" {
+test "a deadlock only explains a mark on one of its own regions" {
   carpet = stuck_carpet()
-  found = stages.order(carpet, usual).deadlock
-  expect found.explains(marking([1], carpet), carpet, usual)
-  expect not found.explains(marking([0, 1, 2], carpet), carpet, usual)
-  expect not Deadlock {}.explains(marking([1], carpet), carpet, usual)
+  found = stages.order(carpet, usual).marks
+  expect explains(found, marking([1], carpet), carpet, usual)
+  expect not explains(found, marking([0, 1, 2], carpet), carpet, usual)
+  expect not explains([], marking([1], carpet), carpet, usual)
+  expect not explains([Mark { ..found[0], region: 2 }], marking([2], carpet), carpet, usual)
+}
+
+test "a deadlock explains nothing if another of its regions is left bare" {
+  // The disc is only walled in if the wide ring is laid.
+  carpet = stuck_carpet()
+  ring_mark = stages.order(carpet, usual).marks[0]
+  disc_mark = Mark { ..ring_mark, region: 0 }
+  expect explains([disc_mark], marking([0], carpet), carpet, usual)
+  expect not explains([ring_mark, disc_mark], marking([0, 1], carpet), carpet, usual)
 }
 
 test "a region that can be reached isn't in a deadlock" {
   carpet = stuck_carpet()
-  var found = stages.order(carpet, usual).deadlock
-  expect not found.explains(marking([1], carpet), carpet, Scale { ..usual, reach_cm: 125 })
+  var found = stages.order(carpet, usual).marks
+  expect not explains(found, marking([1], carpet), carpet, Scale { ..usual, reach_cm: 125 })
 
   // Neither a cell of its own nor one of another region will do.
-  found.hard_cells[2] = carpet.regions[each(2, 0)].anchor
-  expect not found.explains(marking([1], carpet), carpet, usual)
+  found[0].deadlock.hard_cells[2] = carpet.regions[each(2, 0)].anchor
+  expect not explains(found, marking([1], carpet), carpet, usual)
 }
 
 test "open floor can't be called shut" {
   carpet = stuck_carpet()
-  var found = stages.order(carpet, usual).deadlock
+  var found = stages.order(carpet, usual).marks
+  edit deadlock = found[0].deadlock
   if each(true, false) {
-    found.shut[found.margin][found.margin] = true
+    deadlock.shut[deadlock.margin][deadlock.margin] = true
   } else {
-    found.shut = found.shut.map(row => row.map(_ => true))
+    deadlock.shut = deadlock.shut.map(row => row.map(_ => true))
   }
 
-  expect not found.explains(marking([1], carpet), carpet, usual)
+  expect not explains(found, marking([1], carpet), carpet, usual)
 }

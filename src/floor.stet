@@ -3,7 +3,7 @@ import ./grid { Cell, Point }
 import ./reach { Scale }
 
 // The square around the carpet, with enough floor outside it to walk all the way around.
-pub type Room { margin: Int }
+pub type Room { pub readonly margin: Int }
 
 pub fn Room.around(scale: Scale) -> Room {
   Room { margin: scale.cells_in(reach.spot_radius_cm) + 1 }
@@ -93,12 +93,6 @@ pub fn Exits.way_from(self, spot: Point) -> List<Point> {
   }
 
   way
-}
-
-// Returns how far the room extends past the square, and its rows. A spot is true if it has no way
-// out.
-pub fn Exits.shut_spots(self) -> (Int, List<List<Bool>>) {
-  (@room.margin, @steps.chunks(@room.side()).map(row => row.map(steps => steps is none)))
 }
 
 // Returns whether each spot in the room has a way out.

@@ -127,6 +127,18 @@ pub proof fn no_region_is_half_laid(
   claim (plan.job_at[one] is :laid(_, _)) == (plan.job_at[other] is :laid(_, _))
 }
 
+pub proof fn nothing_is_marked_if_a_plan_lays_it_all(
+  plan: Plan,
+  other: Plan,
+  carpet: Carpet,
+  scale: Scale,
+  team: Int,
+) {
+  require is_safe(plan, carpet, scale, team), needs_every_mark(plan, carpet, scale)
+  require is_safe(other, carpet, scale, 40), not other.job_at.has(:unreachable)
+  claim not plan.job_at.has(:unreachable)
+}
+
 pub fn Plan.passes_check(self, carpet: Carpet, scale: Scale, team: TeamSize) -> Bool {
   claim result == is_safe(self, carpet, scale, team)
 

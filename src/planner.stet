@@ -1,6 +1,6 @@
 // Puts the stages and their rounds together as a plan.
 import ./carpet { Carpet }
-import ./deadlock { Deadlock }
+import ./deadlock
 import ./floor { Exits }
 import ./grid
 import ./plan { Job, Plan, Post, TeamSize }
@@ -11,33 +11,17 @@ import ./stages
 pub fn plan_for(carpet: Carpet, scale: Scale, team: TeamSize) -> Plan {
   // The search isn't proved, so these hold because each of its answers is checked.
   claim plan.is_safe(result, carpet, scale, team)
-  claim marks_only_if_stuck(result, carpet, scale)
   claim plan.needs_every_mark(result, carpet, scale)
 
   order = stages.order(carpet, scale)
   found = share_out(order, carpet, scale, team)
   if not found.passes_check(carpet, scale, team) { panic("the laying order isn't safe") }
-  if not order.deadlock.explains(found, carpet, scale) { panic("a region is marked for no reason") }
-  prove every other: Plan {
-    if found.job_at.has(:unreachable) and plan.is_safe(other, carpet, scale, 40) {
-      other.job_at.has(:unreachable)
-    }
-  } by {
-    deadlock.no_plan_lays_it_all(order.deadlock, found, other, carpet, scale, 40)
+  if not deadlock.explains(order.marks, found, carpet, scale) {
+    panic("a region is marked for no reason")
   }
 
+  proof deadlock.every_mark_is_needed(order.marks, found, carpet, scale)
   found
-}
-
-// Only regions in a deadlock are marked. None is if some safe plan lays everything, even one that
-// takes the largest team.
-pub spec fn marks_only_if_stuck(found: Plan, carpet: Carpet, scale: Scale) -> Bool {
-  (any group: Deadlock { deadlock.explains_marks(group, found, carpet, scale) })
-    and every other: Plan {
-      if found.job_at.has(:unreachable) and plan.is_safe(other, carpet, scale, 40) {
-        other.job_at.has(:unreachable)
-      }
-    }
 }
 
 fn share_out(order: stages.Order, carpet: Carpet, scale: Scale, team: TeamSize) -> Plan {
@@ -47,8 +31,8 @@ fn share_out(order: stages.Order, carpet: Carpet, scale: Scale, team: TeamSize) 
     begun_in: List.filled(carpet.regions.size, none),
   }
 
-  for index in order.unreachable {
-    for cell in carpet.regions[index].cells { found.job_at[cell] = :unreachable }
+  for mark in order.marks {
+    for cell in carpet.regions[mark.region].cells { found.job_at[cell] = :unreachable }
   }
 
   var is_covered = List.filled(grid.cell_count, false)

@@ -29,9 +29,7 @@ pub type Project {
 // The plan keeps the rules at the width, the reach and the team's size that the pupils have set.
 spec fn is_plan_for(found: Plan, carpet: Carpet, design: Design) -> Bool {
   scale = reach.Scale { width_cm: design.width_cm, reach_cm: design.reach_cm }
-  plan.is_safe(found, carpet, scale, design.team)
-    and planner.marks_only_if_stuck(found, carpet, scale)
-    and plan.needs_every_mark(found, carpet, scale)
+  plan.is_safe(found, carpet, scale, design.team) and plan.needs_every_mark(found, carpet, scale)
 }
 
 pub fn Project.new(take design: Design) -> Project {

@@ -5,9 +5,9 @@
 // this gets stuck, no order would have laid everything.
 import ./carpet { Carpet }
 import ./clearing { Clearing }
-import ./deadlock { Deadlock }
-import ./floor { Exits }
-import ./grid { Cell, Point }
+import ./deadlock { Mark }
+import ./floor
+import ./grid { Point }
 import ./marks
 import ./reach { Scale }
 
@@ -15,8 +15,8 @@ import ./reach { Scale }
 // keep their way out until all of those are finished, and each cell is in reach of one.
 pub data Stage { regions: List<Size>, spots: List<Point> }
 
-// `stages` goes from first to last. The unreachable regions stay bare, and are all in `deadlock`.
-pub data Order { stages: List<Stage>, unreachable: List<Size>, deadlock: Deadlock = Deadlock {} }
+// `stages` goes from first to last. The marked regions stay bare.
+pub data Order { stages: List<Stage>, marks: List<Mark> }
 
 // A region that needs the whole reach can only be laid a sliver at a time, so it's left for an
 // earlier stage if that's possible.
@@ -27,7 +27,7 @@ data Remaining { region: Size, farthest: Int }
 
 pub fn order(carpet: Carpet, scale: Scale) -> Order {
   var is_covered = carpet.flower_at.map(flower => flower is not none)
-  var order = Order { stages: [], unreachable: [] }
+  var order = Order { stages: [], marks: [] }
   limit = scale.stretch_for(scale.reach_cm)
   comfortable = scale.stretch_for(scale.reach_cm * comfortable_percent / 100)
   while is_covered.has(true) {
@@ -39,9 +39,8 @@ pub fn order(carpet: Carpet, scale: Scale) -> Order {
 
     if lifted.is_empty() {
       // This only happens once, since the rest can be lifted without the marked regions.
-      order.deadlock = deadlock_of(carpet, is_covered, stretches, scale)
-      order.unreachable = marks.choose(Clearing(carpet, is_covered, scale))
-      lifted = order.unreachable
+      order.marks = marks.choose(Clearing(carpet, is_covered, scale))
+      lifted = order.marks.map(mark => mark.region)
     } else {
       order.stages.push(Stage { regions: lifted, spots })
     }
@@ -69,14 +68,4 @@ fn measure(carpet: Carpet, is_covered: [Bool], stretches: [Int]) -> List<Remaini
 
 fn within(remaining: [Remaining], stretch: Int) -> List<Size> {
   remaining.filter(each => each.farthest <= stretch).map(each => each.region)
-}
-
-// The regions that are left the first time that none can be lifted.
-fn deadlock_of(carpet: Carpet, is_covered: [Bool], stretches: [Int], scale: Scale) -> Deadlock {
-  hard_cells: List<Cell?> = carpet.regions.map(region => {
-    if is_covered[region.anchor] { region.cells.max_by(cell => stretches[cell]) } else { none }
-  })
-
-  (margin, shut) = Exits.of(is_covered, scale).shut_spots()
-  Deadlock { hard_cells, margin, shut }
 }

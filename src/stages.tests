@@ -6,10 +6,12 @@ import ./shapes { Shape }
 // A cell is 2 cm wide, so a child can reach some 27 cells past the edge of their spot.
 const usual = Scale { width_cm: 200, reach_cm: 75 }
 
+fn Order.marked(self) -> List<Size> { @marks.map(mark => mark.region) }
+
 // Returns the regions of each stage, and the unreachable ones.
 fn outline(drawn: [Shape], scale: Scale = usual) -> (List<List<Size>>, List<Size>) {
   found = order(Carpet.of(filled(drawn)), scale)
-  (found.stages.map(stage => stage.regions), found.unreachable)
+  (found.stages.map(stage => stage.regions), found.marked())
 }
 
 test "rings are laid from the inside out" {
@@ -37,7 +39,7 @@ test "of slices that all meet in the middle, only enough to kneel in are given u
 }
 
 test "an empty design has no stages" {
-  expect order(Carpet.of(Design {}), usual) == Order { stages: [], unreachable: [] }
+  expect order(Carpet.of(Design {}), usual) == Order { stages: [], marks: [] }
 }
 
 // A plain model of the floor, which shares no geometry with the code. Positions are in cells from
@@ -122,7 +124,7 @@ fn Model.can_lay(self, regions: List<Size>, edit failed: Set<List<Size>>) -> Boo
 
 // What isn't marked can be laid. It couldn't be with any one of the marked regions put back.
 fn expect_as_modeled(carpet: Carpet, scale: Scale) {
-  marked = order(carpet, scale).unreachable
+  marked = order(carpet, scale).marked()
   model = Model.new(carpet, scale)
   all: List<Size> = List.filled_by(carpet.regions.size, index => index)
   kept = all.filter(index => not marked.has(index))
@@ -181,7 +183,7 @@ fn Model.cells_in_reach(self, region: Size, open: [Int]) -> Int {
 }
 
 fn expect_each_mark_needed(carpet: Carpet, scale: Scale) {
-  marked = order(carpet, scale).unreachable
+  marked = order(carpet, scale).marked()
   model = Model.new(carpet, scale)
   stuck = model.stuck_among(List.filled_by(carpet.regions.size, index => index))
   kept = stuck.filter(region => not marked.has(region))
@@ -217,7 +219,7 @@ test "nothing is marked that the rule of thumb alone would lay" {
   model = Model.new(Carpet.of(sample.design()), Scale { width_cm, reach_cm })
   given_up = model.given_up(model.stuck_among(List.filled_by(model.carpet.regions.size, at => at)))
   expect given_up.size == count
-  expect order(model.carpet, model.scale).unreachable.all(region => given_up.has(region))
+  expect order(model.carpet, model.scale).marked().all(region => given_up.has(region))
 }
 
 test "none of the sample is marked that the rest leaves room for" {

@@ -1,22 +1,51 @@
 // Why no plan can lay all the regions of a deadlock.
 part of deadlock
 
-pub proof fn no_plan_lays_it_all(
-  deadlock: Deadlock,
-  marked: Plan,
+pub proof fn every_mark_is_needed(marks: [Mark], found: Plan, carpet: Carpet, scale: Scale) {
+  require are_explained(marks, found, carpet, scale)
+  require plan.is_safe(found, carpet, scale, 40)
+  claim plan.needs_every_mark(found, carpet, scale)
+
+  prove every other: Plan {
+    if plan.is_safe(other, carpet, scale, 40) and plan.lays_all_of(other, found) {
+      plan.lays_all_of(found, other)
+    }
+  } by {
+    prove every cell in 0..grid.cell_count {
+      if found.job_at[cell] is :unreachable { not plan.lays(other, cell) }
+    } by {
+      if found.job_at[cell] is :unreachable
+          and carpet.region_at.get(cell) is some(some(region))
+          and marks.first_where(mark => mark.region == region) is some(mark) {
+        stays_bare(mark, found, other, carpet, scale, cell)
+      }
+    }
+  }
+}
+
+// A plan that laid this cell of the marked region would lay the whole of its deadlock.
+proof fn stays_bare(
+  mark: Mark,
+  found: Plan,
   other: Plan,
   carpet: Carpet,
   scale: Scale,
-  team: Int,
+  cell: Cell,
 ) {
-  require explains_marks(deadlock, marked, carpet, scale), marked.job_at.has(:unreachable)
-  require plan.is_safe(other, carpet, scale, team)
-  claim other.job_at.has(:unreachable)
+  require is_justified(mark, found, carpet, scale)
+  require plan.is_safe(other, carpet, scale, 40), plan.lays_all_of(other, found)
+  require carpet.region_at.get(cell) is some(some(region)) and region == mark.region
+  claim not plan.lays(other, cell)
 
-  if not other.job_at.has(:unreachable)
-      and marked.job_at.find(:unreachable) is some(cell)
-      and carpet.region_at.get(cell) is some(some(region)) {
-    none_is_last(deadlock, other, carpet, scale, team, region)
+  if plan.lays(other, cell) {
+    prove lays_group(other, mark.deadlock)
+    none_is_last(mark.deadlock, other, carpet, scale, 40, mark.region)
+  }
+}
+
+spec fn lays_group(other: Plan, deadlock: Deadlock) -> Bool {
+  every hard in deadlock.hard_cells {
+    if hard is some(cell) { plan.lays(other, cell) }
   }
 }
 
@@ -32,10 +61,10 @@ proof fn none_is_last(
 ) {
   require is_deadlock(deadlock, carpet, scale), plan.is_safe(other, carpet, scale, team)
   require deadlock.hard_cells.get(region) is some(some(_))
-  claim other.job_at.has(:unreachable)
+  claim not lays_group(other, deadlock)
   decreases other.rounds.size - begun(other, region)
 
-  if other.job_at.has(:unreachable) { return }
+  if not lays_group(other, deadlock) { return }
   prove every each, hard in deadlock.hard_cells {
     if hard is some(cell) {
       other.begun_in.get(each) is some(some(start))
