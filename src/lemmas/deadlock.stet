@@ -38,7 +38,6 @@ proof fn stays_bare(
   claim not plan.lays(other, cell)
 
   if plan.lays(other, cell) {
-    prove lays_group(other, mark.deadlock)
     none_is_last(mark.deadlock, other, carpet, scale, 40, mark.region)
   }
 }
