@@ -46,20 +46,31 @@ fn effort(rounds: [Round]) -> (Int, Int) {
 }
 
 // Makes one patch of these points if a spot reaches them all, and otherwise halves them.
-fn cover(points: [Point], spots: [Point], scale: Scale) -> List<Patch> {
+fn cover(points: [Point], all_spots: [Point], scale: Scale) -> List<Patch> {
+  // A small team on a wide carpet has hundreds of patches, and most spots are far from each.
+  (low, high) = corners(points)
+  far = scale.cells_in(scale.reach_cm)
+  (left, right, top, bottom) = (low.x - far, high.x + far, low.y - far, high.y + far)
+  spots = all_spots.filter(spot => left <= spot.x <= right and top <= spot.y <= bottom)
   if best_spot(points, spots, scale) is some(spot) { return [Patch { spot, points: copy points }] }
   if points.size == 1 { panic("each cell of a stage is in reach of a spot") }
 
-  is_wide = extent(points.map(point => point.x)) > extent(points.map(point => point.y))
+  is_wide = high.x - low.x > high.y - low.y
   in_line = points.sorted_by(point => if is_wide { point.x } else { point.y })
   var patches = cover(in_line[..points.size / 2], spots, scale)
   patches.append(cover(in_line[points.size / 2..], spots, scale))
   patches
 }
 
-fn extent(values: [Int]) -> Int {
-  (some(low), some(high)) = (values.min(), values.max()) else panic("a patch has a cell")
-  high - low
+// Returns the top left and the bottom right of the box around these points.
+fn corners(points: [Point]) -> (Point, Point) {
+  var low = points[0], high = points[0]
+  for point in points {
+    low = Point { x: min(low.x, point.x), y: min(low.y, point.y) }
+    high = Point { x: max(high.x, point.x), y: max(high.y, point.y) }
+  }
+
+  (low, high)
 }
 
 // Of the spots that reach every point, returns the nearest to their middle. That puts each child in
