@@ -41,6 +41,8 @@ test "there's a way around a square that's completely covered" (scale: Scale) {
 expect runs([true, true, false, false, true]) == [(0, 2), (4, 5)]
 
 test "a footprint has each spot that the cells block, once" (cells: [grid.Cell; 3], scale: Scale) {
+  set_time_limit(120s)
+
   // Some of the cells are side by side, and some run on to the next row.
   region = cells[..] + cells[..].filter_map(cell => Cell.of(cell + 1))
   room = Room.around(scale)

@@ -211,6 +211,7 @@ fn Rosette.scale(self) -> Scale {
 test "where regions block each other, none is marked that the rest leave room for" (
   rosette: Rosette,
 ) {
+  set_time_limit(120s)
   expect_each_mark_needed(rosette.carpet(), rosette.scale())
 }
 

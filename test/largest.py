@@ -45,9 +45,10 @@ def visit_pages(design):
     assert os.waitpid(pid, 0)[1] == 0 and b"panic" not in output
 
 
-for shapes, width, reach, team in itertools.product(
-    [CHECKERS, SLIVERS], [50, 1000], [30, 200], [1, 40]
-):
+# At the last two sizes, hundreds of regions block each other, and each mark has to be tried.
+SIZES = [*itertools.product([50, 1000], [30, 200]), (500, 30), (850, 35)]
+
+for shapes, (width, reach), team in itertools.product([CHECKERS, SLIVERS], SIZES, [1, 40]):
     signal.alarm(60)
     layers = [{"shape": shape, "fills": FILLS} for shape in shapes]
     visit_pages({"layers": layers, "width_cm": width, "reach_cm": reach, "team": team})
