@@ -4,8 +4,8 @@
 1. Nobody is asked to kneel on petals, whether they were laid earlier or in the same round. A region
    is laid from outside it, so nobody kneels or walks on any of it once it's begun.
 2. Nobody is asked to reach beyond the set distance.
-3. Every filled region is either laid completely or marked as unreachable. Nothing is marked if
-   some order can lay it all.
+3. Every filled region is either laid completely or marked as unreachable. No region is marked that
+   could be laid along with all the unmarked ones.
 4. Nobody is walled in by petals, or shares a kneeling spot with another child.
 5. Each filled cell counts toward exactly one flower, and a bare cell toward none.
 6. A suggested substitute is cheaper and of a similar color, and never gives two neighboring
@@ -30,7 +30,8 @@
 - A spot's place is shown to the nearest tenth of a degree, clockwise from the top, and centimeter.
   That's always less than 1 cm from the spot that was checked.
 - A child may kneel on, or walk over, a region that isn't begun, has no flower or is unreachable.
-- An unreachable region stays on the shopping list. When regions block each other, a rule of thumb
-  picks which to mark, so it may not be the fewest, and one of them may fit in after all.
+- An unreachable region stays on the shopping list.
+- When regions block each other, the one with the most cells in reach is given up, until the rest
+  can be laid. Those are then put back where they fit, from the last to the first.
 - A failed save is shown and tried again each second. If it still fails at the end, the design is
   printed and the exit code is 1.
