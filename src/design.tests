@@ -64,3 +64,35 @@ test "replacing a flower changes all of its cells and no others" (layers: [Layer
   expect Carpet.of(design).flower_at
     == before.map(flower => if flower == from { to } else { flower })
 }
+
+const long_petals = Shape { ..petals, inner: 6, outer: 45, girth: 80 }
+
+// The band cuts each petal into a base of fern and a tip of lotus.
+fn two_tone(repeats: shapes.Repeats) -> Design {
+  var design = design_of([Shape { ..long_petals, repeats }, band])
+  for region in design.layout().regions.filter(region => region.layer == 0) {
+    design.fill(region, :one_region, if radius_of(region) < 25.0 { :fern } else { :lotus })
+  }
+
+  design
+}
+
+fn radius_of(region: Region) -> F64 { grid.point_of(region.anchor).distance_from_center() }
+
+// Returns the flowers of each repeat of the bottom shape, from the center outward.
+fn Design.repeat_flowers(self) -> List<List<Flower?>> {
+  carpet = Carpet.of(self)
+  List.filled_by(@layers[0].shape.repeats, repeat => {
+    carpet.regions
+      .filter(region => region.layer == 0 and region.repeat == repeat)
+      .sorted_by(region => radius_of(region))
+      .map(region => carpet.flower_at[region.anchor])
+  })
+}
+
+test "petals keep their tips' flower when they're turned or given more repeats" {
+  var design = two_tone(4)
+  (repeats, turn) = each((5, 0), (8, 0), (4, 7))
+  design.layers[0].shape = Shape { ..long_petals, repeats, turn }
+  expect design.repeat_flowers() == List.filled_by<List<Flower?>>(repeats, _ => [:fern, :lotus])
+}
