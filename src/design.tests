@@ -96,3 +96,60 @@ test "petals keep their tips' flower when they're turned or given more repeats" 
   design.layers[0].shape = Shape { ..long_petals, repeats, turn }
   expect design.repeat_flowers() == List.filled_by<List<Flower?>>(repeats, _ => [:fern, :lotus])
 }
+
+// A shape that's cut in two along its middle, or else across it by the band.
+fn halved(shape: Shape, is_lengthwise: Bool) -> Design {
+  spokes = Shape { ..shape, kind: :arc, inner: 0, outer: 50, girth: 20 }
+  design_of([shape, if is_lengthwise { spokes } else { band }])
+}
+
+// Returns 1 for the clockwise or the outer half of a repeat, and 0 for the other.
+fn half_of(region: Region, shape: Shape, is_lengthwise: Bool) -> Int {
+  middle = 360.0 * (F64(region.repeat) + F64(shape.turn) / 8.0) / F64(shape.repeats)
+  aside = (grid.point_of(region.anchor).bearing() - middle.to_radians()).sin()
+  is_second = if is_lengthwise { aside > 0.0 } else { radius_of(region) > 25.0 }
+  if is_second { 1 } else { 0 }
+}
+
+fn Design.bottom_regions(self) -> List<Region> {
+  @layout().regions.filter(region => region.layer == 0)
+}
+
+// A thin cut may not go through, and a thin shape breaks into crumbs. Then no piece is plainly the
+// same as an earlier one.
+fn is_halved(shape: Shape, is_lengthwise: Bool) -> Bool {
+  halves = halved(shape, is_lengthwise)
+    .bottom_regions()
+    .map(region => 2 * region.repeat + half_of(region, shape, is_lengthwise))
+  halves.sorted() == List.filled_by(2 * shape.repeats, half => half)
+}
+
+test "each piece keeps its flower at any other turn and number of repeats" (
+  pattern: [Flower?; 5],
+  repeats: (shapes.Repeats, shapes.Repeats),
+  turns: (shapes.Turn, shapes.Turn),
+  is_petal: Bool,
+  is_lengthwise: Bool,
+) {
+  kind: shapes.Kind = if is_petal { :petal } else { :arc }
+  before = Shape { ..long_petals, kind, inner: 15, repeats: repeats.0, turn: turns.0 }
+  after = Shape { ..before, repeats: repeats.1, turn: turns.1 }
+  if not is_halved(before, is_lengthwise) or not is_halved(after, is_lengthwise) { return }
+
+  var design = halved(before, is_lengthwise)
+  for region in design.bottom_regions() {
+    half = half_of(region, before, is_lengthwise)
+    design.fill(region, :one_region, pattern[(2 * region.repeat + half) % 5])
+  }
+
+  for index, layer in halved(after, is_lengthwise).layers {
+    design.layers[index].shape = layer.shape
+  }
+
+  carpet = Carpet.of(design)
+  for region in design.bottom_regions() {
+    half = half_of(region, after, is_lengthwise)
+    expect carpet.flower_at[region.anchor]
+      == pattern[(2 * (region.repeat % before.repeats) + half) % 5]
+  }
+}
