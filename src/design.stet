@@ -13,7 +13,20 @@ pub data Fill { repeat: Repeat, anchor: Cell, flower: Flower? }
 
 type Repeat = Int where 0 <= it < shapes.max_repeats
 
-pub data Layer { shape: Shape, fills: List<Fill> = [] }
+// `filled_as` is the shape as it was when the fills' anchors were placed on it. Without that,
+// they're taken to be on the shape as it is now.
+pub data Layer { shape: Shape, fills: List<Fill> = [], filled_as: Shape? = none }
+
+pub Layer is Json {
+  version = 2
+  fn upgrade(take old: LayerV1) -> Layer {
+    Layer { shape: old.shape, fills: old.fills, filled_as: old.shape }
+  }
+}
+
+data LayerV1 { shape: Shape, fills: List<Fill> = [] }
+
+pub LayerV1 is Json
 
 // The layers go from the bottom to the top.
 pub data Design {
@@ -30,14 +43,26 @@ pub fn Design.scale(self) -> Scale { Scale { width_cm: @width_cm, reach_cm: @rea
 
 pub fn Design.layout(self) -> Layout { regions.divide(@layers.map(layer => layer.shape)) }
 
-// A region takes the nearest fill of its own repeat, or else the nearest of any. So flowers follow
-// a shape as it's moved or cut, and a pattern goes on when repeats are added.
+// A region takes the nearest fill of its repeat, so a piece keeps its flower as the edges move.
 pub fn Design.flower_of(self, region: Region) -> Flower? {
-  fills = @layers[region.layer].fills
-  last_repeat = try fills.map(fill => fill.repeat).max()
-  repeat = region.repeat % (last_repeat + 1)
-  nearest = try fills.min_by(fill => (fill.repeat != repeat, squared_gap(fill.anchor, region)))
+  fills = @layers[region.layer].fills_of(region.repeat)
+  nearest = try fills.min_by(fill => squared_gap(fill.anchor, region))
   nearest.flower
+}
+
+// Returns a repeat's fills, placed on that repeat as it is now. When repeats are added, the pattern
+// goes on. A repeat that has no fills of its own gets all the others, left where they are.
+fn Layer.fills_of(self, repeat: Repeat) -> List<Fill> {
+  last_repeat = @fills.map(fill => fill.repeat).max() else return []
+  own = @fills.filter(fill => fill.repeat == repeat % (last_repeat + 1))
+  if own.is_empty() { return @fills.map(fill => Fill { ..fill, repeat }) }
+
+  earlier = @filled_as else @shape
+  own.map(fill => Fill {
+    repeat,
+    anchor: @shape.cell_at(repeat, earlier.place_of(fill.anchor, fill.repeat)),
+    flower: fill.flower,
+  })
 }
 
 fn squared_gap(anchor: Cell, region: Region) -> Int {
@@ -70,6 +95,8 @@ pub fn Design.fill(edit self, chosen: Region, spread: Spread, flower: Flower?) {
     anchor: region.anchor,
     flower: if spread.covers(chosen, region) { flower } else { @flower_of(region) },
   })
+
+  @layers[chosen.layer].filled_as = @layers[chosen.layer].shape
 }
 
 pub fn Design.replace_flower(edit self, from: Flower, to: Flower) {

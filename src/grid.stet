@@ -38,6 +38,14 @@ pub fn Point.bearing(self) -> F64 {
   right.atan2(up)
 }
 
+// Returns the cell at this bearing and distance from the center, or the nearest one if that's
+// outside the square.
+pub fn cell_near(bearing: F64, distance: F64) -> Cell {
+  x = (F64(radius) + distance * bearing.sin()).to_int_clamped(0, side - 1)
+  y = (F64(radius) - distance * bearing.cos()).to_int_clamped(0, side - 1)
+  y * side + x
+}
+
 pub fn Point.is_on_carpet(self) -> Bool { @distance_from_center() < F64(radius) }
 
 // Two cells touch if they share a side or a corner.

@@ -1,6 +1,6 @@
 // Rings, arcs and petals, and the cells that they cover.
 import math { pi, tau }
-import ./grid { Point }
+import ./grid { Cell, Point }
 
 pub type Kind = ring | arc | petal
 
@@ -35,8 +35,8 @@ pub fn Shape.repeat_at(self, point: Point) -> Int? {
   if not F64(@inner) <= distance < F64(@outer) { return none }
   if @kind is :ring { return 0 }
 
-  spacing = tau / F64(@repeats)
-  position = point.bearing() / spacing - F64(@turn) / F64(turn_steps)
+  spacing = @spacing()
+  position = @position_of(point)
   nearest = position.round()
   angle = (position - nearest).abs() * spacing
   is_covered = if @kind is :petal {
@@ -49,15 +49,42 @@ pub fn Shape.repeat_at(self, point: Point) -> Int? {
   (nearest.to_int() else panic("a bearing is finite")).floor_mod(@repeats)
 }
 
+// The angle from one repeat to the next.
+fn Shape.spacing(self) -> F64 { tau / F64(@repeats) }
+
+// Returns how many repeats clockwise this point is from the middle of the first.
+fn Shape.position_of(self, point: Point) -> F64 {
+  point.bearing() / @spacing() - F64(@turn) / F64(turn_steps)
+}
+
+// How many shares the circle is cut into to give a repeat its width. With very few repeats, a full
+// share of the circle would be a blob and not a petal.
+fn Shape.shares(self) -> F64 {
+  F64(if @kind is :petal { max(@repeats, 6) } else { @repeats })
+}
+
 // A petal is pointed at both ends. `along` is measured from the carpet's center along the petal's
 // middle line, and `across` from that line.
 fn Shape.petal_covers(self, along: F64, across: F64) -> Bool {
   progress = (along - F64(@inner)) / F64(@outer - @inner)
-
-  // With very few repeats, a full share of the circle would be a blob and not a petal.
-  share = pi * F64(@inner + @outer) / F64(max(@repeats, 6))
+  share = pi * F64(@inner + @outer) / @shares()
   widest = share / 2.0 * F64(@girth) / 100.0
   across <= widest * 4.0 * progress * (1.0 - progress)
+}
+
+// Where a cell lies on its repeat, whatever the shape's turn and number of repeats. `distance` is
+// in cells from the center, and `aside` is in shares, clockwise from the repeat's middle.
+pub type Place { distance: F64, aside: F64 }
+
+pub fn Shape.place_of(self, cell: Cell, repeat: Int) -> Place {
+  point = grid.point_of(cell)
+  circles = (@position_of(point) - F64(repeat)) / F64(@repeats)
+  Place { distance: point.distance_from_center(), aside: (circles - circles.round()) * @shares() }
+}
+
+pub fn Shape.cell_at(self, repeat: Int, place: Place) -> Cell {
+  middle = (F64(repeat) + F64(@turn) / F64(turn_steps)) * @spacing()
+  grid.cell_near(middle + place.aside * tau / @shares(), place.distance)
 }
 
 // Something about a shape that the user can adjust.

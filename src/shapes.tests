@@ -51,3 +51,7 @@ test "a setting stops at its limits, but a turn goes around" {
   expect thin.adjusted(:repeats, -1) is none
   expect thin.adjusted(:turn, -1) == Shape { ..thin, turn: 7 }
 }
+
+test "a cell's place on a repeat leads back to it" (shape: Shape, cell: Cell, repeat: u8) {
+  expect shape.cell_at(repeat, shape.place_of(cell, repeat)) == cell
+}

@@ -37,3 +37,20 @@ test "after any failed saves, the next one that works leaves the latest design" 
   storage.save("carpet.json", latest)
   expect stored() == latest
 }
+
+test "a file from before shapes were saved with their fills opens, and its flowers follow too" {
+  run_as_written()
+  petals = `{"kind":"petal","inner":6,"outer":45,"repeats":1}`
+  fills = `[{"repeat":0,"anchor":1549,"flower":"lotus"},{"repeat":0,"anchor":3349,"flower":"fern"}]`
+  band = `{"kind":"ring","inner":22,"outer":28}`
+  io.save(
+    "carpet.json",
+    `{"layers":[{"shape":` + petals + `,"fills":` + fills + `},{"shape":` + band + `}]}`,
+  )
+
+  // The tip is found first when the petal points up, and last when it points down.
+  var design = stored()
+  expect design.layout().regions.map(region => design.flower_of(region)) == [:lotus, :fern, none]
+  design.layers[0].shape.turn = 4
+  expect design.layout().regions.map(region => design.flower_of(region)) == [:fern, :lotus, none]
+}
