@@ -153,3 +153,28 @@ test "each piece keeps its flower at any other turn and number of repeats" (
       == pattern[(2 * (region.repeat % before.repeats) + half) % 5]
   }
 }
+
+test "a tip that's cut again keeps its flower on both sides of the cut" {
+  var design = two_tone(4)
+  design.layers[1].shape = Shape { ..band, inner: 10, outer: 13 }
+  for region in design.bottom_regions() {
+    design.fill(region, :one_region, if radius_of(region) < 12.0 { :fern } else { :lotus })
+  }
+
+  design.layers.push(Layer { shape: Shape { ..band, inner: 17, outer: 20 } })
+  expect design.repeat_flowers() == List.filled_by<List<Flower?>>(4, _ => [:fern, :lotus, :lotus])
+}
+
+test "bases and tips keep their flowers when the ring between them is moved" {
+  var design = two_tone(8)
+  inner = each(10, 34, 36)
+  design.layers[1].shape = Shape { ..band, inner, outer: inner + 6 }
+  expect design.repeat_flowers() == List.filled_by<List<Flower?>>(8, _ => [:fern, :lotus])
+}
+
+test "petals stay alike when the ring across them is deleted" {
+  var design = two_tone(8)
+  _ = design.layers.pop()
+  shown = design.region_flowers()
+  expect shown.all(flower => flower == shown[0])
+}
