@@ -178,3 +178,45 @@ test "petals stay alike when the ring across them is deleted" {
   shown = design.region_flowers()
   expect shown.all(flower => flower == shown[0])
 }
+
+// Gives the bottom shape's first few regions the flowers of the pattern, and the rest another.
+fn patchwork(drawn: [Shape], pattern: [Flower?]) -> Design {
+  var design = design_of(drawn)
+  pieces = design.bottom_regions()
+  if pieces.first() is some(first) { design.fill(first, :whole_shape, :tulsi) }
+  for index, piece in pieces.first_items(pattern.size) {
+    design.fill(piece, :one_region, pattern[index])
+  }
+
+  design
+}
+
+// A disc and a wheel of petals, which most shapes cut into pieces.
+const grounds = [Shape { kind: :ring, inner: 0, outer: 50 }, Shape { ..long_petals, girth: 150 }]
+
+test "a new shape changes no flower but those that it covers" (
+  cuts: [Shape; 2],
+  added: Shape,
+  pattern: [Flower?; 6],
+) {
+  var design = patchwork([each(grounds), cuts[0], cuts[1]], pattern)
+  before = Carpet.of(design).flower_at
+  design.layers.push(Layer { shape: added })
+  for cell, flower in Carpet.of(design).flower_at {
+    if added.repeat_at(grid.point_of(cell)) is none { expect flower == before[cell] }
+  }
+}
+
+// The ring stays where it leaves a fair part of both the base and the tip.
+type RingEdge = Int where 16 <= it <= 30
+
+test "each base and tip keeps its flower wherever the ring is moved from and to" (
+  from: RingEdge,
+  to: RingEdge,
+  pattern: [Flower?; 8],
+) {
+  var design = patchwork([long_petals, Shape { ..band, inner: from, outer: from + 4 }], pattern)
+  before = design.repeat_flowers()
+  design.layers[1].shape = Shape { ..band, inner: to, outer: to + 4 }
+  expect design.repeat_flowers() == before
+}
