@@ -10,9 +10,8 @@ pub data Carpet { regions: List<Region>, region_at: List<Size?>, flower_at: List
 pub fn Carpet.of(design: Design) -> Carpet {
   layout = design.layout()
   var flower_at: List<Flower?> = List.filled(grid.cell_count, none)
-  for region in layout.regions {
-    flower = design.flower_of(region)
-    for cell in region.cells { flower_at[cell] = flower }
+  for index, flower in design.flowers_of(layout) {
+    for cell in layout.regions[index].cells { flower_at[cell] = flower }
   }
 
   Carpet { regions: layout.regions, region_at: layout.region_at, flower_at }

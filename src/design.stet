@@ -8,12 +8,12 @@ import ./regions { Layout, Region }
 import ./shapes { Shape }
 
 // Records what one region was filled with. Regions change whenever a shape does, so it says where
-// the region was.
-pub data Fill { repeat: Repeat, anchor: Cell, flower: Flower? }
+// the region was. Its cells are left out if the whole repeat has one flower.
+pub data Fill { repeat: Repeat, anchor: Cell, flower: Flower?, cells: List<Cell> = [] }
 
 type Repeat = Int where 0 <= it < shapes.max_repeats
 
-// `filled_as` is the shape as it was when the fills' anchors were placed on it. Without that,
+// `filled_as` is the shape as it was when the fills were placed on it. Without that,
 // they're taken to be on the shape as it is now.
 pub data Layer { shape: Shape, fills: List<Fill> = [], filled_as: Shape? = none }
 
@@ -43,11 +43,31 @@ pub fn Design.scale(self) -> Scale { Scale { width_cm: @width_cm, reach_cm: @rea
 
 pub fn Design.layout(self) -> Layout { regions.divide(@layers.map(layer => layer.shape)) }
 
-// A region takes the nearest fill of its repeat, so a piece keeps its flower as the edges move.
-pub fn Design.flower_of(self, region: Region) -> Flower? {
-  fills = @layers[region.layer].fills_of(region.repeat)
-  nearest = try fills.min_by(fill => squared_gap(fill.anchor, region))
-  nearest.flower
+// Returns the flower of each of the layout's regions.
+pub fn Design.flowers_of(self, layout: Layout) -> List<Flower?> {
+  layout.regions.chunks_by(region => (region.layer, region.repeat)).flat_map(pieces => {
+    fills = @layers[pieces[0].layer].fills_of(pieces[0].repeat)
+    pieces.map(piece => flower_for(piece, fills))
+  })
+}
+
+// Each fill counts as this many cells larger than it is. So of two that are wholly in a region the
+// larger wins, and a crumb doesn't outweigh most of a petal.
+const extra_cells = 10
+
+// A region takes the fill that it has the greatest share of, so it keeps its flower when it's cut,
+// and when it grows into part of its neighbor's place. If it has none of any, it takes the nearest.
+fn flower_for(region: Region, fills: [Fill]) -> Flower? {
+  var is_inside = List.filled(grid.cell_count, false)
+  for cell in region.cells { is_inside[cell] = true }
+
+  overlapping = fills.filter(fill => fill.cells.any(cell => is_inside[cell]))
+  best = overlapping.max_by(fill => {
+    F64(fill.cells.count(cell => is_inside[cell])) / F64(fill.cells.size + extra_cells)
+  })
+
+  if best is some(fill) { return fill.flower }
+  fills.min_by(fill => squared_gap(fill.anchor, region))?.flower
 }
 
 // Returns a repeat's fills, placed on that repeat as it is now. When repeats are added, the pattern
@@ -59,9 +79,10 @@ fn Layer.fills_of(self, repeat: Repeat) -> List<Fill> {
 
   earlier = @filled_as else @shape
   own.map(fill => Fill {
+    ..fill,
     repeat,
     anchor: @shape.cell_at(repeat, earlier.place_of(fill.anchor, fill.repeat)),
-    flower: fill.flower,
+    cells: fill.cells.map(cell => @shape.cell_at(repeat, earlier.place_of(cell, fill.repeat))),
   })
 }
 
@@ -88,15 +109,30 @@ fn Spread.covers(self, chosen: Region, other: Region) -> Bool {
 
 // Fills regions of one shape, or clears them if `flower` is none.
 pub fn Design.fill(edit self, chosen: Region, spread: Spread, flower: Flower?) {
-  // The shape's other regions are recorded too, or the new fill would be their nearest.
-  siblings = @layout().regions.filter(region => region.layer == chosen.layer)
-  @layers[chosen.layer].fills = siblings.map(region => Fill {
-    repeat: region.repeat,
-    anchor: region.anchor,
-    flower: if spread.covers(chosen, region) { flower } else { @flower_of(region) },
-  })
+  layout = @layout()
+  edit layer = @layers[chosen.layer]
 
-  @layers[chosen.layer].filled_as = @layers[chosen.layer].shape
+  // The shape's other regions are recorded too, or the new fill would be their nearest.
+  var recorded = List<Fill>()
+  siblings = layout.regions.filter(region => region.layer == chosen.layer)
+  for pieces in siblings.chunks_by(region => region.repeat) {
+    earlier = layer.fills_of(pieces[0].repeat)
+    recorded.append(shortened(pieces.map(piece => Fill {
+      repeat: piece.repeat,
+      anchor: piece.anchor,
+      flower: if spread.covers(chosen, piece) { flower } else { flower_for(piece, earlier) },
+      cells: piece.cells,
+    })))
+  }
+
+  layer = Layer { shape: layer.shape, fills: recorded, filled_as: layer.shape }
+}
+
+// One fill is enough for a repeat that has one flower, which keeps the file and the undo list
+// small.
+fn shortened(take fills: List<Fill>) -> List<Fill> {
+  if fills.any(fill => fill.flower != fills[0].flower) { return fills }
+  [Fill { ..fills[0], cells: [] }]
 }
 
 pub fn Design.replace_flower(edit self, from: Flower, to: Flower) {

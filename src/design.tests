@@ -9,9 +9,7 @@ fn Design.fill_at(edit self, index: Size, spread: Spread, flower: Flower?) {
   @fill(@layout().regions[index], spread, flower)
 }
 
-fn Design.region_flowers(self) -> List<Flower?> {
-  @layout().regions.map(region => @flower_of(region))
-}
+fn Design.region_flowers(self) -> List<Flower?> { @flowers_of(@layout()) }
 
 test "a fill covers one region, every other repeat or the whole shape" {
   var design = design_of([petals])

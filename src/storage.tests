@@ -50,7 +50,7 @@ test "a file from before shapes were saved with their fills opens, and its flowe
 
   // The tip is found first when the petal points up, and last when it points down.
   var design = stored()
-  expect design.layout().regions.map(region => design.flower_of(region)) == [:lotus, :fern, none]
+  expect design.flowers_of(design.layout()) == [:lotus, :fern, none]
   design.layers[0].shape.turn = 4
-  expect design.layout().regions.map(region => design.flower_of(region)) == [:fern, :lotus, none]
+  expect design.flowers_of(design.layout()) == [:fern, :lotus, none]
 }
