@@ -218,3 +218,26 @@ test "each base and tip keeps its flower wherever the ring is moved from and to"
   design.layers[1].shape = Shape { ..band, inner: to, outer: to + 4 }
   expect design.repeat_flowers() == before
 }
+
+test "a hidden petal keeps its flower when another is filled" {
+  var design = design_of([Shape { ..long_petals, repeats: 8 }])
+  design.fill_at(0, :whole_shape, :fern)
+  design.fill_at(0, :alternate_repeats, :lotus)
+  design.layers.push(Layer { shape: Shape { kind: :arc, inner: 0, outer: 50, girth: 20 } })
+  expect design.bottom_regions().all(region => region.repeat != 0)
+  design.fill(
+    design.layout().regions.first_where(region => region.repeat == 3) else panic("it shows"),
+    :one_region,
+    :red_rose,
+  )
+  _ = design.layers.pop()
+  expect design.region_flowers() == [:lotus, :fern, :lotus, :red_rose, :lotus, :fern, :lotus, :fern]
+}
+
+test "hidden tips keep their flower when a base is filled" {
+  var design = two_tone(2)
+  design.layers[1].shape.outer = 50
+  design.fill_at(0, :one_region, :red_rose)
+  design.layers[1].shape = band
+  expect design.repeat_flowers() == [[:red_rose, :lotus], [:fern, :lotus]]
+}
