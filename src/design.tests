@@ -241,3 +241,35 @@ test "hidden tips keep their flower when a base is filled" {
   design.layers[1].shape = band
   expect design.repeat_flowers() == [[:red_rose, :lotus], [:fern, :lotus]]
 }
+
+test "a fill under a cover does to each region what it would have done without it" (
+  cut: Shape,
+  pattern: [Flower?; 6],
+  spread: Spread,
+  pick: u8,
+) {
+  var design = patchwork([each(grounds), band, cut], pattern)
+
+  // These hide whole petals, all that's outside the band, and all that's inside it.
+  cover = each(
+    Shape { kind: :arc, inner: 0, outer: 50, girth: 40 },
+    Shape { ..band, outer: 50 },
+    Shape { ..band, inner: 0 },
+  )
+
+  var covered = copy design
+  covered.layers.push(Layer { shape: cover })
+  showing = covered.bottom_regions()
+  if showing.is_empty() { return }
+  chosen = showing[pick % showing.size]
+  covered.fill(chosen, spread, :aster)
+  _ = covered.layers.pop()
+
+  whole = Carpet.of(design).region_under(grid.point_of(chosen.anchor)) else panic("it shows")
+  is_split = showing.count(piece => whole.cells.has(piece.anchor)) > 1
+
+  // If only a part of a region was filled, either flower would be fair for the whole.
+  if spread is :one_region and is_split { return }
+  design.fill(whole, spread, :aster)
+  expect covered.region_flowers() == design.region_flowers()
+}
