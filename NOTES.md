@@ -17,6 +17,11 @@
 - A later shape covers an earlier one. A region is a connected piece of what shows of one repeat.
 - Cells that meet only at a corner count as touching, both within a region and between neighbors.
 - A shape repeats up to 32 times. Its flowers follow it when it's moved, cut or given more repeats.
+- When edges move, a region takes the flower of the filled piece that it has the largest share of,
+  or else of the nearest. Two pieces that join take the flower of the larger.
+- What's hidden under another shape keeps its flower. Filling a whole shape, or every other repeat,
+  fills the hidden parts too.
+- Added repeats go on with the pattern of as many repeats as the shape had when it was last filled.
 - Two flowers have the same color if it has the same name, such as yellow. The families are yellow
   with orange, red with pink, purple with blue, white, and green.
 - A substitute replaces a flower everywhere. One of the very same color is preferred, and then the

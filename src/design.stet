@@ -8,8 +8,15 @@ import ./regions { Layout, Region }
 import ./shapes { Shape }
 
 // Records what one region was filled with. Regions change whenever a shape does, so it says where
-// the region was. Its cells are left out if the whole repeat has one flower.
-pub data Fill { repeat: Repeat, anchor: Cell, flower: Flower?, cells: List<Cell> = [] }
+// the region was. Its cells are left out if the whole repeat has one flower. A hidden fill keeps
+// the flower of cells that were under another shape.
+pub data Fill {
+  repeat: Repeat,
+  anchor: Cell,
+  flower: Flower?,
+  cells: List<Cell> = [],
+  is_hidden: Bool = false,
+}
 
 type Repeat = Int where 0 <= it < shapes.max_repeats
 
@@ -57,23 +64,27 @@ const extra_cells = 10
 
 // A region takes the fill that it has the greatest share of, so it keeps its flower when it's cut,
 // and when it grows into part of its neighbor's place. If it has none of any, it takes the nearest.
+// Either way, a fill that the pupils could see comes before a hidden one.
 fn flower_for(region: Region, fills: [Fill]) -> Flower? {
   var is_inside = List.filled(grid.cell_count, false)
   for cell in region.cells { is_inside[cell] = true }
 
   overlapping = fills.filter(fill => fill.cells.any(cell => is_inside[cell]))
   best = overlapping.max_by(fill => {
-    F64(fill.cells.count(cell => is_inside[cell])) / F64(fill.cells.size + extra_cells)
+    share = F64(fill.cells.count(cell => is_inside[cell])) / F64(fill.cells.size + extra_cells)
+    (not fill.is_hidden, share)
   })
 
   if best is some(fill) { return fill.flower }
-  fills.min_by(fill => squared_gap(fill.anchor, region))?.flower
+  fills.min_by(fill => (fill.is_hidden, squared_gap(fill.anchor, region)))?.flower
 }
 
 // Returns a repeat's fills, placed on that repeat as it is now. When repeats are added, the pattern
 // goes on. A repeat that has no fills of its own gets all the others, left where they are.
 fn Layer.fills_of(self, repeat: Repeat) -> List<Fill> {
-  last_repeat = @fills.map(fill => fill.repeat).max() else return []
+  last_repeat =
+    @fills.map(fill => fill.repeat).max() else return [Fill { repeat, anchor: 0, flower: none }]
+
   own = @fills.filter(fill => fill.repeat == repeat % (last_repeat + 1))
   if own.is_empty() { return @fills.map(fill => Fill { ..fill, repeat }) }
 
@@ -99,9 +110,9 @@ fn squared_gap(anchor: Cell, region: Region) -> Int {
 // Which regions a fill covers, besides the one that was chosen.
 pub type Spread = one_region | alternate_repeats | whole_shape
 
-fn Spread.covers(self, chosen: Region, other: Region) -> Bool {
+fn Spread.covers(self, chosen: Region, other: Fill) -> Bool {
   match self {
-    :one_region => other.anchor == chosen.anchor
+    :one_region => other.anchor == chosen.anchor and not other.is_hidden
     :alternate_repeats => other.repeat % 2 == chosen.repeat % 2
     :whole_shape => true
   }
@@ -109,30 +120,71 @@ fn Spread.covers(self, chosen: Region, other: Region) -> Bool {
 
 // Fills regions of one shape, or clears them if `flower` is none.
 pub fn Design.fill(edit self, chosen: Region, spread: Spread, flower: Flower?) {
-  layout = @layout()
+  siblings = @layout().regions.filter(region => region.layer == chosen.layer)
   edit layer = @layers[chosen.layer]
+  hidden = hidden_cells(layer.shape, siblings)
 
-  // The shape's other regions are recorded too, or the new fill would be their nearest.
+  // The rest of the shape is recorded too, or it would take the new flower as its nearest.
   var recorded = List<Fill>()
-  siblings = layout.regions.filter(region => region.layer == chosen.layer)
-  for pieces in siblings.chunks_by(region => region.repeat) {
-    earlier = layer.fills_of(pieces[0].repeat)
-    recorded.append(shortened(pieces.map(piece => Fill {
-      repeat: piece.repeat,
+  for repeat, cells in hidden {
+    earlier = layer.fills_of(repeat)
+    var fills = siblings.filter(piece => piece.repeat == repeat).map(piece => Fill {
+      repeat,
       anchor: piece.anchor,
-      flower: if spread.covers(chosen, piece) { flower } else { flower_for(piece, earlier) },
+      flower: flower_for(piece, earlier),
       cells: piece.cells,
-    })))
+    })
+
+    fills.append(hidden_fills(earlier, cells))
+
+    // A repeat that's too thin to have any cells still has its place in the pattern.
+    if fills.is_empty() { fills = [Fill { ..earlier[0], is_hidden: true }] }
+    for edit fill in fills {
+      if spread.covers(chosen, fill) { fill.flower = flower }
+    }
+
+    recorded.append(shortened(fills))
   }
 
   layer = Layer { shape: layer.shape, fills: recorded, filled_as: layer.shape }
+}
+
+// Returns each repeat's cells that aren't in any of the shape's regions.
+fn hidden_cells(shape: Shape, regions: [Region]) -> List<List<Cell>> {
+  showing = Set.of(regions.flat_map(region => region.cells))
+  var hidden = List.filled(shape.repeats, List<Cell>())
+  for cell in 0..grid.cell_count {
+    if not showing.has(cell) and shape.repeat_at(grid.point_of(cell)) is some(repeat) {
+      hidden[repeat].push(cell)
+    }
+  }
+
+  hidden
+}
+
+// Leaves each of these cells with the earlier fill that had it, or else gives it to the nearest.
+fn hidden_fills(earlier: [Fill], cells: [Cell]) -> List<Fill> {
+  var owners = Map<Cell, Size>()
+  for index, fill in earlier {
+    for cell in fill.cells { owners[cell] = index }
+  }
+
+  var kept = earlier.map(fill => Fill { ..fill, cells: [], is_hidden: true })
+  for cell in cells {
+    point = grid.point_of(cell)
+    owner = owners.get(cell)
+      else earlier.find_min_by(fill => point.squared_distance(grid.point_of(fill.anchor)))
+    kept[owner else panic("a repeat has a fill")].cells.push(cell)
+  }
+
+  kept.filter(fill => not fill.cells.is_empty())
 }
 
 // One fill is enough for a repeat that has one flower, which keeps the file and the undo list
 // small.
 fn shortened(take fills: List<Fill>) -> List<Fill> {
   if fills.any(fill => fill.flower != fills[0].flower) { return fills }
-  [Fill { ..fills[0], cells: [] }]
+  [Fill { ..fills[0], cells: [], is_hidden: false }]
 }
 
 pub fn Design.replace_flower(edit self, from: Flower, to: Flower) {
