@@ -89,3 +89,9 @@ test "a weight is never shown as less than it is, or as over a hundredth more" {
     expect F64(grams) <= shown <= F64(grams) * 1.01
   }
 }
+
+test "the cost of a 4 m disc of jasmine pays for the weight that's shown" {
+  disc = Layer { shape: ring(0, 50), fills: [Fill { repeat: 0, anchor: 0, flower: :jasmine }] }
+  var screen = Screen(Design { layers: [disc], width_cm: 400 }, (120, 30))
+  expect rows_of(screen.press("3"))[1] == "Jasmine 10.061 kg ₹10061"
+}
