@@ -95,3 +95,31 @@ test "the cost of a 4 m disc of jasmine pays for the weight that's shown" {
   var screen = Screen(Design { layers: [disc], width_cm: 400 }, (120, 30))
   expect rows_of(screen.press("3"))[1] == "Jasmine 10.061 kg ₹10061"
 }
+
+// Reads the weight and the cost at the end of a row, in grams and rupees.
+fn amounts_in(row: Str) -> (Int, Int) {
+  [.., number, unit, cost] = row.words().list() else panic("a short row")
+  grams = (number.to_float() else panic("no weight")) * if unit == "kg" { 1000.0 } else { 1.0 }
+  (
+    grams.round().to_int() else panic("no weight"),
+    cost.trim_prefix("₹").to_int() else panic("no cost in {row}"),
+  )
+}
+
+test "the page's own numbers add up, as they would at the stall" (
+  pattern: [Flower; 5],
+  width_cm: WidthCm,
+  prices: Prices,
+) {
+  var screen = rings_of(pattern, width_cm, prices)
+  rows = rows_of(screen.press("3"))
+  var total = (0, 0)
+  for row in rows[1..] {
+    flower = Flower.all.first_where(each => row.starts_with(each.title)) else continue
+    (grams, rupees) = amounts_in(row)
+    expect rupees == (grams * prices.of(flower)).ceil_div(1000)
+    total = (total.0 + grams, total.1 + rupees)
+  }
+
+  expect amounts_in(rows[0]) == total
+}
