@@ -78,7 +78,7 @@ test "Enter takes the selected flower's offer, and gives it no neighbor's color"
   }
 }
 
-test "a weight is never shown as less than it is, or as over a hundredth more" {
+test "a weight is shown to the gram" {
   // The widest carpet takes at most 130 kg.
   for grams in 0..=130_000 {
     text = parts.weight(grams)
@@ -86,7 +86,7 @@ test "a weight is never shown as less than it is, or as over a hundredth more" {
     shown = (
       (number.to_float() else panic("no number")) * if unit == "kg" { 1000.0 } else { 1.0 }
     ).round()
-    expect F64(grams) <= shown <= F64(grams) * 1.01
+    expect shown == F64(grams)
   }
 }
 

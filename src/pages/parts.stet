@@ -109,11 +109,9 @@ pub fn flower_row(before: Str, flower: Flower, after: Str) {
 
 pub fn money(rupees: Int) -> Text { "₹{rupees.with_commas()}" }
 
-// Rounds up to three figures or so, which is as fine as a flower stall weighs.
+// A cost is worked out from the grams, so every one of them is shown.
 pub fn weight(grams: Int) -> Text {
-  if grams < 1000 { return "{grams} g" }
-  if grams < 10_000 { return "{(F64(grams.ceil_div(10)) / 100.0).to_fixed(2)} kg" }
-  "{(F64(grams.ceil_div(100)) / 10.0).to_fixed(1)} kg"
+  if grams < 1000 { "{grams} g" } else { "{grams / 1000}.{(grams % 1000).zero_pad(3)} kg" }
 }
 
-expect weight(999) == "999 g" and weight(1001) == "1.01 kg" and weight(12_301) == "12.4 kg"
+expect weight(999) == "999 g" and weight(1001) == "1.001 kg" and weight(12_301) == "12.301 kg"
