@@ -1,5 +1,5 @@
-import ./design { Design, Layer }
-import ./flowers { Flower }
+import ./design { Design, Fill, Layer }
+import ./flowers { Flower, Prices }
 import ./sample
 import ./screens { Screen, down, left, right, up }
 import ./shapes { Shape }
@@ -145,4 +145,26 @@ test "no keys break the screen, and undo leads back to the start" (
 
   for _ in choices { screen.app.project.undo() }
   expect screen.app.project.design.value == sample.design()
+}
+
+// A disc of one flower, with a border that has all sixteen. Every list is then long enough to
+// scroll.
+fn bordered(flower: Flower) -> List<Layer> {
+  [
+    Layer {
+      shape: Shape { kind: :arc, inner: 47, outer: 50, repeats: Flower.all.size },
+      fills: Flower.all.map(each => Fill { repeat: Int(each), anchor: 0, flower: each }),
+    },
+    Layer {
+      shape: Shape { kind: :ring, inner: 0, outer: 47 },
+      fills: [Fill { repeat: 0, anchor: 0, flower }],
+    },
+  ]
+}
+
+test "a cost of over a lakh can be read on the smallest screen" {
+  prices = Prices { changed: Map.of_pairs([(:jasmine, 4000)]) }
+  var screen = Screen(Design { layers: bordered(:jasmine), width_cm: 1000, prices })
+  expect screen.press("3")
+    .contains("₹{shopping.total_rupees(screen.app.project.items).with_commas()}")
 }
