@@ -168,3 +168,16 @@ test "a cost of over a lakh can be read on the smallest screen" {
   expect screen.press("3")
     .contains("₹{shopping.total_rupees(screen.app.project.items).with_commas()}")
 }
+
+test "nothing is cut off on the smallest screen, however large the numbers are" {
+  // Cockscomb is the heaviest, and Yellow marigold has the longest name that can be offered.
+  flower = each(Flower.cockscomb, Flower.yellow_jamanthi)
+  prices = Prices { changed: Map.of_pairs([(flower, 99_999)]) }
+  (width_cm, reach_cm) = each((1000, 200), (999, 30), (53, 200))
+  var screen = Screen(Design { layers: bordered(flower), width_cm, reach_cm, team: 40, prices })
+  for page in Page.all {
+    for keys in ["{page.key}", down, down.repeat(40)] {
+      expect not screen.press(keys).contains("…")
+    }
+  }
+}
