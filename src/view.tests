@@ -70,18 +70,18 @@ const disc = Layer { shape: Shape { kind: :ring, inner: 0, outer: 50 } }
 
 test "the shopping list follows the fills and the width" {
   var screen = Screen(Design { layers: [disc] })
-  expect screen.press("3").contains("Total                0 g      ₹0")
+  expect screen.press("3").contains("Total                  0 g          ₹0")
 
   // A 2 m disc has an area of 3.14 square meters, and marigolds cover one with 1.2 kg.
-  expect screen.press("2a\r3").contains("Yellow marigold 3.773 kg    ₹453")
-  expect screen.press("1{left.repeat(10)}3").contains("Yellow marigold    944 g    ₹114")
+  expect screen.press("2a\r3").contains("Yellow marigold   3.773 kg        ₹453")
+  expect screen.press("1{left.repeat(10)}3").contains("Yellow marigold      944 g        ₹114")
 }
 
 test "a substitute is offered, and Enter takes it" {
   var screen = Screen(Design { layers: [disc] })
   expect screen.press("2m\r3\r").contains("↳ White jamanthi saves ₹1,409")
   text = screen.press("{down}\r")
-  expect text.contains("White jamanthi  3.459 kg  ₹1,107") and not text.contains("↳")
+  expect text.contains("White jamanthi    3.459 kg      ₹1,107") and not text.contains("↳")
   expect screen.region_flowers() == [:white_jamanthi]
 }
 

@@ -10,9 +10,13 @@ import ./parts
 // The list's first row is the total, and the flowers follow.
 pub data BuyPage { row: Size = 0 }
 
+// Room for a row with over 100 kg at the highest price, and for the scroll bar.
+const panel_columns = 42
+
 pub fn BuyPage.show(edit self, edit project: Project) {
   selected = project.items.get(@row - 1)?.flower
   parts.beside(
+    min_panel_columns: panel_columns,
     draw: (edit frame, viewport) => parts.draw_carpet(edit frame, viewport, project, point => {
       color = parts.color_at(project.carpet.value, point)
       is_selected = selected is none or project.carpet.value.flower_under(point) == selected
@@ -40,7 +44,7 @@ pub fn BuyPage.show(edit self, edit project: Project) {
 }
 
 fn columns(title: Str, grams: Int, rupees: Int) -> Text {
-  "{title.pad_end(15)} {parts.weight(grams).pad_start(8)} {parts.money(rupees).pad_start(7)}"
+  "{title.pad_end(15)} {parts.weight(grams).pad_start(10)} {parts.money(rupees).pad_start(11)}"
 }
 
 fn total_row(items: [Item]) {

@@ -140,7 +140,7 @@ fn LayPage.basket(self, project: Project) {
     parts.flower_row(
       "",
       item.flower,
-      "{item.flower.title.pad_end(15)} {parts.weight(item.grams).pad_start(8)}",
+      "{item.flower.title.pad_end(15)} {parts.weight(item.grams).pad_start(10)}",
     )
   })
 }

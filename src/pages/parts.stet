@@ -17,10 +17,13 @@ pub const warning = tui.Style {
   bold: true,
 }
 
-const min_panel_columns = 36
-
 // Puts the picture on the left, as large as it can be, and the page's panel on the right.
-pub fn beside(margin: Int = 0, draw: fn(edit Frame, Viewport), panel: fn(Viewport)) {
+pub fn beside(
+  margin: Int = 0,
+  min_panel_columns: Int = 36,
+  draw: fn(edit Frame, Viewport),
+  panel: fn(Viewport),
+) {
   ui.with_size((columns, rows) => {
     viewport = Viewport { rows: max(min(rows, (columns - min_panel_columns - 2) / 2), 1), margin }
     ui.row(height: :fill, gap: 2, () => {
