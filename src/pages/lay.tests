@@ -1,5 +1,5 @@
 // The children only see the screen, so these tests read it and set it against the checked plan.
-import /src/design { Design, Layer }
+import /src/design { Design, Fill, Layer }
 import /src/fixtures { filled, ring }
 import /src/sample
 import /src/screens { Screen, down, right }
@@ -210,4 +210,38 @@ test "each unreachable region has a mark on it and is counted, and no other has 
 
 fn is_on(mark: Point, cells: [grid.Cell]) -> Bool {
   cells.any(cell => cell % 100 == mark.x and mark.y <= cell / 100 <= mark.y + 1)
+}
+
+// Returns the flowers that keys alone can bring into view, without leaving this round or child.
+fn readable_flowers(screen: Screen) -> Set<Flower> {
+  var seen = Set<Flower>()
+  for event in screen.session.active_events().filter(event => event is :key(_, _)) {
+    var tried = copy screen
+    for _ in Flower.all {
+      text = tried.frame().text()
+      if tried.app.page != screen.app.page
+          or tried.app.lay != screen.app.lay
+          or tried.app.project.design.value != screen.app.project.design.value {
+        break
+      }
+
+      seen.extend(Flower.all.filter(flower => text.contains("██ {flower.title} ")))
+      tried.session.send_event(event)
+    }
+  }
+
+  seen
+}
+
+fn every_flower_ring() -> Layer {
+  Layer {
+    shape: shapes.Shape { kind: :arc, inner: 40, outer: 50, repeats: Flower.all.size },
+    fills: Flower.all.map(flower => Fill { repeat: Int(flower), anchor: 0, flower }),
+  }
+}
+
+test "a round's sixteen flowers can all be read on the smallest screen, without a mouse" {
+  var screen = Screen(Design { layers: [every_flower_ring()] })
+  expect screen.press("4").contains("Round 1 of 1")
+  expect readable_flowers(screen).size == 16
 }
