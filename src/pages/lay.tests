@@ -245,3 +245,22 @@ test "a round's sixteen flowers can all be read on the smallest screen, without 
   expect screen.press("4").contains("Round 1 of 1")
   expect readable_flowers(screen).size == 16
 }
+
+test "whoever is selected, keys bring each of their flowers into view on the smallest screen" {
+  // The disc is out of reach at the larger width, and the warning about it takes three rows.
+  layers = filled([ring(0, 40)]).layers + [every_flower_ring()]
+  var screen = Screen(Design { layers, width_cm: each(100, 200), team: each(1, 40) })
+  last_round = screen.app.project.plan.rounds.size - 1
+  row = each(0, 1)
+  _ = screen.press("4{right.repeat(last_round)}{down.repeat(row)}")
+
+  project = screen.app.project
+  var due = Set<Flower>()
+  for cell, job in project.plan.job_at {
+    if job is :laid(round, child) and round == last_round and (row == 0 or child == row - 1) {
+      due.add(project.carpet.flower_at[cell] else panic("a laid cell is filled"))
+    }
+  }
+
+  expect readable_flowers(screen) == due
+}
