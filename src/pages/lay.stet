@@ -34,7 +34,13 @@ pub fn LayPage.show(edit self, edit project: Project) {
 
   team_keys(edit project)
   ui.label("Kneel on the blue spots. Lay what's bright. What's dim is finished.")
-  parts.key_row([("←→", "round"), ("↑↓", "child"), ("+ -", "reach"), ("[ ]", "team size")])
+  parts.key_row([
+    ("←→", "round"),
+    ("↑↓", "child"),
+    ("< >", "scroll flowers"),
+    ("+ -", "reach"),
+    ("[ ]", "team size"),
+  ])
 }
 
 fn team_keys(edit project: Project) {
@@ -135,6 +141,7 @@ fn LayPage.basket(self, project: Project) {
   })
 
   items = shopping.list(flower_at, project.design.width_cm, project.design.prices)
+  if parts.step_keys(:char('<'), :char('>')) is some(steps) { ui.scroll_by("basket", steps) }
   ui.scroll_list("basket", items.size, takes_focus: false, index => {
     item = items[index]
     parts.flower_row(
