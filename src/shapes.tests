@@ -55,3 +55,15 @@ test "a setting stops at its limits, but a turn goes around" {
 test "a cell's place on a repeat leads back to it" (shape: Shape, cell: Cell, repeat: u8) {
   expect shape.cell_at(repeat, shape.place_of(cell, repeat)) == cell
 }
+
+test "nine arcs of full girth leave no bare line between them" {
+  arcs = Shape { kind: :arc, inner: 0, outer: 50, repeats: 9, turn: 1 }
+  expect [(25, 25), (74, 25), (25, 74), (74, 74)].all(
+    ((x, y)) => arcs.repeat_at(Point { x, y }) is not none
+  )
+}
+
+test "four quarters are the same size" {
+  quarters = Shape { kind: :arc, inner: 20, outer: 44, repeats: 4 }
+  expect covered_cells(quarters, each(0..4)) == 1207
+}
