@@ -67,3 +67,36 @@ test "four quarters are the same size" {
   quarters = Shape { kind: :arc, inner: 20, outer: 44, repeats: 4 }
   expect covered_cells(quarters, each(0..4)) == 1207
 }
+
+test "arcs of full girth cover just what their ring does" {
+  arcs = Shape {
+    kind: :arc,
+    inner: 20,
+    outer: 30,
+    repeats: each(1..=max_repeats),
+    turn: each(0..turn_steps),
+  }
+
+  for cell in 0..grid.cell_count {
+    point = grid.point_of(cell)
+    expect (arcs.repeat_at(point) is none)
+      == (Shape { ..arcs, kind: :ring }.repeat_at(point) is none)
+  }
+}
+
+test "a shape with fourfold symmetry has the same cells in each quarter" {
+  shape = Shape {
+    kind: each(Kind.arc, Kind.petal),
+    inner: 20,
+    outer: 30,
+    repeats: 4 * each(1..=max_repeats / 4),
+    girth: each(50, 100, 200),
+    turn: each(0..turn_steps),
+  }
+
+  for cell in 0..grid.cell_count {
+    point = grid.point_of(cell)
+    expect shape.repeat_at(Point { x: grid.side - 1 - point.y, y: point.x })
+      == shape.repeat_at(point).map(repeat => (repeat + shape.repeats / 4) % shape.repeats)
+  }
+}
