@@ -28,8 +28,12 @@ pub data Shape {
   turn: Turn = 0,
 } where inner < outer, "the inner edge has to be inside the outer one"
 
+// The cells on a diagonal can be exactly on an edge, where rounding would decide for each of them
+// differently. This is far more than that rounding, and far less than a cell.
+const hair = 1e-9
+
 // Returns which repeat covers this point, counting clockwise from the top. Where two would overlap,
-// the nearer one has it.
+// the nearer one has it, or the clockwise one if they're equally near.
 pub fn Shape.repeat_at(self, point: Point) -> Int? {
   distance = point.distance_from_center()
   if not F64(@inner) <= distance < F64(@outer) { return none }
@@ -37,12 +41,12 @@ pub fn Shape.repeat_at(self, point: Point) -> Int? {
 
   spacing = @spacing()
   position = @position_of(point)
-  nearest = position.round()
+  nearest = (position + hair).round()
   angle = (position - nearest).abs() * spacing
   is_covered = if @kind is :petal {
     @petal_covers(along: distance * angle.cos(), across: distance * angle.sin())
   } else {
-    angle <= spacing / 2.0 * F64(@girth) / 100.0
+    angle <= spacing / 2.0 * F64(@girth) / 100.0 + hair
   }
 
   if not is_covered { return none }
