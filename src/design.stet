@@ -14,7 +14,8 @@ pub data Fill {
   repeat: Repeat,
   anchor: Cell,
   flower: Flower?,
-  cells: List<Cell> = [],
+  // Each step of the undo list has a design, and they share these.
+  cells: Frozen<List<Cell>> = Frozen.of([]),
   is_hidden: Bool = false,
 }
 
@@ -69,9 +70,10 @@ fn flower_for(region: Region, fills: [Fill]) -> Flower? {
   var is_inside = List.filled(grid.cell_count, false)
   for cell in region.cells { is_inside[cell] = true }
 
-  overlapping = fills.filter(fill => fill.cells.any(cell => is_inside[cell]))
+  overlapping = fills.filter(fill => fill.cells.value.any(cell => is_inside[cell]))
   best = overlapping.max_by(fill => {
-    share = F64(fill.cells.count(cell => is_inside[cell])) / F64(fill.cells.size + extra_cells)
+    share = F64(fill.cells.value.count(cell => is_inside[cell]))
+      / F64(fill.cells.value.size + extra_cells)
     (not fill.is_hidden, share)
   })
 
@@ -93,7 +95,9 @@ fn Layer.fills_of(self, repeat: Repeat) -> List<Fill> {
     ..fill,
     repeat,
     anchor: @shape.cell_at(repeat, earlier.place_of(fill.anchor, fill.repeat)),
-    cells: fill.cells.map(cell => @shape.cell_at(repeat, earlier.place_of(cell, fill.repeat))),
+    cells: Frozen.of(
+      fill.cells.value.map(cell => @shape.cell_at(repeat, earlier.place_of(cell, fill.repeat)))
+    ),
   })
 }
 
@@ -132,7 +136,7 @@ pub fn Design.fill(edit self, chosen: Region, spread: Spread, flower: Flower?) {
       repeat,
       anchor: piece.anchor,
       flower: flower_for(piece, earlier),
-      cells: piece.cells,
+      cells: Frozen.of(piece.cells),
     })
 
     fills.append(hidden_fills(earlier, cells))
@@ -166,25 +170,31 @@ fn hidden_cells(shape: Shape, regions: [Region]) -> List<List<Cell>> {
 fn hidden_fills(earlier: [Fill], cells: [Cell]) -> List<Fill> {
   var owners = Map<Cell, Size>()
   for index, fill in earlier {
-    for cell in fill.cells { owners[cell] = index }
+    for cell in fill.cells.value { owners[cell] = index }
   }
 
-  var kept = earlier.map(fill => Fill { ..fill, cells: [], is_hidden: true })
+  var kept = List.filled(earlier.size, List<Cell>())
   for cell in cells {
     point = grid.point_of(cell)
     owner = owners.get(cell)
       else earlier.find_min_by(fill => point.squared_distance(grid.point_of(fill.anchor)))
-    kept[owner else panic("a repeat has a fill")].cells.push(cell)
+    kept[owner else panic("a repeat has a fill")].push(cell)
   }
 
-  kept.filter(fill => not fill.cells.is_empty())
+  List
+    .filled_by(earlier.size, index => Fill {
+      ..earlier[index],
+      cells: Frozen.of(kept[index]),
+      is_hidden: true,
+    })
+    .filter(fill => not fill.cells.value.is_empty())
 }
 
 // One fill is enough for a repeat that has one flower, which keeps the file and the undo list
 // small.
 fn shortened(take fills: List<Fill>) -> List<Fill> {
   if fills.any(fill => fill.flower != fills[0].flower) { return fills }
-  [Fill { ..fills[0], cells: [], is_hidden: false }]
+  [Fill { ..fills[0], cells: Frozen.of([]), is_hidden: false }]
 }
 
 pub fn Design.replace_flower(edit self, from: Flower, to: Flower) {
