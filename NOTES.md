@@ -1,5 +1,20 @@
 # Notes
 
+## Open questions
+- **Should a design that can't be saved go to a second file?** Today it's only printed at the end,
+  so it's lost if the terminal is closed first. And if the file is deleted or replaced after the last
+  edit, `q` says nothing and doesn't write it again.
+- **Should `N` ask first, or keep a copy?** It clears the carpet, that's saved within a second, and
+  undo doesn't outlast the program.
+- **Should the way out be drawn?** Every child has one, but has to find it. It may lead over another
+  child's spot, so they may have to leave in turn.
+- **Should wide carpets have finer spots?** A spot is centered on a cell, which is 10 cm at 10 m. So
+  a rim 10 cm wide is marked there at a reach of 40 cm, though a child who knelt between two cells
+  could lay it.
+- **Should a price go in steps of less than ₹10?** The keys can't set ₹125. Only the file can.
+- **Which flower should two pieces take when they join?** Today it's the larger piece's. If they're
+  about the same size, that can differ from one repeat to the next.
+
 ## Rules that must always hold
 1. Nobody is asked to kneel on petals, whether they were laid earlier or in the same round. A region
    is laid from outside it, so nobody kneels or walks on any of it once it's begun.
@@ -18,7 +33,7 @@
 - Cells that meet only at a corner count as touching, both within a region and between neighbors.
 - A shape repeats up to 32 times. Its flowers follow it when it's moved, cut or given more repeats.
 - When edges move, a region takes the flower of the filled piece that it has the largest share of,
-  or else of the nearest. Two pieces that join take the flower of the larger.
+  or else of the nearest.
 - What's hidden under another shape keeps its flower. Filling a whole shape, or every other repeat,
   fills the hidden parts too.
 - Added repeats go on with the pattern of as many repeats as the shape had when it was last filled.
@@ -27,7 +42,8 @@
 - A substitute replaces a flower everywhere. One of the very same color is preferred, and then the
   largest saving. The dearest flower gets the first choice.
 - Neighbors with different flowers can't share a color after a substitute, even if they did before.
-- A price is from ₹1 to ₹99,999 a kilogram. Each flower's cost is rounded up to a rupee.
+- A price is from ₹1 to ₹99,999 a kilogram. Each flower's cost is that of the weight that's shown,
+  rounded up to a rupee.
 - A kneeling spot is a circle 40 cm across, and a way out is a bare path as wide as that. The floor
   around the carpet is taken to be clear. The way out isn't drawn.
 - Reach is measured from the middle of the spot, and is from 30 to 200 cm. A team has 1 to 40

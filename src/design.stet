@@ -21,8 +21,8 @@ pub data Fill {
 
 type Repeat = Int where 0 <= it < shapes.max_repeats
 
-// `filled_as` is the shape as it was when the fills were placed on it. Without that,
-// they're taken to be on the shape as it is now.
+// `filled_as` is the shape as it was when the fills were placed on it. Without that, they're
+// taken to be on the shape as it is now.
 pub data Layer { shape: Shape, fills: List<Fill> = [], filled_as: Shape? = none }
 
 pub Layer is Json {
