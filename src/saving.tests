@@ -1,8 +1,12 @@
 // These tests run the whole program on a simulated machine, whose files can change or fail under
 // it.
+import file_details
+import io
 import json
 import extra/tui
-import server/scenarios { HostProcess, power_loss, read_file, start_command, wait, write_file }
+import server/scenarios {
+  HostProcess, main_host, power_loss, read_file, start_command, wait, write_file,
+}
 import ./design { Design }
 import ./main
 import ./screens { right }
@@ -62,7 +66,16 @@ fn screen(app: HostProcess) -> Text {
   pane.frame(0).text()
 }
 
-type Exit = q | ctrl_c | hangup | terminate
+// Returns what the program said as it ended.
+fn message(app: HostProcess) -> Text { app.terminal_output().cut_text("pookkalam: ").1 else "" }
+
+// A program that gets a signal ends by it, whether or not it could save.
+table Exit  | signal_code: Int? {
+  q         | none
+  ctrl_c    | none
+  hangup    | 129
+  terminate | 143
+}
 
 // Returns the exit code.
 fn end_by(app: HostProcess, exit: Exit) -> Int? {
@@ -99,5 +112,76 @@ test "a window that's closed after another has saved leaves a rescue copy" with 
     expect read_file("school.json") == theirs and shapes_and_width("school.json") == (7, 220)
     expect shapes_and_width("school-rescued-1.json") == (10, 210)
     expect screen(open_window("school-rescued-1.json")).contains("◂ 210 cm ▸")
+  })
+}
+
+// Returns every file on the machine, with what it holds.
+fn all_files() -> Map<Text, List<u8>> { main_host().edit_disk(disk => disk.files) }
+
+fn new_files(before: Map<Text, List<u8>>) -> List<Text> {
+  all_files().keys().filter(name => not before.has(name))
+}
+
+fn are_unchanged(before: Map<Text, List<u8>>) -> Bool {
+  after = all_files()
+  before.all((name, contents) => after.get(name) == contents)
+}
+
+fn make_read_only(path: Path) {
+  main_host().run_function(() => file_details.chmod(path, 0o555) catch e { panic("{e}") })
+}
+
+// What stops team/school.json from being saved, and where the design then has to go.
+table Obstacle           | rescued_to: Str?             | reason: Str {
+  changed                | "team/school-rescued-1.json" | "something else has changed the file"
+  made_a_folder          | "team/school-rescued-1.json" | "folder"
+  read_only              | "team/school-rescued-1.json" | "denied"
+  folder_read_only       | "school-rescued-1.json"      | "denied"
+  folder_gone            | "school-rescued-1.json"      | "no such file or folder"
+  both_folders_read_only | none                         | "denied"
+}
+
+fn Obstacle.arise(self) {
+  if self is :made_a_folder | :folder_gone {
+    main_host().run_function(() => io.remove_tree("team") catch e { panic("{e}") })
+  }
+
+  match self {
+    :changed => write_file("team/school.json", "\{}")
+    :made_a_folder => write_file("team/school.json/notes", "theirs")
+    :read_only => make_read_only("team/school.json")
+    :folder_read_only => make_read_only("team")
+    :folder_gone => {}
+    :both_folders_read_only => {
+      make_read_only("team")
+      make_read_only(".")
+    }
+  }
+}
+
+test "whatever stops the save, and however the program ends, the design is rescued" with scenarios {
+  scenarios.run(main.main, autostart: false, () => {
+    (obstacle, exit) = (each(Obstacle.all), each(Exit.all))
+    write_file("team/school.json", `{"width_cm":300}`)
+    app = open_window("team/school.json")
+    obstacle.arise()
+    before = all_files()
+
+    // It ends either before the save is first tried, or after several tries.
+    app.type_text(right)
+    wait(each(100ms, 3s))
+    expect all_files() == before
+    expect end_by(app, exit) == (exit.signal_code else 1)
+
+    expect are_unchanged(before)
+    expect message(app).contains(obstacle.reason)
+    design = Design { width_cm: 310 }
+    expect app.terminal_output().contains(json.encode(design)) == (obstacle.rescued_to is none)
+    if obstacle.rescued_to is some(rescued) {
+      expect new_files(before) == [rescued] and design_in(rescued) == design
+      expect message(app).contains(rescued)
+    } else {
+      expect new_files(before).is_empty()
+    }
   })
 }
