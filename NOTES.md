@@ -1,9 +1,6 @@
 # Notes
 
 ## Open questions
-- **Should a design that can't be saved go to a second file?** Today it's only printed at the end,
-  so it's lost if the terminal is closed first. And if the file is deleted or replaced after the last
-  edit, `q` says nothing and doesn't write it again.
 - **Should `N` ask first, or keep a copy?** It clears the carpet, that's saved within a second, and
   undo doesn't outlast the program.
 - **Should the way out be drawn?** Every child has one, but has to find it. It may lead over another
@@ -25,7 +22,10 @@
 5. Each filled cell counts toward exactly one flower, and a bare cell toward none.
 6. A suggested substitute is cheaper and of a similar color, and never gives two neighboring
    regions the same color. Neighbors that already share a flower may get its substitute together.
-7. A design isn't lost: a file that can't be read, or that someone else changed, isn't overwritten.
+7. Neither a save nor a rescue overwrites someone else's changes, an earlier rescue copy, or a file
+   that can't be read.
+8. When the program ends after an edit, the design that was on the screen is in the file or in a
+   rescue copy, unless neither the file's folder nor the current one can be written.
 
 ## Other rules
 - A carpet is 100 cells across, and from 50 cm to 10 m wide. Changing the width scales the design.
@@ -54,5 +54,7 @@
 - An unreachable region stays on the shopping list.
 - When regions block each other, the one with the most cells in reach is given up, until the rest
   can be laid. Those are then put back where they fit, from the last to the first.
-- A failed save is shown and tried again each second. If it still fails at the end, the design is
-  printed and the exit code is 1.
+- A failed save is shown and tried again each second, and makes no copy until the end.
+- If the design ends up rescued or printed, the exit code is 1. But a program that got a signal, as
+  from a closed terminal, ends by that signal.
+- If the file is a link, its rescue copy goes beside the link, and is named after it.

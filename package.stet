@@ -2,5 +2,7 @@ stet 55 sha384:26ddffcae810c9e652173bd82c143449b901fbec22662ef3d37be99e9c436ea6b
 
 // All that this program may access. If its code needs more, stet check says what to add.
 limits src/main.stet
-  may edit args, pookkalam.json
+  // A rescue copy goes beside the file, wherever that is, and a limit can't name an argument's
+  // folder. The claims in src/main.stet and src/rescue.stet say what may write.
+  may edit anything
   may run nothing

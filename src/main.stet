@@ -5,10 +5,12 @@ import cli
 import io
 import json
 import screen_io { ScreenIo }
+import system { Setting }
 import terminal
 import extra/term_ui as ui
 import ./app { App }
 import ./pages/parts
+import ./rescue
 import ./sample
 import ./storage { Storage }
 import ./view
@@ -18,14 +20,15 @@ data Options { file: cli.File? }
 
 Options is cli.Cli { file as "FILE" }
 
-// Nothing writes a file except the save, which first looks for someone else's changes.
-claim never uses files except [Storage.open, Storage.save]
+// Nothing writes a file except the save, which first looks for someone else's changes, and the
+// rescue, which makes a new one.
+claim never uses files except [Storage.open, Storage.save, rescue.save_copy]
 
 // How long the program has to finish after a signal such as SIGTERM.
 const time_to_stop = 5s
 const save_interval = 1s
 
-type State { app: App, storage: Storage, save_problem: Text? = none }
+type State { app: App, storage: Storage, save_problem: Text? = none, rescued_to: Path? = none }
 
 fn State.save(edit self, path: Path) {
   @save_problem = none
@@ -39,12 +42,24 @@ fn State.show(edit self, path: Path) {
   view.show(edit @app)
 }
 
+// The last chance to keep the design.
+fn State.finish(edit self, file: Setting) {
+  @save("{file}")
+  if @save_problem is none { return }
+  @rescued_to = rescue.save_copy(file, @app.project.design.value) catch _ { return }
+}
+
 // Takes over the terminal, runs the view until it ends, and then puts the terminal back.
-fn run_on_screen(edit state: State, path: Path) -> ui.Ending {
+fn run_on_screen(edit state: State, file: Setting) -> ui.Ending {
+  path: Path = "{file}"
   (ending, received) = terminal.full_screen(time_to_stop, screen => with ScreenIo = screen.io() {
-    ui.run(edit state, (edit draft, edit provider) => with ui.View = edit provider {
+    ended = ui.run(edit state, (edit draft, edit provider) => with ui.View = edit provider {
       draft.show(path)
     })
+
+    // Signals are still caught here, and it doesn't depend on a terminal that may be gone.
+    as_cleanup(() => state.finish(file))
+    ended
   })
 
   // If a signal stopped the program, it exits by that signal once main has returned.
@@ -54,20 +69,24 @@ fn run_on_screen(edit state: State, path: Path) -> ui.Ending {
 
 pub fn main() -> u8 {
   options = cli.read<Options>("pookkalam") catch e { return cli.report(e) }
-  path: Path = if options.file is some(file) { file.path() } else { "pookkalam.json" }
-  opened = Storage.open(path, sample.design()) catch e {
+  file: Setting = if options.file is some(given) { given.setting() } else { "pookkalam.json" }
+  opened = Storage.open("{file}", sample.design()) catch e {
     return io.report(1, "pookkalam: can't read the design: {e}")
   }
 
   var state = State { app: App.new(opened.design()), storage: opened }
-  ending = run_on_screen(edit state, path) catch e {
+  ending = run_on_screen(edit state, file) catch e {
     return io.report(1, "pookkalam: can't use the terminal: {e}")
   }
 
-  state.save(path)
   if state.save_problem is some(problem) {
+    reason = system.unquoted_line(problem)
+    if state.rescued_to is some(path) {
+      return io.report(1, "pookkalam: can't save the design, so it's in {path}: {reason}")
+    }
+
     Console.print(json.encode(state.app.project.design.value))
-    return io.report(1, "pookkalam: can't save the design, so it's printed above: {problem}")
+    return io.report(1, "pookkalam: can't save the design, so it's printed above: {reason}")
   }
 
   match ending {

@@ -63,8 +63,17 @@ test "a file that isn't a design is refused, and left alone" {
   expect io.read_text("pookkalam.json") == contents
 }
 
-test "a design that can't be saved is reported, and printed at the end" {
+test "a design whose folder is missing is rescued to the current one" {
   run_as_written()
+  Env.arguments = ["nope/school"]
+  Stdin.after(1s, "pq")
+  expect main() == 1 and Fs.files.keys() == ["school-rescued-1.json"]
+  expect json.decode<Design>(io.read("school-rescued-1.json")).layers.size == 8
+}
+
+test "a design that can't be saved or rescued is reported, and printed at the end" {
+  run_as_written()
+  Fs.free_bytes = 0
   Env.arguments = ["missing/carpet.json"]
   Stdin.after(1s, "N")
   Stdin.after(5s, "q")
