@@ -5,7 +5,7 @@ import io
 import json
 import extra/tui
 import server/scenarios {
-  HostProcess, main_host, power_loss, read_file, start_command, wait, write_file,
+  HostProcess, main_host, power_loss, read_file, remove_file, start_command, wait, write_file,
 }
 import ./design { Design }
 import ./main
@@ -183,5 +183,31 @@ test "whatever stops the save, and however the program ends, the design is rescu
     } else {
       expect new_files(before).is_empty()
     }
+  })
+}
+
+test "a file that's deleted after the last save is written again" with scenarios {
+  scenarios.run(main.main, autostart: false, () => {
+    before = all_files()
+    app = open_window()
+    press(app, "p")
+    remove_file("school.json")
+    expect end_by(app, :q) == 0
+    expect shapes_and_width("school.json") == (8, 200) and new_files(before) == ["school.json"]
+  })
+}
+
+test "a file that's replaced after the last save is kept, and the design is rescued"
+    with scenarios {
+  scenarios.run(main.main, autostart: false, () => {
+    write_file("school-rescued-1.json", "one")
+    write_file("school-rescued-3.json", "three")
+    app = open_window()
+    press(app, "p")
+    write_file("school.json", "\{}")
+    before = all_files()
+    expect end_by(app, :q) == 1 and message(app).contains("school-rescued-2.json")
+    expect shapes_and_width("school-rescued-2.json") == (8, 200)
+    expect are_unchanged(before) and not app.terminal_output().contains("layers")
   })
 }
