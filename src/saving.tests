@@ -9,6 +9,7 @@ import server/scenarios {
 }
 import ./design { Design }
 import ./main
+import ./sample
 import ./screens { right }
 
 test "a file that's changed while the program runs isn't overwritten" with scenarios {
@@ -209,5 +210,86 @@ test "a file that's replaced after the last save is kept, and the design is resc
     expect end_by(app, :q) == 1 and message(app).contains("school-rescued-2.json")
     expect shapes_and_width("school-rescued-2.json") == (8, 200)
     expect are_unchanged(before) and not app.terminal_output().contains("layers")
+  })
+}
+
+test "a run that only looks writes nothing, even if its file is deleted" with scenarios {
+  scenarios.run(main.main, autostart: false, () => {
+    before = all_files()
+    first = open_window()
+    first.type_text(right)
+    expect end_by(first, :q) == 0 and shapes_and_width("school.json") == (7, 210)
+
+    second = open_window()
+    press(second, "1234")
+    remove_file("school.json")
+    expect end_by(second, :q) == 0 and all_files() == before
+  })
+}
+
+// The last three are what someone else does to the file.
+type Step = widen | undo | pause | delete | write_another_design | write_the_same_design
+
+test "after any edits and any changes to the file, nobody's design is lost" (
+  has_file: Bool,
+  steps: [Step; 6],
+  exit: Exit,
+) with scenarios {
+  scenarios.run(main.main, autostart: false, () => {
+    start = if has_file { Design {} } else { sample.design() }
+    if has_file { write_file("school.json", `{"width_cm":200}`) }
+    app = open_window()
+
+    var shown = copy start, is_edited = false, theirs: Text? = none
+    for step in steps {
+      match step {
+        :widen => {
+          app.type_text(right)
+          (shown.width_cm, is_edited) = (shown.width_cm + 10, true)
+        }
+        :undo => {
+          app.type_text("u")
+          shown.width_cm = max(shown.width_cm - 10, start.width_cm)
+        }
+        :pause => wait(2s)
+        :delete => {
+          if read_file("school.json") is not none { remove_file("school.json") }
+          theirs = none
+        }
+        :write_another_design => theirs = `{"team":1}`
+        :write_the_same_design => theirs = "{json.encode(shown)}\n"
+      }
+
+      if step is :write_another_design | :write_the_same_design and theirs is some(text) {
+        write_file("school.json", text)
+      }
+
+      wait(10ms)
+    }
+
+    before = all_files()
+    expect before.keys().all(name => not name.contains("rescued"))
+    needs_rescue = is_edited and theirs is not none and design_in("school.json") != shown
+    usual_code = if needs_rescue { 1 } else if exit is :q { 0 } else { 130 }
+    expect end_by(app, exit) == (exit.signal_code else usual_code)
+
+    if theirs is not none { expect read_file("school.json") == theirs }
+    if not is_edited { expect all_files() == before }
+    if is_edited and not needs_rescue { expect design_in("school.json") == shown }
+    expect design_in("school-rescued-1.json") == if needs_rescue { shown } else { none }
+    expect new_files(before).all(name => name is "school.json" | "school-rescued-1.json")
+  })
+}
+
+test "a file that holds the design is enough, even if it can't be written" with scenarios {
+  scenarios.run(main.main, autostart: false, () => {
+    write_file("team/school.json", `{"width_cm":300}`)
+    app = open_window("team/school.json")
+    each(Obstacle.read_only, Obstacle.folder_read_only, Obstacle.both_folders_read_only).arise()
+    before = all_files()
+    press(app, right)
+    expect screen(app).contains("Not saved")
+    press(app, "u")
+    expect end_by(app, :q) == 0 and all_files() == before
   })
 }
