@@ -55,6 +55,8 @@
 - When regions block each other, the one with the most cells in reach is given up, until the rest
   can be laid. Those are then put back where they fit, from the last to the first.
 - A failed save is shown and tried again each second, and makes no copy until the end.
+- An edit that was undone still counts as an edit. A file that holds the design at the end is left as
+  it is, whoever wrote it and however it's laid out.
 - If the design ends up rescued or printed, the exit code is 1. But a program that got a signal, as
   from a closed terminal, ends by that signal.
 - If the file is a link, its rescue copy goes beside the link, and is named after it.

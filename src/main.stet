@@ -20,9 +20,9 @@ data Options { file: cli.File? }
 
 Options is cli.Cli { file as "FILE" }
 
-// Nothing writes a file except the save, which first looks for someone else's changes, and the
+// Nothing writes a file except the saves, which first look for someone else's changes, and the
 // rescue, which makes a new one.
-claim never uses files except [Storage.open, Storage.save, rescue.save_copy]
+claim never uses files except [Storage.open, Storage.save, Storage.ensure_saved, rescue.save_copy]
 
 // How long the program has to finish after a signal such as SIGTERM.
 const time_to_stop = 5s
@@ -44,9 +44,13 @@ fn State.show(edit self, path: Path) {
 
 // The last chance to keep the design.
 fn State.finish(edit self, file: Setting) {
-  @save("{file}")
-  if @save_problem is none { return }
-  @rescued_to = rescue.save_copy(file, @app.project.design.value) catch _ { return }
+  if not @app.project.was_edited() { return }
+  design = @app.project.design.value
+  @save_problem = none
+  @storage.ensure_saved("{file}", design) catch e {
+    @save_problem = "{e}"
+    @rescued_to = rescue.save_copy(file, design) catch _ { return }
+  }
 }
 
 // Takes over the terminal, runs the view until it ends, and then puts the terminal back.

@@ -58,6 +58,9 @@ pub fn Project.change(edit self, apply: fn(edit Design)) {
   self = Project { ..Project.new(next), undoable: @undoable }
 }
 
+// An edit counts even if it's been undone.
+pub fn Project.was_edited(self) -> Bool { not @undoable.is_empty() or not @redoable.is_empty() }
+
 pub fn Project.undo(edit self) {
   earlier = @undoable.pop() else return
   @redoable.push(@design)

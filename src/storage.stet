@@ -24,8 +24,26 @@ pub fn Storage.open(path: Path, take fresh: Design) -> Storage {
 
 pub fn Storage.design(self) -> read Design { @saved }
 
+fn Storage.has_saved(self, design: Design) -> Bool { design == @saved and not @is_in_doubt }
+
 pub fn Storage.save(edit self, path: Path, design: Design) {
-  if design == @saved and not @is_in_doubt { return }
+  if not @has_saved(design) { @write(path, design) }
+}
+
+// For the last save, which can't take it for granted that the file is still as it was left.
+pub fn Storage.ensure_saved(edit self, path: Path, design: Design) {
+  if not holds(path, design) { return @write(path, design) }
+
+  // A save that was cut short may have left the file in place, but not safe from a power cut.
+  if not @has_saved(design) { io.sync_parent(path) }
+}
+
+// Whoever wrote it. If the file can't be read, the write that follows says why.
+fn holds(path: Path, design: Design) -> Bool {
+  (json.decode_saved<Design>(io.read(path)) == design) catch _ { false }
+}
+
+fn Storage.write(edit self, path: Path, design: Design) {
   encoded = json.encode(design).into_bytes()
   io.update(path, contents => {
     if contents is some(found) {

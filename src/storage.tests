@@ -1,3 +1,4 @@
+import sim
 import system { FakeDisk }
 import tasks
 
@@ -36,6 +37,18 @@ test "after any failed saves, the next one that works leaves the latest design" 
   latest = Design { team: each(6, 4) }
   storage.save("carpet.json", latest)
   expect stored() == latest
+}
+
+test "on a failing disk, a last save that succeeds outlasts a power cut" {
+  var storage = Storage.open("carpet.json", Design {})
+  is_saved = simulate(() => {
+    storage.save("carpet.json", Design { team: 1 }) catch io.Error(_) {}
+    storage.ensure_saved("carpet.json", Design { team: 1 }) catch io.Error(_) { return false }
+    true
+  })
+
+  Disk.restart(Sim.below(9))
+  if is_saved { expect stored().team == 1 }
 }
 
 test "a file from before shapes were saved with their fills opens, and its flowers follow too" {
