@@ -57,6 +57,7 @@
 - A failed save is shown and tried again each second, and makes no copy until the end.
 - An edit that was undone still counts as an edit. A file that holds the design at the end is left as
   it is, whoever wrote it and however it's laid out.
+- The last save waits up to 2.5 seconds for another window's save, and then makes a rescue copy.
 - If the design ends up rescued or printed, the exit code is 1. But a program that got a signal, as
   from a closed terminal, ends by that signal.
 - If the file is a link, its rescue copy goes beside the link, and is named after it.

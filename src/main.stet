@@ -47,7 +47,9 @@ fn State.finish(edit self, file: Setting) {
   if not @app.project.was_edited() { return }
   design = @app.project.design.value
   @save_problem = none
-  @storage.ensure_saved("{file}", design) catch e {
+
+  // Half of the time is left for a rescue.
+  @storage.ensure_saved("{file}", design, wait: time_to_stop / 2) catch e {
     @save_problem = "{e}"
     @rescued_to = rescue.save_copy(file, design) catch _ { return }
   }

@@ -5,7 +5,8 @@ import io
 import json
 import extra/tui
 import server/scenarios {
-  HostProcess, main_host, power_loss, read_file, remove_file, start_command, wait, write_file,
+  HostProcess, main_host, power_loss, read_file, remove_file, set_disk_fault, start_command, wait,
+  write_file,
 }
 import ./design { Design }
 import ./main
@@ -291,5 +292,21 @@ test "a file that holds the design is enough, even if it can't be written" with 
     expect screen(app).contains("Not saved")
     press(app, "u")
     expect end_by(app, :q) == 0 and all_files() == before
+  })
+}
+
+test "a window that's stopped in the middle of a save doesn't hold up a rescue" with scenarios {
+  scenarios.run(main.main, autostart: false, () => {
+    stopped = open_window()
+    set_disk_fault(:slow(3s))
+    press(stopped, "r")
+    stopped.signal(:stop)
+    set_disk_fault(:ok)
+
+    app = open_window()
+    app.type_text(right)
+    wait(each(100ms, 3s))
+    expect end_by(app, :hangup) == 129 and shapes_and_width("school-rescued-1.json") == (7, 210)
+    stopped.signal(:kill)
   })
 }

@@ -27,12 +27,13 @@ pub fn Storage.design(self) -> read Design { @saved }
 fn Storage.has_saved(self, design: Design) -> Bool { design == @saved and not @is_in_doubt }
 
 pub fn Storage.save(edit self, path: Path, design: Design) {
-  if not @has_saved(design) { @write(path, design) }
+  if not @has_saved(design) { @write(path, design, wait: forever) }
 }
 
-// For the last save, which can't take it for granted that the file is still as it was left.
-pub fn Storage.ensure_saved(edit self, path: Path, design: Design) {
-  if not holds(path, design) { return @write(path, design) }
+// For the last save, which can't take it for granted that the file is still as it was left. If
+// another run is saving it, this waits no longer than `wait`.
+pub fn Storage.ensure_saved(edit self, path: Path, design: Design, wait: Duration) {
+  if not holds(path, design) { return @write(path, design, wait) }
 
   // A save that was cut short may have left the file in place, but not safe from a power cut.
   if not @has_saved(design) { io.sync_parent(path) }
@@ -43,9 +44,9 @@ fn holds(path: Path, design: Design) -> Bool {
   (json.decode_saved<Design>(io.read(path)) == design) catch _ { false }
 }
 
-fn Storage.write(edit self, path: Path, design: Design) {
+fn Storage.write(edit self, path: Path, design: Design, wait: Duration) {
   encoded = json.encode(design).into_bytes()
-  io.update(path, contents => {
+  io.update(path, wait: wait, contents => {
     if contents is some(found) {
       if not @known.any(version => version == found) { fail ChangedElsewhere {} }
     }

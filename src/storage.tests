@@ -43,7 +43,10 @@ test "on a failing disk, a last save that succeeds outlasts a power cut" {
   var storage = Storage.open("carpet.json", Design {})
   is_saved = simulate(() => {
     storage.save("carpet.json", Design { team: 1 }) catch io.Error(_) {}
-    storage.ensure_saved("carpet.json", Design { team: 1 }) catch io.Error(_) { return false }
+    storage.ensure_saved("carpet.json", Design { team: 1 }, wait: 1s) catch io.Error(_) {
+      return false
+    }
+
     true
   })
 
