@@ -1,16 +1,7 @@
 # Notes
 
 ## Open questions
-- **Should `N` ask first, or keep a copy?** It clears the carpet, that's saved within a second, and
-  undo doesn't outlast the program.
-- **Should the way out be drawn?** Every child has one, but has to find it. It may lead over another
-  child's spot, so they may have to leave in turn.
-- **Should wide carpets have finer spots?** A spot is centered on a cell, which is 10 cm at 10 m. So
-  a rim 10 cm wide is marked there at a reach of 40 cm, though a child who knelt between two cells
-  could lay it.
-- **Should a price go in steps of less than ₹10?** The keys can't set ₹125. Only the file can.
-- **Which flower should two pieces take when they join?** Today it's the larger piece's. If they're
-  about the same size, that can differ from one repeat to the next.
+There are none.
 
 ## Rules that must always hold
 1. Nobody is asked to kneel on petals, whether they were laid earlier or in the same round. A region
@@ -26,14 +17,19 @@
    that can't be read.
 8. When the program ends after an edit, the design that was on the screen is in the file or in a
    rescue copy, unless neither the file's folder nor the current one can be written.
+9. `N` never deletes the shapes without a `y`.
 
 ## Other rules
 - A carpet is 100 cells across, and from 50 cm to 10 m wide. Changing the width scales the design.
 - A later shape covers an earlier one. A region is a connected piece of what shows of one repeat.
+- `N` asks "Delete all 7 shapes? y/n", or "Delete 1 shape? y/n", and does nothing if there are none.
+  A plain `y` deletes them, as one step to undo. Ctrl-C ends the program, and any other key or a
+  paste only closes the question.
 - Cells that meet only at a corner count as touching, both within a region and between neighbors.
 - A shape repeats up to 32 times. Its flowers follow it when it's moved, cut or given more repeats.
 - When edges move, a region takes the flower of the filled piece that it has the largest share of,
-  or else of the nearest.
+  or else of the nearest. So pieces that join take the larger piece's flower, even where that differs
+  from one repeat to the next.
 - What's hidden under another shape keeps its flower. Filling a whole shape, or every other repeat,
   fills the hidden parts too.
 - Added repeats go on with the pattern of as many repeats as the shape had when it was last filled.
@@ -42,10 +38,13 @@
 - A substitute replaces a flower everywhere. One of the very same color is preferred, and then the
   largest saving. The dearest flower gets the first choice.
 - Neighbors with different flowers can't share a color after a substitute, even if they did before.
-- A price is from ₹1 to ₹99,999 a kilogram. Each flower's cost is that of the weight that's shown,
-  rounded up to a rupee.
+- A price is from ₹1 to ₹99,999 a kilogram. `+` and `-` move it by ₹10, and `>` and `<` by ₹1. A
+  step that would leave that range does nothing.
+- Each flower's cost is that of the weight that's shown, rounded up to a rupee.
 - A kneeling spot is a circle 40 cm across, and a way out is a bare path as wide as that. The floor
-  around the carpet is taken to be clear. The way out isn't drawn.
+  around the carpet is taken to be clear. The way out isn't drawn, and children may have to leave in
+  turn.
+- A spot is centered on a cell, however wide the carpet is.
 - Reach is measured from the middle of the spot, and is from 30 to 200 cm. A team has 1 to 40
   children, some of whom may sit a round out.
 - A spot's place is shown to the nearest tenth of a degree, clockwise from the top, and centimeter.
