@@ -75,7 +75,7 @@ test "a design that can't be saved or rescued is reported, and printed at the en
   run_as_written()
   Fs.free_bytes = 0
   Env.arguments = ["missing/carpet.json"]
-  Stdin.after(1s, "N")
+  Stdin.after(1s, "Ny")
   Stdin.after(5s, "q")
   expect main() == 1 and Stdout.out.contains("Not saved") and Stdout.out.contains(`"layers":[]`)
 }

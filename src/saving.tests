@@ -19,7 +19,7 @@ test "a file that's changed while the program runs isn't overwritten" with scena
     app = start_command("", has_terminal: true)
     wait(1s)
     write_file("pookkalam.json", `{"width_cm":400}`)
-    app.type_text("Nr")
+    app.type_text("Nyr")
     wait(3s)
     expect app.terminal_output().contains("Not saved")
     app.type_text("q")
@@ -114,6 +114,15 @@ test "a window that's closed after another has saved leaves a rescue copy" with 
     expect read_file("school.json") == theirs and shapes_and_width("school.json") == (7, 220)
     expect shapes_and_width("school-rescued-1.json") == (10, 210)
     expect screen(open_window("school-rescued-1.json")).contains("◂ 210 cm ▸")
+  })
+}
+
+test "Ctrl-C ends the program while N asks, and the shapes are kept" with scenarios {
+  scenarios.run(main.main, autostart: false, () => {
+    app = open_window()
+    press(app, "pN")
+    expect screen(app).contains("Delete all 8 shapes? y/n")
+    expect end_by(app, :ctrl_c) == 130 and shapes_and_width("school.json") == (8, 200)
   })
 }
 

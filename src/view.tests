@@ -26,8 +26,42 @@ test "shapes can be reordered and deleted" {
   expect screen.shapes().map(shape => shape.kind) == [:petal, :ring, :arc]
   _ = screen.press("{down}x")
   expect screen.shapes().map(shape => shape.kind) == [:petal, :arc]
-  _ = screen.press("Nx]")
+  _ = screen.press("Nyx]")
   expect screen.shapes().is_empty()
+}
+
+test "N asks before it deletes the shapes, and u brings them back" {
+  var screen = Screen(sample.design())
+  expect screen.press("{down}N").contains("Delete all 7 shapes? y/n")
+  expect not screen.press("x").contains("y/n") and screen.shapes().size == 7
+  expect not screen.press("Nq").contains("y/n") and screen.shapes().size == 7
+  expect not screen.session.has_quit() and not screen.app.project.was_edited()
+  expect screen.press("Ny").contains(" ₹0 ") and screen.shapes().is_empty()
+  expect not screen.press("N").contains("y/n")
+  expect screen.press("u").contains("₹1,075") and screen.app.project.design.value == sample.design()
+}
+
+test "N counts a single shape as one" {
+  var screen = Screen(Design {})
+  expect screen.press("rN").contains("Delete 1 shape? y/n")
+  expect screen.press("nrN").contains("Delete all 2 shapes? y/n")
+}
+
+test "any key but y only closes the question" {
+  var screen = Screen(Design {})
+
+  // There's then something to undo and to redo, and a shape with another on each side of it.
+  before = screen.press("raprU{up}{up}{right}u")
+  design = copy screen.app.project.design.value
+  characters = List.filled_by(128, code => "{Char(u8(code))}")
+  sequences = [up, down, left, right, "\x1b[Z", "\x1b[H", "\x1b[6~", "\x1bOP", "\x1by", "ഓ"]
+  pasted_y = "\x1b[200~y\x1b[201~"
+  for key in characters + sequences.map(key => "{key}") + [pasted_y] {
+    if key is "y" | "\x03" { continue }
+    expect screen.press("N").contains("y/n")
+    expect screen.press(key) == before and screen.press("y") == before
+    expect screen.app.project.design.value == design and not screen.session.has_quit()
+  }
 }
 
 test "the width stops at its limit" {
@@ -121,7 +155,7 @@ test "a region that's too small to see is still marked" {
 
 test "changes can be undone and redone, until a new one is made" {
   var screen = Screen(sample.design())
-  _ = screen.press("NNpuuu")
+  _ = screen.press("NyNpuuu")
   expect screen.app.project.design.value == sample.design()
   _ = screen.press("UUU")
   expect screen.shapes().map(shape => shape.kind) == [:petal]
@@ -138,7 +172,8 @@ test "no keys break the screen, and undo leads back to the start" (
   screen.session.resize((columns, rows / 4))
   _ = screen.frame()
   for choice in choices {
-    events = screen.session.active_events().filter(event => event is not :key(:char('q'), _))
+    var events = screen.session.active_events().filter(event => event is not :key(:char('q'), _))
+    events.push(:key(:char('y'), :plain))  // N's question intercepts it, so it isn't listed.
     screen.session.send_event(events[choice % events.size])
     _ = screen.frame()
   }

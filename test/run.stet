@@ -31,7 +31,7 @@ fn main() {
   terminal = Exec.stream(child, :input) else panic("it has no terminal")
   var screen = tui.Pane.new(80, 24, 0)
   wait_for(terminal, edit screen, "Pookkalam")
-  terminal.add("Np2\t\r3".bytes)
+  terminal.add("Nyp2\t\r3".bytes)
   wait_for(terminal, edit screen, "██ Yellow marigold")
   terminal.add("4".bytes)
   wait_for(terminal, edit screen, "Round 1 of")

@@ -8,7 +8,7 @@ import /src/shapes { Kind, Setting, Shape }
 import ./parts
 
 // The list's first row is the whole carpet, and the shapes follow from the bottom up.
-pub data DrawPage { row: Size = 0, setting: Size = 0 }
+pub data DrawPage { row: Size = 0, setting: Size = 0, is_asking_to_clear: Bool = false }
 
 const width_step_cm = 10
 
@@ -45,6 +45,7 @@ pub fn DrawPage.show(edit self, edit project: Project) {
     },
   )
 
+  if @is_asking_to_clear { return @ask_to_clear(edit project) }
   @edit_keys(edit project)
   parts.key_row([("↑↓", "shape"), ("Tab", "setting"), ("←→", "adjust"), ("[ ]", "under/over")])
   parts.key_row([
@@ -54,6 +55,20 @@ pub fn DrawPage.show(edit self, edit project: Project) {
     ("x", "delete"),
     ("N", "delete all"),
   ])
+}
+
+// This takes the place of the two rows of keys, and gets each key before the rest of the screen.
+fn DrawPage.ask_to_clear(edit self, edit project: Project) {
+  count = project.design.layers.size
+  doomed = if count == 1 { "1 shape" } else { "all {count} shapes" }
+  ui.label("Delete {doomed}? y/n", style: parts.warning)
+  parts.key_row([("y", "delete"), ("Any other key", "keep")])
+  ui.intercept_keys(event => {
+    if event is :key(:char('c'), :ctrl) { return false }
+    if event is :key(:char('y'), :plain) { project.change((edit design) => design.layers.clear()) }
+    @is_asking_to_clear = false
+    true
+  })
 }
 
 fn DrawPage.shape_list(edit self, design: Design) {
@@ -125,7 +140,7 @@ fn DrawPage.edit_keys(edit self, edit project: Project) {
     }
   }
 
-  if ui.is_pressed(:char('N')) { project.change((edit design) => design.layers.clear()) }
+  if ui.is_pressed(:char('N')) { @is_asking_to_clear = not project.design.layers.is_empty() }
 
   layer = @layer(project.design.value) else return
   if ui.is_pressed(:char('x')) {
