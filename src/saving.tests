@@ -126,6 +126,17 @@ test "Ctrl-C ends the program while N asks, and the shapes are kept" with scenar
   })
 }
 
+test "a price that's set to the rupee is still there at the next start" with scenarios {
+  scenarios.run(main.main, autostart: false, () => {
+    first = open_window()
+    first.type_text("2a>>>>>")
+    expect end_by(first, :q) == 0
+    second = open_window()
+    press(second, "2")
+    expect screen(second).contains("Yellow marigold    ₹125/kg")
+  })
+}
+
 // Returns every file on the machine, with what it holds.
 fn all_files() -> Map<Text, List<u8>> { main_host().edit_disk(disk => disk.files) }
 

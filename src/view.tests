@@ -100,6 +100,42 @@ test "a price can be changed, but not to nothing" {
   expect screen.press("-".repeat(9)).contains("₹10/kg")
 }
 
+test "a price can be set to the rupee" {
+  var screen = Screen(sample.design())
+  expect screen.press("2a>>>>>").contains("Yellow marigold    ₹125/kg")
+  text = screen.press("3")
+  expect text.contains("Yellow marigold       75 g         ₹10") and text.contains("₹1,076")
+}
+
+test "a price goes down to one rupee, and a step that does nothing isn't one to undo" {
+  var screen = Screen(sample.design())
+  expect screen.press("2p------").contains("Fern leaves         ₹10/kg")
+  expect screen.press("<".repeat(10)).contains("Fern leaves          ₹1/kg")
+  text = screen.press("3")
+  expect text.contains("Fern leaves          219 g          ₹1") and text.contains("₹1,062")
+  expect screen.press("u2").contains("Fern leaves          ₹2/kg")
+}
+
+test "a price takes a whole step or none, at both ends of its range" {
+  start = each(1, 2, 10, 11, 99_989, 99_990, 99_998, 99_999)
+  (key, step) = each(("<", -1), (">", 1), ("-", -10), ("+", 10))
+  var screen = Screen(Design { prices: Prices { changed: Map.of_pairs([(:red_rose, start)]) } })
+  _ = screen.press("2e{key}")
+  expected = if 1 <= start + step <= 99_999 { start + step } else { start }
+  expect screen.app.project.design.prices.changed.keys() == [:red_rose]
+  expect screen.app.project.design.prices.of(:red_rose) == expected
+}
+
+test "the Fill page shows all its keys and flowers at 80 by 24, even below a failed save" {
+  var screen = Screen(sample.design(), (80, each(24, 23)))
+  text = screen.press("2")
+  expect Flower.all.all(flower => text.contains(flower.title.pad_end(16)))
+  expect text.lines().last_items(2).map(line => line.trim()) == [
+    "←↑↓→ move (Shift: finely)  Tab next region  a-p flower  + - its price  < > by ₹1",
+    "Enter fill shape  t every other repeat  Space one region  x X clear region/shape",
+  ]
+}
+
 const disc = Layer { shape: Shape { kind: :ring, inner: 0, outer: 50 } }
 
 test "the shopping list follows the fills and the width" {

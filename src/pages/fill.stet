@@ -45,6 +45,7 @@ pub fn FillPage.show(edit self, edit project: Project) {
     ("Tab", "next region"),
     ("a-p", "flower"),
     ("+ -", "its price"),
+    ("< >", "by ₹1"),
   ])
   parts.key_row([
     ("Enter", "fill shape"),
@@ -136,7 +137,9 @@ fn FillPage.fill(self, edit project: Project, spread: Spread, flower: Flower?) {
 }
 
 fn FillPage.price_keys(self, edit project: Project) {
-  steps = parts.step_keys(:char('-'), :char('+')) else return
-  price = flowers.Price.of(project.design.prices.of(@flower) + steps * price_step) else return
+  rupees = parts.step_keys(:char('-'), :char('+')).map(steps => steps * price_step)
+    else parts.step_keys(:char('<'), :char('>'))
+    else return
+  price = flowers.Price.of(project.design.prices.of(@flower) + rupees) else return
   project.change((edit design) => design.prices.changed[@flower] = price)
 }
