@@ -39,9 +39,12 @@ pub fn Storage.ensure_saved(edit self, path: Path, design: Design, wait: Duratio
   if not @has_saved(design) { io.sync_parent(path) }
 }
 
-// Whoever wrote it. If the file can't be read, the write that follows says why.
+// It doesn't matter who wrote the file. If it can't be read, the write that follows says why. A
+// pipe isn't read, since that could wait forever.
 fn holds(path: Path, design: Design) -> Bool {
-  (json.decode_saved<Design>(io.read(path)) == design) catch _ { false }
+  (io.stat(path)?.kind == :file and json.decode_saved<Design>(io.read(path)) == design) catch _ {
+    false
+  }
 }
 
 fn Storage.write(edit self, path: Path, design: Design, wait: Duration) {

@@ -57,3 +57,11 @@ assert shapes_and_width(FILE) == (7, 210)
 assert shapes_and_width("team/school-rescued-1.json") == (8, 200)
 assert sorted(os.listdir("team")) == ["school-rescued-1.json", "school.json"]
 assert os.listdir("elsewhere") == []
+
+# A named pipe in the file's place isn't waited on.
+os.remove(FILE)
+pid, terminal = open_window()
+os.mkfifo(FILE)
+press(terminal, b"\x1b[C", b"210 cm")
+close(pid, terminal)
+assert shapes_and_width("team/school-rescued-2.json") == (7, 210)
