@@ -60,3 +60,5 @@ There are none.
 - If the design ends up rescued or printed, the exit code is 1. But a program that got a signal, as
   from a closed terminal, ends by that signal.
 - If the file is a link, its rescue copy goes beside the link, and is named after it.
+- A rescue copy's name is cut to 255 bytes, by shortening the part before `-rescued`. If the file's
+  path doesn't end in a name, as `nope/..` doesn't, that part is `pookkalam`.

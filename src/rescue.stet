@@ -4,6 +4,9 @@ import json
 import system { Setting }
 import ./design { Design }
 
+// Most disks take no longer name than this.
+const max_name_bytes = 255
+
 // Returns where the copy is: beside the file, or else in the current folder.
 pub fn save_copy(file: Setting, design: Design) -> Path {
   // It takes only a name that's free, and says it has a copy only if it wrote this design there.
@@ -28,7 +31,8 @@ fn stem_of(path: Path) -> Text {
 fn save_numbered(folder: Setting, stem: Str, contents: [u8]) -> Path {
   var number = 1
   loop {
-    path: Path = "{folder}/{stem}-rescued-{number}.json"
+    suffix = "-rescued-{number}.json"
+    path: Path = "{folder}/{stem.first_bytes(max_name_bytes - suffix.size)}{suffix}"
     io.save_new(path, contents) catch io.Error { reason: :exists, .. } {
       number += 1
       continue

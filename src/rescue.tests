@@ -19,6 +19,12 @@ test "a copy is named after the file, without a final .json" {
   expect save_copy("nope/..", Design {}).display() == "./pookkalam-rescued-1.json"
 }
 
+test "a name that leaves no room for the number is shortened" {
+  run_as_written()
+  file = system.any_setting("{"ഓ".repeat(83)}.json")
+  expect save_copy(file, Design {}).display() == "./{"ഓ".repeat(80)}-rescued-1.json"
+}
+
 type Holder = nothing | file | folder | broken_link
 
 test "a copy takes the lowest number that's free, whatever has the others" (holders: [Holder; 5]) {
