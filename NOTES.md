@@ -16,7 +16,8 @@ There are none.
 7. Neither a save nor a rescue overwrites someone else's changes, an earlier rescue copy, or a file
    that can't be read.
 8. When the program ends after an edit, the design that was on the screen is in the file or in a
-   rescue copy, unless neither the file's folder nor the current one can be written.
+   rescue copy, unless neither the file's folder nor the current one can be written. README.md says
+   what a power cut or a forced kill can lose.
 9. `N` never deletes the shapes without a `y`.
 
 ## Other rules
