@@ -5,10 +5,11 @@ There are none.
 
 ## Rules that must always hold
 1. Nobody is asked to kneel on petals, whether they were laid earlier or in the same round. A region
-   is laid from outside it, so nobody kneels or walks on any of it once it's begun.
+   that's laid whole is laid from outside it, so nobody kneels or walks on any of it once it's begun.
+   Of a region in parts, only the cells that are still bare at the end of the round may be used.
 2. Nobody is asked to reach beyond the set distance.
-3. Every filled region is either laid completely or marked as unreachable. No region is marked that
-   could be laid along with all the unmarked ones.
+3. Every filled region is either laid completely, or marked as unreachable and left wholly bare. No
+   region is marked that could be laid along with all the unmarked ones, in parts if the switch says so.
 4. Nobody is walled in by petals, or shares a kneeling spot with another child.
 5. Each filled cell counts toward exactly one flower, and a bare cell toward none.
 6. A suggested substitute is cheaper and of a similar color, and never gives two neighboring
@@ -19,6 +20,9 @@ There are none.
    rescue copy, unless neither the file's folder nor the current one can be written. README.md says
    what a power cut or a forced kill can lose.
 9. `N` never deletes the shapes without a `y`.
+10. A region that "whole" lays is never marked, or laid in parts, because of the switch. If "whole"
+    marks nothing, the plan is the same either way.
+11. The shopping list and the substitutes never depend on the switch.
 
 ## Other rules
 - A carpet is 100 cells across, and from 50 cm to 10 m wide. Changing the width scales the design.
@@ -54,6 +58,12 @@ There are none.
 - An unreachable region stays on the shopping list.
 - When regions block each other, the one with the most cells in reach is given up, until the rest
   can be laid. Those are then put back where they fit, from the last to the first.
+- A wide region is one that "whole" marks at the same width and reach. In parts, only those can be
+  given up, and with a reach of 45 cm or more none is. Which regions are in parts, and which are
+  marked, doesn't depend on the team's size or on earlier edits.
+- A "Part" line gives the least and the greatest distance from the carpet's center to the middles of
+  the selected children's cells in this round, to the nearest centimeter. It counts only the cells of
+  regions in parts.
 - A failed save is shown and tried again each second, and makes no copy until the end.
 - An edit that was undone still counts as an edit. A file that holds the design at the end is left as
   it is, whoever wrote it and however it's laid out.
