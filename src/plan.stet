@@ -12,11 +12,23 @@ pub type Job = bare | unreachable | laid(round: Size, child: Size)
 pub data Post { spot: Point, way_out: List<Point> }
 
 // Each round has a post for each child who works in it, and `job_at` has an item for each cell.
-// `begun_in` has the round from which everyone keeps off each region, or none if it stays bare.
-pub data Plan { rounds: List<List<Post>>, job_at: List<Job>, begun_in: List<Size?> }
+// `begun_in` has the round in which each region is begun, or none if it stays bare. `wide` has the
+// regions that may be laid in parts.
+pub data Plan {
+  rounds: List<List<Post>>,
+  job_at: List<Job>,
+  begun_in: List<Size?>,
+  wide: Set<Size> = Set(),
+}
 
 pub fn Plan.job_under(self, point: Point) -> Job {
   if point.cell() is some(cell) { @job_at[cell] } else { :bare }
+}
+
+pub fn Plan.has_wide_region_at(self, carpet: Carpet, cell: Cell) -> Bool {
+  claim result == is_wide(self, carpet, cell)
+
+  carpet.region_at.get(cell) is some(some(region)) and @wide.has(region)
 }
 
 pub spec fn is_safe(plan: Plan, carpet: Carpet, scale: Scale, team: Int) -> Bool {
@@ -42,6 +54,17 @@ spec fn start_of(plan: Plan, carpet: Carpet, cell: Int) -> Size? {
   plan.begun_in.get(region) else none
 }
 
+pub spec fn is_wide(plan: Plan, carpet: Carpet, cell: Int) -> Bool {
+  carpet.region_at.get(cell) is some(some(region)) and plan.wide.has(region)
+}
+
+// The round from which everyone keeps off this cell. That's when its region is begun, or in a wide
+// region, when the cell itself is laid.
+pub spec fn closed_from(plan: Plan, carpet: Carpet, cell: Int) -> Size? {
+  if not is_wide(plan, carpet, cell) { return start_of(plan, carpet, cell) }
+  if plan.job_at.get(cell) is some(:laid(round, _)) { round } else { none }
+}
+
 // A cell is laid exactly if its region is begun. It isn't laid before that, and is in its child's
 // reach.
 spec fn is_laid_safely(plan: Plan, carpet: Carpet, cell: Cell, scale: Scale) -> Bool {
@@ -53,10 +76,10 @@ spec fn is_laid_safely(plan: Plan, carpet: Carpet, cell: Cell, scale: Scale) -> 
     and reach.reaches(scale, plan.rounds[round][child].spot, grid.point_of(cell))
 }
 
-// A child at this point would cover no part of a region that's begun by this round.
+// A child at this point would cover no part of a cell that's closed by this round.
 spec fn is_clear(plan: Plan, carpet: Carpet, scale: Scale, round: Int, point: Point) -> Bool {
   every cell in 0..grid.cell_count {
-    if start_of(plan, carpet, cell) is some(start) and start <= round {
+    if closed_from(plan, carpet, cell) is some(start) and start <= round {
       not reach.covers(scale, point, grid.point_of(cell))
     }
   }
@@ -80,11 +103,20 @@ spec fn are_apart(posts: [Post], scale: Scale) -> Bool {
   }
 }
 
-// Nothing that this plan marks can be laid along with all that it lays, even by the largest team.
+// Nothing that this plan marks can be laid along with all that it lays, even by the largest team,
+// and with any of its wide regions in parts.
 pub spec fn needs_every_mark(plan: Plan, carpet: Carpet, scale: Scale) -> Bool {
   every other: Plan {
-    if is_safe(other, carpet, scale, 40) and lays_all_of(other, plan) { lays_all_of(plan, other) }
+    if is_safe(other, carpet, scale, 40)
+        and splits_no_more(other, plan)
+        and lays_all_of(other, plan) {
+      lays_all_of(plan, other)
+    }
   }
+}
+
+pub spec fn splits_no_more(plan: Plan, other: Plan) -> Bool {
+  every region in plan.wide { other.wide.has(region) }
 }
 
 pub spec fn lays_all_of(plan: Plan, other: Plan) -> Bool {
@@ -114,6 +146,25 @@ pub proof fn nobody_kneels_or_steps_on_petals(
   }
 }
 
+pub proof fn nobody_kneels_or_steps_on_a_begun_whole_region(
+  plan: Plan,
+  carpet: Carpet,
+  scale: Scale,
+  team: Int,
+  first: Cell,
+  cell: Cell,
+) {
+  require is_safe(plan, carpet, scale, team), not is_wide(plan, carpet, first)
+  require carpet.region_at.get(first) == carpet.region_at.get(cell)
+  claim if plan.job_at[first] is :laid(round, _) {
+    every later in round..plan.rounds.size {
+      every post in plan.rounds[later] {
+        every point in post.way_out { not reach.covers(scale, point, grid.point_of(cell)) }
+      }
+    }
+  }
+}
+
 pub proof fn no_region_is_half_laid(
   plan: Plan,
   carpet: Carpet,
@@ -135,7 +186,8 @@ pub proof fn nothing_is_marked_if_a_plan_lays_it_all(
   team: Int,
 ) {
   require is_safe(plan, carpet, scale, team), needs_every_mark(plan, carpet, scale)
-  require is_safe(other, carpet, scale, 40), not other.job_at.has(:unreachable)
+  require is_safe(other, carpet, scale, 40), splits_no_more(other, plan)
+  require not other.job_at.has(:unreachable)
   claim not plan.job_at.has(:unreachable)
 }
 
@@ -143,7 +195,7 @@ pub fn Plan.passes_check(self, carpet: Carpet, scale: Scale, team: TeamSize) -> 
   claim result == is_safe(self, carpet, scale, team)
 
   if @job_at.size != grid.cell_count or carpet.flower_at.size != grid.cell_count { return false }
-  starts = List.filled_by(grid.cell_count, cell => @start_at(carpet, cell))
+  starts = List.filled_by(grid.cell_count, cell => @closed_at(carpet, cell))
   for cell in 0..grid.cell_count {
     if (@job_at[cell] is :bare) != (carpet.flower_at[cell] is none) { return false }
     if not @cell_passes(carpet, cell, scale) { return false }
@@ -165,6 +217,13 @@ fn Plan.start_at(self, carpet: Carpet, cell: Cell) -> Size? {
 
   region = try (carpet.region_at.get(cell) else none)
   @begun_in.get(region) else none
+}
+
+fn Plan.closed_at(self, carpet: Carpet, cell: Cell) -> Size? {
+  claim result == closed_from(self, carpet, cell)
+
+  if not @has_wide_region_at(carpet, cell) { return @start_at(carpet, cell) }
+  if @job_at.get(cell) is some(:laid(round, _)) { round } else { none }
 }
 
 fn Plan.cell_passes(self, carpet: Carpet, cell: Cell, scale: Scale) -> Bool {

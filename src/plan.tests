@@ -67,6 +67,32 @@ test "a region isn't laid in part, or knelt on once it's begun" {
   expect not plan_of([[at(60)]], :unreachable, :laid(0, 0)).passes_check(one_region, scale, 2)
 }
 
+// Both cells are in one region, which may be laid in parts.
+fn passes_in_parts(rounds: [List<Point>], first: Job, second: Job) -> Bool {
+  Plan { ..plan_of(rounds, first, second), wide: Set.of([0]) }.passes_check(
+    two_cells((0, 0)),
+    scale,
+    2,
+  )
+}
+
+test "a cell of a wide region may be knelt on until the round in which it's laid" {
+  expect passes_in_parts([[at(30)], [at(60)]], :laid(0, 0), :laid(1, 0))
+  expect not passes_in_parts([[at(30), at(60)]], :laid(0, 0), :laid(0, 1))
+  expect not passes_in_parts([[at(-20)], [at(0)]], :laid(0, 0), :laid(1, 0))
+}
+
+test "a wide region is finished, or left wholly bare" {
+  expect passes_in_parts([], :unreachable, :unreachable)
+  expect not passes_in_parts([[at(-20)]], :laid(0, 0), :unreachable)
+  expect not passes_in_parts([[at(60)]], :unreachable, :laid(0, 0))
+}
+
+test "one region's being wide doesn't let anyone kneel on another" {
+  found = Plan { ..plan_of([[at(30)], [at(60)]], :laid(0, 0), :laid(1, 0)), wide: Set.of([1]) }
+  expect not found.passes_check(two_cells((0, 0)), scale, 2)
+}
+
 // Cell 30 is laid from a spot that's 30 cm below it, and its child leaves by this way.
 fn passes_with_way(way_out: [Point]) -> Bool {
   var found = plan_of([[Point { x: 30, y: 15 }]], :unreachable, :laid(0, 0))

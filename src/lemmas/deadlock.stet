@@ -7,7 +7,9 @@ pub proof fn every_mark_is_needed(marks: [Mark], found: Plan, carpet: Carpet, sc
   claim plan.needs_every_mark(found, carpet, scale)
 
   prove every other: Plan {
-    if plan.is_safe(other, carpet, scale, 40) and plan.lays_all_of(other, found) {
+    if plan.is_safe(other, carpet, scale, 40)
+        and plan.splits_no_more(other, found)
+        and plan.lays_all_of(other, found) {
       plan.lays_all_of(found, other)
     }
   } by {
