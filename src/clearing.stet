@@ -67,10 +67,9 @@ pub fn Clearing.cells_in_reach(self, region: Size) -> Int {
 
 // The regions that are stuck, and the reason why.
 pub fn Clearing.deadlock(self) -> Deadlock {
-  var hard_cells: List<Cell?> = List.filled(@too_far_counts.size, none)
-  for region in @stuck_regions() {
-    hard_cells[region] = @site.carpet.regions[region].cells.first_where(cell => @is_too_far[cell])
-  }
+  hard_cells = @stuck_regions().filter_map(region => {
+    @site.carpet.regions[region].cells.first_where(cell => @is_too_far[cell])
+  })
 
   shut = @is_open.chunks(@site.room.side()).map(row => row.map(is_open => not is_open))
   Deadlock { hard_cells, margin: @site.room.margin, shut }

@@ -7,13 +7,13 @@ import ./grid { Cell, Point }
 import ./plan { Plan }
 import ./reach { Scale }
 
-// A group of filled regions, none of which can be the last to be begun: with all of them on the
-// floor, each has a cell that's out of reach of every spot with a way out.
+// A group of filled pieces, none of which can be the last to be begun: with all of them on the
+// floor, each has a cell that's out of reach of every spot with a way out. A piece is one cell of a
+// wide region, or the whole of any other region.
 //
-// `hard_cells` has that cell for each region in the group, and none for the other regions. `shut`
-// has the rows of the floor, from `margin` cells outside the square, and is true for each spot that
-// has no way out.
-pub data Deadlock { hard_cells: List<Cell?>, margin: Int, shut: List<List<Bool>> }
+// `hard_cells` has that cell for each piece in the group. `shut` has the rows of the floor, from
+// `margin` cells outside the square, and is true for each spot that has no way out.
+pub data Deadlock { hard_cells: List<Cell>, margin: Int, shut: List<List<Bool>> }
 
 // A region that stays bare, and the deadlock that it would make with regions that are laid.
 pub data Mark { region: Size, deadlock: Deadlock }
@@ -30,40 +30,47 @@ pub spec fn are_explained(marks: [Mark], found: Plan, carpet: Carpet, scale: Sca
 }
 
 spec fn is_justified(mark: Mark, found: Plan, carpet: Carpet, scale: Scale) -> Bool {
-  is_deadlock(mark.deadlock, carpet, scale)
-    and mark.deadlock.hard_cells.get(mark.region) is some(some(_))
-    and every region, hard in mark.deadlock.hard_cells {
-      if hard is some(cell) { region == mark.region or plan.lays(found, cell) }
+  is_deadlock(mark.deadlock, found, carpet, scale)
+    and (any hard in mark.deadlock.hard_cells { is_in_region(carpet, hard, mark.region) })
+    and every hard in mark.deadlock.hard_cells {
+      is_in_region(carpet, hard, mark.region) or plan.lays(found, hard)
     }
 }
 
-spec fn is_deadlock(deadlock: Deadlock, carpet: Carpet, scale: Scale) -> Bool {
-  (every region, hard in deadlock.hard_cells {
-    if hard is some(cell) { is_hard(deadlock, carpet, scale, region, cell) }
-  })
+spec fn is_in_region(carpet: Carpet, cell: Int, region: Int) -> Bool {
+  carpet.region_at.get(cell) is some(some(own)) and own == region
+}
+
+// `found` only says which regions are wide.
+spec fn is_deadlock(deadlock: Deadlock, found: Plan, carpet: Carpet, scale: Scale) -> Bool {
+  (every hard in deadlock.hard_cells { is_hard(deadlock, carpet, scale, hard) })
     and every y, row in deadlock.shut {
       every x, is_shut in row {
         if is_shut {
-          is_sealed(deadlock, carpet, scale, x - deadlock.margin, y - deadlock.margin)
+          is_sealed(deadlock, found, carpet, scale, x - deadlock.margin, y - deadlock.margin)
         }
       }
     }
 }
 
-// The cell is a filled one of this region, and only shut spots reach it.
-spec fn is_hard(deadlock: Deadlock, carpet: Carpet, scale: Scale, region: Int, cell: Cell) -> Bool {
+// The cell is a filled one, and only shut spots reach it.
+spec fn is_hard(deadlock: Deadlock, carpet: Carpet, scale: Scale, cell: Cell) -> Bool {
   opaque
 
-  carpet.region_at.get(cell) is some(some(own))
-    and own == region
-    and carpet.flower_at.get(cell) is some(some(_))
-    and every spot: Point {
-      if reach.reaches(scale, spot, grid.point_of(cell)) { shuts(deadlock, spot.x, spot.y) }
-    }
+  carpet.flower_at.get(cell) is some(some(_)) and every spot: Point {
+    if reach.reaches(scale, spot, grid.point_of(cell)) { shuts(deadlock, spot.x, spot.y) }
+  }
 }
 
 // A shut spot is on the group's petals, or has only shut spots beside it. None is off the carpet.
-spec fn is_sealed(deadlock: Deadlock, carpet: Carpet, scale: Scale, x: Int, y: Int) -> Bool {
+spec fn is_sealed(
+  deadlock: Deadlock,
+  found: Plan,
+  carpet: Carpet,
+  scale: Scale,
+  x: Int,
+  y: Int,
+) -> Bool {
   opaque
 
   every spot: Point {
@@ -74,15 +81,22 @@ spec fn is_sealed(deadlock: Deadlock, carpet: Carpet, scale: Scale, x: Int, y: I
             and shuts(deadlock, x, y - 1)
             and shuts(deadlock, x, y + 1))
           or any cell in 0..grid.cell_count {
-            is_in_group(deadlock, carpet, cell) and reach.covers(scale, spot, grid.point_of(cell))
+            is_in_group(deadlock, found, carpet, cell)
+              and reach.covers(scale, spot, grid.point_of(cell))
           })
     }
   }
 }
 
-spec fn is_in_group(deadlock: Deadlock, carpet: Carpet, cell: Int) -> Bool {
-  carpet.region_at.get(cell) is some(some(region))
-    and deadlock.hard_cells.get(region) is some(some(_))
+spec fn is_in_group(deadlock: Deadlock, found: Plan, carpet: Carpet, cell: Int) -> Bool {
+  any hard in deadlock.hard_cells { is_in_piece_of(found, carpet, hard, cell) }
+}
+
+spec fn is_in_piece_of(found: Plan, carpet: Carpet, hard: Int, cell: Int) -> Bool {
+  cell == hard
+    or (not plan.is_wide(found, carpet, hard)
+      and carpet.region_at.get(hard) is some(some(region))
+      and is_in_region(carpet, cell, region))
 }
 
 spec fn shuts(deadlock: Deadlock, x: Int, y: Int) -> Bool {
@@ -106,24 +120,26 @@ pub fn explains(marks: [Mark], found: Plan, carpet: Carpet, scale: Scale) -> Boo
 fn Mark.passes_check(self, found: Plan, carpet: Carpet, scale: Scale) -> Bool {
   claim if result { is_justified(self, found, carpet, scale) }
 
-  for region, hard in @deadlock.hard_cells {
-    cell = hard else continue
-    if region != @region and found.job_at.get(cell) is not some(:laid(_, _)) { return false }
-  }
-
-  @deadlock.hard_cells.get(@region) is some(some(_)) and @deadlock.passes_check(carpet, scale)
+  @deadlock.hard_cells.any(hard => @is_on(carpet, hard))
+    and @deadlock.hard_cells.all(
+      hard => @is_on(carpet, hard) or found.job_at.get(hard) is some(:laid(_, _))
+    )
+    and @deadlock.passes_check(found, carpet, scale)
 }
 
-fn Deadlock.passes_check(self, carpet: Carpet, scale: Scale) -> Bool {
-  claim if result { is_deadlock(self, carpet, scale) }
+fn Mark.is_on(self, carpet: Carpet, cell: Cell) -> Bool {
+  carpet.region_at.get(cell) is some(some(region)) and region == @region
+}
 
-  for region, hard in @hard_cells {
-    if hard is some(cell) and not @has_hard_cell(carpet, scale, region, cell) { return false }
-  }
+fn Deadlock.passes_check(self, found: Plan, carpet: Carpet, scale: Scale) -> Bool {
+  claim if result { is_deadlock(self, found, carpet, scale) }
 
+  if not @hard_cells.all(hard => @has_hard_cell(carpet, scale, hard)) { return false }
+
+  group = @group(found, carpet)
   for y, row in @shut {
     for x, is_shut in row {
-      if is_shut and not @seals(carpet, scale, Point { x: x - @margin, y: y - @margin }) {
+      if is_shut and not @seals(group, carpet, scale, Point { x: x - @margin, y: y - @margin }) {
         return false
       }
     }
@@ -132,8 +148,8 @@ fn Deadlock.passes_check(self, carpet: Carpet, scale: Scale) -> Bool {
   true
 }
 
-fn Deadlock.has_hard_cell(self, carpet: Carpet, scale: Scale, region: Size, cell: Cell) -> Bool {
-  claim if result { is_hard(self, carpet, scale, region, cell) }
+fn Deadlock.has_hard_cell(self, carpet: Carpet, scale: Scale, cell: Cell) -> Bool {
+  claim if result { is_hard(self, carpet, scale, cell) }
 
   point = grid.point_of(cell)
   near = scale.cells_in(scale.reach_cm)
@@ -161,23 +177,39 @@ fn Deadlock.has_hard_cell(self, carpet: Carpet, scale: Scale, region: Size, cell
     }
   }
 
-  carpet.region_at.get(cell) is some(some(own))
-    and own == region
-    and carpet.flower_at.get(cell) is some(some(_))
+  carpet.flower_at.get(cell) is some(some(_))
 }
 
-fn Deadlock.seals(self, carpet: Carpet, scale: Scale, spot: Point) -> Bool {
-  claim if result { is_sealed(self, carpet, scale, spot.x, spot.y) }
-
+fn Deadlock.seals(self, group: Group, carpet: Carpet, scale: Scale, spot: Point) -> Bool {
   if scale.is_outside(spot) { return false }
   spot.beside().all(next => @is_shut(next))
-    or scale.kneels_on_any(spot, cell => @includes(carpet, cell))
+    or scale.kneels_on_any(spot, cell => group.includes(carpet, cell))
 }
 
-fn Deadlock.includes(self, carpet: Carpet, cell: Int) -> Bool {
-  claim result == is_in_group(self, carpet, cell)
+// The single cells and the whole regions that are a deadlock's pieces, for looking up quickly.
+data Group { has_cell: List<Bool>, has_region: List<Bool> }
 
-  carpet.region_at.get(cell) is some(some(region)) and @hard_cells.get(region) is some(some(_))
+fn Deadlock.group(self, found: Plan, carpet: Carpet) -> Group {
+  claim every cell in 0..grid.cell_count {
+    if result.includes(carpet, cell) { is_in_group(self, found, carpet, cell) }
+  }
+
+  var has_cell = List.filled(grid.cell_count, false)
+  var has_region = List.filled(carpet.regions.size, false)
+  for hard in @hard_cells {
+    if found.has_wide_region_at(carpet, hard) {
+      has_cell[hard] = true
+    } else if carpet.region_at.get(hard) is some(some(region)) {
+      has_region[region] = true
+    }
+  }
+
+  Group { has_cell, has_region }
+}
+
+fn Group.includes(self, carpet: Carpet, cell: Cell) -> Bool {
+  @has_cell.get(cell) == true
+    or (carpet.region_at.get(cell) is some(some(region)) and @has_region.get(region) == true)
 }
 
 fn Deadlock.is_shut(self, spot: Point) -> Bool {

@@ -7,7 +7,7 @@ const usual = Scale { width_cm: 200, reach_cm: 75 }
 // The middle ring is too wide to lay, and walls in the disc. The rim can be lifted off.
 fn stuck_carpet() -> Carpet { Carpet.of(filled([ring(0, 10), ring(10, 45), ring(45, 50)])) }
 
-// The check only asks which cells are laid and which are marked.
+// The check only asks which cells are laid and which are marked, and which regions are wide.
 fn marking(regions: [Size], carpet: Carpet) -> Plan {
   job_at: List<Job> = carpet.region_at.map(here => match here {
     some(index) => if regions.has(index) { Job.unreachable } else { Job.laid(0, 0) }
@@ -40,8 +40,8 @@ test "a region that can be reached isn't in a deadlock" {
   var found = stages.order(carpet, usual).marks
   expect not explains(found, marking([1], carpet), carpet, Scale { ..usual, reach_cm: 125 })
 
-  // Neither a cell of its own nor one of another region will do.
-  found[0].deadlock.hard_cells[2] = carpet.regions[each(2, 0)].anchor
+  // Neither a cell of the rim will do, nor one of the wide ring that's next to the rim.
+  found[0].deadlock.hard_cells.push(each(carpet.regions[2].anchor, carpet.regions[1].cells[0]))
   expect not explains(found, marking([1], carpet), carpet, usual)
 }
 
@@ -56,4 +56,19 @@ test "open floor can't be called shut" {
   }
 
   expect not explains(found, marking([1], carpet), carpet, usual)
+}
+
+test "a cell that's out of reach doesn't stand for the rest of a wide region" {
+  carpet = stuck_carpet()
+  found = stages.order(carpet, usual).marks
+  expect not explains(found, Plan { ..marking([1], carpet), wide: Set.of([1]) }, carpet, usual)
+}
+
+test "a wide region is in a deadlock if all of its cells are out of reach" {
+  carpet = Carpet.of(filled([ring(0, 50)]))
+  scale = Scale { width_cm: 1000, reach_cm: each(35, 40) }
+  var found = stages.order(carpet, scale).marks
+  found[0].deadlock.hard_cells = carpet.regions[0].cells
+  expect explains(found, Plan { ..marking([0], carpet), wide: Set.of([0]) }, carpet, scale)
+    == (scale.reach_cm == 35)
 }
