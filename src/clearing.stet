@@ -9,26 +9,40 @@ import ./grid { Cell, Point }
 import ./reach { Scale }
 
 // What never changes, and so is shared by the copies of a clearing. `footprints` has the spots that
-// each region blocks.
-data Site { carpet: Carpet, room: Room, footprints: List<List<Run>>, reach_widths: List<Int> }
+// each piece blocks. A wide region has a piece at each cell, and any other has one at its anchor.
+data Site {
+  carpet: Carpet,
+  wide: Set<Size>,
+  room: Room,
+  footprints: List<List<Run>>,
+  reach_widths: List<Int>,
+}
 
 pub type Clearing {
   site: Frozen<Site>,
-  // For each spot in the room, how many regions block it, and whether it has a way out.
+  // For each spot in the room, how many pieces block it, and whether it has a way out.
   blockers: List<u16>,
   is_open: List<Bool>,
   // For each cell, whether it's covered and out of reach of every open spot.
   is_too_far: List<Bool>,
-  // How many such cells each region has. A region is lifted as soon as it has none.
+  // How many such cells each region has. A region is lifted as soon as it has none, and a wide one
+  // is lifted a cell at a time.
   too_far_counts: List<u16>,
 }
 
-// Starts from a floor on which no region can be lifted.
-pub fn Clearing.new(carpet: Carpet, is_covered: [Bool], scale: Scale) -> Clearing {
+// Starts from a floor on which no piece can be lifted.
+pub fn Clearing.new(carpet: Carpet, is_covered: [Bool], scale: Scale, wide: Set<Size>) -> Clearing {
   room = Room.around(scale)
-  footprints = carpet.regions.map(region => {
-    if is_covered[region.anchor] { floor.footprint(region.cells, scale) } else { [] }
-  })
+  var footprints = List.filled(grid.cell_count, List<Run>())
+  for index, region in carpet.regions {
+    if wide.has(index) {
+      for cell in region.cells {
+        if is_covered[cell] { footprints[cell] = floor.footprint([cell], scale) }
+      }
+    } else if is_covered[region.anchor] {
+      footprints[region.anchor] = floor.footprint(region.cells, scale)
+    }
+  }
 
   var blockers = List.filled(room.side() * room.side(), u16(0))
   for footprint in footprints {
@@ -42,7 +56,7 @@ pub fn Clearing.new(carpet: Carpet, is_covered: [Bool], scale: Scale) -> Clearin
   is_too_far = List.filled_by(grid.cell_count, cell => is_covered[cell] and stretches[cell] > limit)
   reach_widths = floor.half_widths((spot, point) => scale.can_reach(spot, point))
   Clearing {
-    site: Frozen.of(Site { carpet, room, footprints, reach_widths }),
+    site: Frozen.of(Site { carpet, wide, room, footprints, reach_widths }),
     blockers,
     is_open: Exits.of(is_covered, scale).open_spots(),
     is_too_far,
@@ -65,27 +79,36 @@ pub fn Clearing.cells_in_reach(self, region: Size) -> Int {
   @site.carpet.regions[region].cells.size - @too_far_counts[region]
 }
 
-// The regions that are stuck, and the reason why.
+// Returns the stuck pieces of a region, each by the cell that has its footprint.
+fn Clearing.stuck_pieces(self, index: Size) -> List<Cell> {
+  region = @site.carpet.regions[index]
+  if @site.wide.has(index) { return region.cells.filter(cell => @is_too_far[cell]) }
+  if @is_stuck(index) { [region.anchor] } else { [] }
+}
+
+// The pieces that are stuck, and the reason why.
 pub fn Clearing.deadlock(self) -> Deadlock {
-  hard_cells = @stuck_regions().filter_map(region => {
-    @site.carpet.regions[region].cells.first_where(cell => @is_too_far[cell])
-  })
+  var hard_cells = List<Cell>()
+  for region in @stuck_regions() {
+    too_far = @site.carpet.regions[region].cells.filter(cell => @is_too_far[cell])
+    hard_cells.extend(if @site.wide.has(region) { too_far[..] } else { too_far[..1] })
+  }
 
   shut = @is_open.chunks(@site.room.side()).map(row => row.map(is_open => not is_open))
   Deadlock { hard_cells, margin: @site.room.margin, shut }
 }
 
-// Takes these regions away, and then lifts each one that comes wholly into reach.
+// Takes these regions away, and then lifts each piece that comes wholly into reach.
 pub fn Clearing.leave_bare(edit self, regions: [Size]) {
   site = copy @site
-  var lifted = regions.filter(region => @is_stuck(region))
-  for region in lifted {
+  var lifted = regions.flat_map(region => @stuck_pieces(region))
+  for region in regions {
     @too_far_counts[region] = 0
     for cell in site.carpet.regions[region].cells { @is_too_far[cell] = false }
   }
 
-  while lifted.pop() is some(region) {
-    for (start, end) in site.footprints[region] {
+  while lifted.pop() is some(piece) {
+    for (start, end) in site.footprints[piece] {
       for spot in start..end {
         @blockers[spot] -= 1
         if @blockers[spot] == 0 { @walk_in(spot, edit lifted) }
@@ -98,7 +121,7 @@ const steps = [(-1, 0), (1, 0), (0, -1), (0, 1)]
 
 // If a child can step onto this free spot, opens it and all that lie behind it. The spots along the
 // room's edge are always open, so no step from a shut one leaves the room.
-fn Clearing.walk_in(edit self, first: Int, edit lifted: List<Size>) {
+fn Clearing.walk_in(edit self, first: Int, edit lifted: List<Cell>) {
   side = @site.room.side()
   var pending: List<Int> = [first]
   while pending.pop() is some(spot) {
@@ -112,7 +135,7 @@ fn Clearing.walk_in(edit self, first: Int, edit lifted: List<Size>) {
 
 // A child who has just taken this step reaches one more cell in each line that runs the same way.
 // The others were in reach before the step.
-fn Clearing.reach_ahead(edit self, spot: Point, step: (Int, Int), edit lifted: List<Size>) {
+fn Clearing.reach_ahead(edit self, spot: Point, step: (Int, Int), edit lifted: List<Cell>) {
   (right, down) = step
   for aside in 1 - @site.reach_widths.size..@site.reach_widths.size {
     ahead = @site.reach_widths[aside.abs()]
@@ -124,7 +147,11 @@ fn Clearing.reach_ahead(edit self, spot: Point, step: (Int, Int), edit lifted: L
     if point.cell() is some(cell) and replace(edit @is_too_far[cell], false) {
       region = @site.carpet.region_at[cell] else panic("a covered cell has a region")
       @too_far_counts[region] -= 1
-      if not @is_stuck(region) { lifted.push(region) }
+      if @site.wide.has(region) {
+        lifted.push(cell)
+      } else if not @is_stuck(region) {
+        lifted.push(@site.carpet.regions[region].anchor)
+      }
     }
   }
 }

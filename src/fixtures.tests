@@ -1,5 +1,6 @@
 // Designs for the tests of several modules.
 import ./design { Design, Fill, Layer }
+import ./reach { Scale }
 import ./shapes { Shape }
 
 pub fn ring(inner: shapes.Radius, outer: shapes.Radius) -> Shape {
@@ -14,4 +15,11 @@ pub fn filled(drawn: [Shape]) -> Design {
       fills: [Fill { repeat: 0, anchor: 0, flower: :fern }],
     }),
   }
+}
+
+// A short reach on a very wide carpet, where even a wide region can get stuck.
+pub data Cramped { width: u8, reach: u8 }
+
+pub fn Cramped.scale(self) -> Scale {
+  Scale { width_cm: 490 + 2 * Int(@width), reach_cm: 30 + @reach % 8 }
 }

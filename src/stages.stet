@@ -39,7 +39,7 @@ pub fn order(carpet: Carpet, scale: Scale) -> Order {
 
     if lifted.is_empty() {
       // This only happens once, since the rest can be lifted without the marked regions.
-      order.marks = marks.choose(Clearing(carpet, is_covered, scale))
+      order.marks = marks.choose(Clearing(carpet, is_covered, scale, Set()))
       lifted = order.marks.map(mark => mark.region)
     } else {
       order.stages.push(Stage { regions: lifted, spots })
