@@ -75,6 +75,11 @@ pub fn Clearing.stuck_regions(self) -> List<Size> {
   stuck
 }
 
+// If some regions are wide, the others can all be laid without those, and so are never given up.
+pub fn Clearing.may_give_up(self, region: Size) -> Bool {
+  @site.wide.is_empty() or @site.wide.has(region)
+}
+
 pub fn Clearing.cells_in_reach(self, region: Size) -> Int {
   @site.carpet.regions[region].cells.size - @too_far_counts[region]
 }

@@ -17,6 +17,11 @@ pub fn filled(drawn: [Shape]) -> Design {
   }
 }
 
+// When the reach is cramped, some of the beads are wide, and others can't be got at in parts.
+pub fn beaded(repeats: shapes.Repeats) -> Design {
+  filled([ring(0, 20), Shape { kind: :arc, inner: 20, outer: 21, repeats }, ring(21, 30)])
+}
+
 // A short reach on a very wide carpet, where even a wide region can get stuck.
 pub data Cramped { width: u8, reach: u8 }
 

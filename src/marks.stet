@@ -13,12 +13,12 @@ pub fn choose(stuck: Clearing) -> List<Mark> {
 // reach is large and next to the bare floor, so giving it up widens that floor the most.
 fn obstacles(take clearing: Clearing) -> List<Size> {
   var given_up = List<Size>()
-  while clearing.stuck_regions().max_by(region => clearing.cells_in_reach(region)) is some(worst) {
+  loop {
+    choices = clearing.stuck_regions().filter(region => clearing.may_give_up(region))
+    worst = choices.max_by(region => clearing.cells_in_reach(region)) else return given_up
     given_up.push(worst)
     clearing.leave_bare([worst])
   }
-
-  given_up
 }
 
 // Without all of `doubtful`, nothing would be stuck. This puts each back in turn, and returns those

@@ -37,14 +37,14 @@ fn share_out(order: stages.Order, carpet: Carpet, scale: Scale, team: TeamSize) 
 
   var is_covered = List.filled(grid.cell_count, false)
   for stage in order.stages {
-    for index in stage.regions {
-      found.begun_in[index] = found.rounds.size
-      for cell in carpet.regions[index].cells { is_covered[cell] = true }
+    for cell in stage.cells {
+      is_covered[cell] = true
+      region = carpet.region_at[cell] else panic("a filled cell has a region")
+      if found.begun_in[region] is none { found.begun_in[region] = found.rounds.size }
     }
 
     exits = Exits.of(is_covered, scale)
-    points =
-      stage.regions.flat_map(index => carpet.regions[index].cells.map(cell => grid.point_of(cell)))
+    points = stage.cells.map(cell => grid.point_of(cell))
     for round in rounds.share(points, stage.spots, scale, team) {
       add_round(edit found, round, exits)
     }

@@ -1,5 +1,5 @@
 import ./design { Design }
-import ./fixtures { filled, ring }
+import ./fixtures { Cramped, beaded, filled, ring }
 import ./sample
 import ./shapes { Shape }
 
@@ -10,8 +10,13 @@ fn Order.marked(self) -> List<Size> { @marks.map(mark => mark.region) }
 
 // Returns the regions of each stage, and the unreachable ones.
 fn outline(drawn: [Shape], scale: Scale = usual) -> (List<List<Size>>, List<Size>) {
-  found = order(Carpet.of(filled(drawn)), scale)
-  (found.stages.map(stage => stage.regions), found.marked())
+  carpet = Carpet.of(filled(drawn))
+  found = order(carpet, scale)
+  (found.stages.map(stage => stage.regions(carpet)), found.marked())
+}
+
+fn Stage.regions(self, carpet: Carpet) -> List<Size> {
+  Set.of(@cells.filter_map(cell => carpet.region_at[cell])).keys()
 }
 
 test "rings are laid from the inside out" {
@@ -226,4 +231,123 @@ test "nothing is marked that the rule of thumb alone would lay" {
 test "none of the sample is marked that the rest leaves room for" {
   (width_cm, reach_cm) = each((350, 75), (250, 60), (500, 75), (400, 75), (200, 60))
   expect_each_mark_needed(Carpet.of(sample.design()), Scale { width_cm, reach_cm })
+}
+
+fn order_in_parts(carpet: Carpet, scale: Scale) -> Order {
+  order(carpet, scale, Set.of(order(carpet, scale).marked()))
+}
+
+test "a wide region is laid in parts, around the regions that are laid whole" {
+  carpet = Carpet.of(filled([ring(0, 10), ring(10, 45), ring(45, 50)]))
+  found = order_in_parts(carpet, usual)
+  expect found.marks.is_empty()
+  expect found.stages.map(stage => stage.regions(carpet).sorted()) == [[0], [1], [1, 2]]
+}
+
+test "no part of a disc or a ring is a sliver, at any width" {
+  set_time_limit(120s)
+  carpet = Carpet.of(filled([ring(each(0, 20), 50)]))
+  for width_cm in 120..=500 by 10 {
+    for stage in order_in_parts(carpet, Scale { ..usual, width_cm }).stages {
+      distances = stage.cells.map(cell => grid.point_of(cell).distance_from_center()).sorted()
+      depth_cm = (distances[distances.size - 1] - distances[0] + 1.0) * F64(width_cm) / 100.0
+      expect depth_cm >= 10.0
+    }
+  }
+}
+
+// The model in parts. Takes away each cell of a wide region that could be laid last, and each other
+// region that could be, again and again. Returns whether that clears the floor.
+fn Model.can_lay_in_parts(self, regions: [Size], wide: [Size]) -> Bool {
+  (under, in_reach) = (
+    @offsets((across, down) => {
+      @compare(max(2 * across - 1, 0), max(2 * down - 1, 0), 20) < 0
+    }),
+    @offsets((across, down) => @compare(2 * across + 1, 2 * down + 1, @scale.reach_cm) <= 0),
+  )
+
+  var pieces = List<List<Cell>>()
+  for region in regions {
+    cells = @carpet.regions[region].cells
+    for piece in cells.chunks(if wide.has(region) { 1 } else { cells.size }) {
+      pieces.push(copy piece)
+    }
+  }
+
+  var model = Model { ..self, blocks: [] }
+  while not pieces.is_empty() {
+    model.blocks = [List.filled(@side * @side, false)]
+    for piece in pieces {
+      for cell in piece {
+        for (x, y) in under {
+          model.blocks[0][(cell / 100 + @pad + y) * @side + cell % 100 + @pad + x] = true
+        }
+      }
+    }
+
+    var is_open = List.filled(@side * @side, false)
+    for spot in model.open_spots([0]) { is_open[spot] = true }
+
+    count = pieces.size
+    pieces.retain(piece => not piece.all(cell => in_reach.any(((x, y)) => {
+      (column, row) = (cell % 100 + @pad + x, cell / 100 + @pad + y)
+      0 <= column < @side and 0 <= row < @side and is_open[row * @side + column]
+    })))
+
+    if pieces.size == count { return false }
+  }
+
+  true
+}
+
+// Returns the steps from a cell that pass a test, which gets their sizes.
+fn Model.offsets(self, passes: fn(Int, Int) -> Bool) -> List<(Int, Int)> {
+  far = 100 * @scale.reach_cm / @scale.width_cm + 1
+  var found = List<(Int, Int)>()
+  for y in -far..=far {
+    for x in -far..=far {
+      if passes(x.abs(), y.abs()) { found.push((x, y)) }
+    }
+  }
+
+  found
+}
+
+// Returns how many regions are wide, and how many of those stay marked.
+fn expect_parts_as_modeled(carpet: Carpet, scale: Scale) -> (Int, Int) {
+  wide = order(carpet, scale).marked()
+  found = order(carpet, scale, Set.of(wide))
+  marked = found.marked()
+  kept = List.filled_by(carpet.regions.size, at => Size(at)).filter(at => not marked.has(at))
+  expect marked.all(region => wide.has(region))
+  expect found.stages.flat_map(stage => stage.cells).sorted()
+    == kept.flat_map(region => carpet.regions[region].cells).sorted()
+
+  model = Model.new(carpet, scale)
+  expect model.can_lay_in_parts(kept, wide)
+  for region in marked { expect not model.can_lay_in_parts(kept + [region], wide) }
+  (wide.size, marked.size)
+}
+
+test "a region stays marked only if it can't be finished even in parts" (
+  drawn: [Shape; 3],
+  cramped: Cramped,
+) {
+  set_time_limit(120s)
+  few = drawn.map(shape => Shape { ..shape, repeats: 1 + shape.repeats % 3 })
+  _ = expect_parts_as_modeled(Carpet.of(filled(few)), cramped.scale())
+}
+
+test "some wide regions may stay marked while others are finished" {
+  (repeats, width_cm, reach_cm) = each((8, 650, 30), (8, 850, 35), (16, 600, 30), (16, 850, 35))
+  (wide, marked) = expect_parts_as_modeled(Carpet.of(beaded(repeats)), Scale { width_cm, reach_cm })
+  expect 0 < marked < wide
+}
+
+test "with a reach of 45 cm, nothing stays marked at any width" {
+  set_time_limit(120s)
+  carpet = Carpet.of(sample.design())
+  for width_cm in 50..=1000 by 50 {
+    expect order_in_parts(carpet, Scale { width_cm, reach_cm: 45 }).marks.is_empty()
+  }
 }
