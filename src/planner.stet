@@ -8,13 +8,60 @@ import ./reach { Scale }
 import ./rounds
 import ./stages
 
+// Lays each region whole.
 pub fn plan_for(carpet: Carpet, scale: Scale, team: TeamSize) -> Plan {
+  claim plan.is_safe(result, carpet, scale, team)
+  claim plan.needs_every_mark(result, carpet, scale)
+  claim result.wide.is_empty()
+
+  checked_plan(carpet, scale, team, Set())
+}
+
+// Lays in parts the regions that `plan_for` marks.
+pub fn plan_in_parts(carpet: Carpet, scale: Scale, team: TeamSize) -> Plan {
+  claim plan.is_safe(result, carpet, scale, team)
+  claim plan.needs_every_mark(result, carpet, scale)
+  claim adds_parts_to(result, plan_for(carpet, scale, team), carpet)
+
+  whole = plan_for(carpet, scale, team)
+  if not whole.job_at.has(:unreachable) { return whole }
+
+  var wide = Set<Size>()
+  for cell, job in whole.job_at {
+    if job is :unreachable {
+      wide.add(carpet.region_at[cell] else panic("a filled cell has a region"))
+    }
+  }
+
+  found = checked_plan(carpet, scale, team, wide)
+  for cell, job in found.job_at {
+    if job is :unreachable and whole.job_at[cell] is not :unreachable {
+      panic("a region that can be laid whole is marked")
+    }
+  }
+
+  found
+}
+
+// What `whole` marks may be laid in parts. What it lays is still laid, and still whole. If it marks
+// nothing, nothing changes.
+pub spec fn adds_parts_to(found: Plan, whole: Plan, carpet: Carpet) -> Bool {
+  (whole.job_at.has(:unreachable) or found == whole) and every cell, job in whole.job_at {
+    (if job is :unreachable { plan.is_wide(found, carpet, cell) })
+      and if job is :laid(_, _) {
+        plan.lays(found, cell) and not plan.is_wide(found, carpet, cell)
+      }
+  }
+}
+
+fn checked_plan(carpet: Carpet, scale: Scale, team: TeamSize, wide: Set<Size>) -> Plan {
   // The search isn't proved, so these hold because each of its answers is checked.
   claim plan.is_safe(result, carpet, scale, team)
   claim plan.needs_every_mark(result, carpet, scale)
+  claim result.wide == wide
 
-  order = stages.order(carpet, scale)
-  found = share_out(order, carpet, scale, team)
+  order = stages.order(carpet, scale, wide)
+  found = Plan { ..share_out(order, carpet, scale, team), wide }
   if not found.passes_check(carpet, scale, team) { panic("the laying order isn't safe") }
   if not deadlock.explains(order.marks, found, carpet, scale) {
     panic("a region is marked for no reason")

@@ -1,5 +1,5 @@
 import ./design { Design, Layer }
-import ./fixtures { filled, ring }
+import ./fixtures { Cramped, beaded, filled, ring }
 import ./grid { Point }
 import ./sample
 import ./shapes
@@ -64,10 +64,28 @@ fn walk_out(found: Plan, round: Size, post: Post, scale: Scale) {
     >= F64(scale.width_cm) / 2.0 + 20.0
 }
 
-// Acts the plan out with a tape measure, without using the plan's own check.
+// Acts out the plans for both ways of laying wide regions.
 fn rehearse(design: Design, scale: Scale, team: TeamSize) {
   carpet = Carpet.of(design)
-  found = plan_for(carpet, scale, team)
+  whole = plan_for(carpet, scale, team)
+  act_out(whole, carpet, scale, may_split: _ => false)
+
+  in_parts = plan_in_parts(carpet, scale, team)
+  if not whole.job_at.has(:unreachable) {
+    expect in_parts == whole
+    return
+  }
+
+  act_out(in_parts, carpet, scale, may_split: cell => whole.job_at[cell] is :unreachable)
+  for cell, job in in_parts.job_at {
+    if job is :unreachable {
+      expect whole.job_at[cell] is :unreachable and scale.reach_cm < 45
+    }
+  }
+}
+
+// Acts a plan out with a tape measure, without using the plan's own check.
+fn act_out(found: Plan, carpet: Carpet, scale: Scale, may_split: fn(grid.Cell) -> Bool) {
   for round, posts in found.rounds {
     for post in posts { walk_out(found, round, post, scale) }
     sizes = patch_sizes(found, round)
@@ -78,13 +96,13 @@ fn rehearse(design: Design, scale: Scale, team: TeamSize) {
     jobs = region.cells.map(cell => found.job_at[cell])
     expect jobs.all(job => job is :unreachable) or not jobs.has(:unreachable)
 
-    // Once a region is begun, nobody kneels on any of it.
+    // Once a whole region is begun, nobody kneels on any of it.
     begun =
       jobs.filter_map(job => if job is :laid(round, _) { round } else { none }).min() else continue
     spots = found.rounds[begun..].flat_map(posts => posts.map(post => post.spot))
     for cell in region.cells {
       point = grid.point_of(cell)
-      expect spots.all(spot => centimeters(spot, point, scale) > 20.0)
+      expect may_split(cell) or spots.all(spot => centimeters(spot, point, scale) > 20.0)
       expect found.job_at[cell] is :laid(round, child)
         and centimeters(found.rounds[round][child].spot, point, scale) < F64(scale.reach_cm)
     }
@@ -105,6 +123,30 @@ test "any filled design is safe" (drawn: [shapes.Shape; 4], scale: Scale, team: 
 
 test "a partly filled design is safe" (layers: [Layer; 4], scale: Scale, team: TeamSize) {
   rehearse(Design { layers: copy layers[..] }, scale, team)
+}
+
+test "a design is safe where even parts may not finish it" (
+  cramped: Cramped,
+  repeats: shapes.Repeats,
+  team: TeamSize,
+) {
+  set_time_limit(120s)
+  rehearse(beaded(repeats), cramped.scale(), team)
+}
+
+test "the same regions are in parts, and the same are marked, whatever the team's size" {
+  (carpet, scale) = (Carpet.of(beaded(8)), Scale { width_cm: 850, reach_cm: 35 })
+  (usual_team, other) = (plan_in_parts(carpet, scale, 6), plan_in_parts(carpet, scale, each(1, 40)))
+  expect other.wide == usual_team.wide and other.job_at.has(:unreachable)
+  expect other.job_at.map(job => job is :unreachable)
+    == usual_team.job_at.map(job => job is :unreachable)
+}
+
+test "the sample at 350 cm is all laid, with two of its 43 regions in parts" {
+  (carpet, scale) = (Carpet.of(sample.design()), Scale { ..usual, width_cm: 350 })
+  found = plan_in_parts(carpet, scale, 6)
+  expect carpet.regions.size == 43 and found.wide.size == 2 and not found.job_at.has(:unreachable)
+  rehearse(sample.design(), scale, 6)
 }
 
 test "a child inside a ring leaves by its gap" {
