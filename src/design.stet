@@ -43,6 +43,8 @@ pub data Design {
   reach_cm: ReachCm = 75,
   team: TeamSize = 6,
   prices: Prices = Prices {},
+  // Whether regions that are too wide to lay whole are laid in parts.
+  lays_in_parts: Bool = false,
 }
 
 pub Design is Json { is_saved = true }

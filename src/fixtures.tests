@@ -1,5 +1,6 @@
 // Designs for the tests of several modules.
 import ./design { Design, Fill, Layer }
+import ./grid
 import ./reach { Scale }
 import ./shapes { Shape }
 
@@ -15,6 +16,12 @@ pub fn filled(drawn: [Shape]) -> Design {
       fills: [Fill { repeat: 0, anchor: 0, flower: :fern }],
     }),
   }
+}
+
+pub fn rose_disc(width_cm: grid.WidthCm) -> Design {
+  var design = Design { ..filled([ring(0, 50)]), width_cm }
+  design.replace_flower(:fern, :red_rose)
+  design
 }
 
 // When the reach is cramped, some of the beads are wide, and others can't be got at in parts.

@@ -27,16 +27,28 @@ pub type Project {
   claim is_plan_for(@plan.value, @carpet.value, @design.value)
 
 // The plan keeps the rules at the width, the reach and the team's size that the pupils have set.
+// It only lays regions in parts if they've asked for that, and then only those that "whole" marks.
 spec fn is_plan_for(found: Plan, carpet: Carpet, design: Design) -> Bool {
   scale = reach.Scale { width_cm: design.width_cm, reach_cm: design.reach_cm }
-  plan.is_safe(found, carpet, scale, design.team) and plan.needs_every_mark(found, carpet, scale)
+  plan.is_safe(found, carpet, scale, design.team)
+    and plan.needs_every_mark(found, carpet, scale)
+    and if design.lays_in_parts {
+      planner.adds_parts_to(found, planner.plan_for(carpet, scale, design.team), carpet)
+    } else {
+      found == planner.plan_for(carpet, scale, design.team)
+    }
 }
 
 pub fn Project.new(take design: Design) -> Project {
   carpet = Carpet.of(design)
   items = shopping.list(carpet.flower_at, design.width_cm, design.prices)
   offers = substitutes.suggest(carpet.flower_at, design.width_cm, design.prices)
-  plan = planner.plan_for(carpet, design.scale(), design.team)
+  plan = if design.lays_in_parts {
+    planner.plan_in_parts(carpet, design.scale(), design.team)
+  } else {
+    planner.plan_for(carpet, design.scale(), design.team)
+  }
+
   unreachable =
     carpet.regions.map(region => region.anchor).filter(cell => plan.job_at[cell] is :unreachable)
   Project {

@@ -9,6 +9,7 @@ import server/scenarios {
   write_file,
 }
 import ./design { Design }
+import ./fixtures { rose_disc }
 import ./main
 import ./sample
 import ./screens { right }
@@ -123,6 +124,38 @@ test "Ctrl-C ends the program while N asks, and the shapes are kept" with scenar
     press(app, "pN")
     expect screen(app).contains("Delete all 8 shapes? y/n")
     expect end_by(app, :ctrl_c) == 130 and shapes_and_width("school.json") == (8, 200)
+  })
+}
+
+test "the switch is still at parts at the next start, with the same rounds" with scenarios {
+  scenarios.run(main.main, autostart: false, () => {
+    write_file("school.json", json.encode(rose_disc(120)))
+    first = open_window()
+    press(first, "4su")
+    expect screen(first).contains("× 1 too far") and screen(first).contains("Wide regions: whole")
+    press(first, "U")
+    shown = screen(first)
+    expect shown.contains("Wide regions: 1 in parts") and end_by(first, :q) == 0
+
+    second = open_window()
+    press(second, "4")
+    expect screen(second) == shown
+  })
+}
+
+test "a file from before there was a switch opens at whole" with scenarios {
+  scenarios.run(main.main, autostart: false, () => {
+    saved =
+      json.encode(Design { ..sample.design(), width_cm: 350 }).replace(`,"lays_in_parts":false`, "")
+    expect saved.ends_with(`"team":6,"prices":{"changed":[]}}`)
+    write_file("school.json", saved)
+    app = open_window()
+    press(app, "4")
+    expect ["× 2 too far", "Wide regions: whole", "Round 1 of 16"].all(
+      text => screen(app).contains(text)
+    )
+    press(app, "s")
+    expect screen(app).contains(" ₹3,286 ") and screen(app).contains("Wide regions: 2 in parts")
   })
 }
 

@@ -33,6 +33,10 @@ pub fn LayPage.show(edit self, edit project: Project) {
   }
 
   team_keys(edit project)
+  if ui.is_pressed(:char('s')) {
+    project.change((edit design) => design.lays_in_parts = not design.lays_in_parts)
+  }
+
   ui.label("Kneel on the blue spots. Lay what's bright. What's dim is finished.")
   parts.key_row([
     ("←→", "round"),
@@ -40,6 +44,7 @@ pub fn LayPage.show(edit self, edit project: Project) {
     ("< >", "scroll flowers"),
     ("+ -", "reach"),
     ("[ ]", "team size"),
+    ("s", "whole/parts"),
   ])
 }
 
@@ -102,13 +107,7 @@ fn LayPage.panel(edit self, project: Project) {
     }
   )
   ui.label("{design.team.with_noun("child", "children")}, reaching {design.reach_cm} cm")
-  if not project.unreachable.is_empty() {
-    ui.text(
-      "× is out of reach, and stays bare. Split it with a shape, or reach farther.",
-      style: Style { color: :red },
-    )
-  }
-
+  wide_regions(project)
   if spots.is_empty() { return }
   ui.separator()
   @row = ui.list("children", spots.size + 1, @row, row => {
@@ -123,6 +122,21 @@ fn LayPage.panel(edit self, project: Project) {
 
   ui.separator()
   ui.column(height: :fill, () => @basket(project))
+}
+
+// Says how wide regions are laid, and what to do about any that stay bare.
+fn wide_regions(project: Project) {
+  count = project.plan.wide.count(region => project.plan.begun_in[region] is not none)
+  (setting, advice) = if project.design.lays_in_parts {
+    ("{count} in parts", "Split it with a shape, or reach farther.")
+  } else {
+    ("whole", "Split it with a shape, reach farther, or press s to lay in parts.")
+  }
+
+  ui.label("Wide regions: {setting}")
+  if not project.unreachable.is_empty() {
+    ui.text("× is out of reach, and stays bare. {advice}", style: Style { color: :red })
+  }
 }
 
 // A spot is right up against petals, and on the widest carpet half a degree is over 4 cm. So the
