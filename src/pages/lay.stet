@@ -121,7 +121,21 @@ fn LayPage.panel(edit self, project: Project) {
   })
 
   ui.separator()
+  @part_line(project)
   ui.column(height: :fill, () => @basket(project))
+}
+
+// No chalk line marks the edge of a part, so this gives the selected children a measure for it.
+fn LayPage.part_line(self, project: Project) {
+  var distances = List<F64>()
+  for cell, job in project.plan.job_at {
+    if @shows(job) and project.plan.value.has_wide_region_at(project.carpet.value, cell) {
+      distances.push(cm_from_center(grid.point_of(cell), project.design.width_cm))
+    }
+  }
+
+  (some(least), some(greatest)) = (distances.min(), distances.max()) else return
+  ui.label("Part: {least.to_fixed(0)} to {greatest.to_fixed(0)} cm from the center")
 }
 
 // Says how wide regions are laid, and what to do about any that stay bare.
@@ -144,8 +158,12 @@ fn wide_regions(project: Project) {
 fn place(spot: Point, width_cm: grid.WidthCm) -> Text {
   tenths = (spot.bearing().to_degrees() * 10.0).round().to_int() else panic("a bearing is finite")
   degrees = F64(tenths.floor_mod(3600)) / 10.0
-  distance_cm = spot.distance_from_center() * F64(width_cm) / F64(grid.side)
+  distance_cm = cm_from_center(spot, width_cm)
   "{degrees.to_fixed(1).pad_start(5)}°, {distance_cm.to_fixed(0)} cm from the center"
+}
+
+fn cm_from_center(point: Point, width_cm: grid.WidthCm) -> F64 {
+  point.distance_from_center() * F64(width_cm) / F64(grid.side)
 }
 
 // Lists the flowers that the selected children need in this round.

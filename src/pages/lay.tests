@@ -1,6 +1,6 @@
 // The children only see the screen, so these tests read it and set it against the checked plan.
 import /src/design { Design, Fill, Layer }
-import /src/fixtures { filled, ring }
+import /src/fixtures { filled, ring, rose_disc }
 import /src/sample
 import /src/screens { Screen, down, right }
 import /src/shapes
@@ -140,16 +140,15 @@ fn expect_basket(text: Str, project: Project, round: Size, chosen: Size?) {
   }
 }
 
-// The first has several flowers in a round, and the second has a region that's out of reach.
+// The first has several flowers in a round, and the second has a region that's out of reach. The
+// third lays that region in parts.
 fn walked_designs() -> List<Design> {
-  [
-    Design { ..sample.design(), team: 4 },
-    Design { ..filled([ring(0, 6), ring(6, 45), ring(45, 50)]), width_cm: 300, team: 3 },
-  ]
+  rings = Design { ..filled([ring(0, 6), ring(6, 45), ring(45, 50)]), width_cm: 300, team: 3 }
+  [Design { ..sample.design(), team: 4 }, rings, Design { ..rings, lays_in_parts: true }]
 }
 
 test "in each round, each child is shown their own patch, spot and flowers, and what's finished" {
-  var (screen, margin) = exact_screen(walked_designs()[each(0, 1)])
+  var (screen, margin) = exact_screen(walked_designs()[each(0, 1, 2)])
   project = copy screen.app.project
   expect project.plan.rounds.size > 1
   for round, posts in project.plan.rounds {
@@ -164,7 +163,7 @@ test "in each round, each child is shown their own patch, spot and flowers, and 
 }
 
 test "each child's number is written on their own spot" {
-  var (screen, margin) = exact_screen(walked_designs()[each(0, 1)])
+  var (screen, margin) = exact_screen(walked_designs()[each(0, 1, 2)])
   for posts in copy screen.app.project.plan.rounds {
     labels = Picture.read(screen.frame(), margin).labels
     expect labels.size == posts.size
@@ -247,9 +246,10 @@ test "a round's sixteen flowers can all be read on the smallest screen, without 
 }
 
 test "whoever is selected, keys bring each of their flowers into view on the smallest screen" {
-  // The disc is out of reach at the larger width, and the warning about it takes three rows.
+  // The disc is too wide at the larger width. The warning about it, or its measure, takes up rows.
   layers = filled([ring(0, 40)]).layers + [every_flower_ring()]
-  var screen = Screen(Design { layers, width_cm: each(100, 200), team: each(1, 40) })
+  (width_cm, lays_in_parts) = each((100, false), (200, false), (200, true))
+  var screen = Screen(Design { layers, width_cm, team: each(1, 40), lays_in_parts })
   last_round = screen.app.project.plan.rounds.size - 1
   row = each(0, 1)
   _ = screen.press("4{right.repeat(last_round)}{down.repeat(row)}")
@@ -263,4 +263,107 @@ test "whoever is selected, keys bring each of their flowers into view on the sma
   }
 
   expect readable_flowers(screen) == due
+}
+
+// Returns the two figures of the "Part" line, if there is one.
+fn measure_in(text: Str) -> (Int, Int)? {
+  line = (try text.cut_text("Part: ").1).cut('\n').0
+  [least, "to", greatest, "cm", "from", "the", "center"] =
+    line.words().list() else panic("it says {line}")
+  (least.to_int() else panic("no number"), greatest.to_int() else panic("no number"))
+}
+
+// Presses s, and returns each round's measure for everyone.
+fn measures_of(design: Design) -> List<(Int, Int)?> {
+  var screen = Screen(design)
+  var measures: List<(Int, Int)?> = [measure_in(screen.press("4s"))]
+  for _ in 1..screen.app.project.plan.rounds.size { measures.push(measure_in(screen.press(right))) }
+  measures
+}
+
+test "a disc's parts run from its center, which isn't laid last, to its edge" {
+  (width_cm, least, greatest) = each((120, 1, 60), (300, 2, 150))
+  measures = measures_of(rose_disc(width_cm)).map(each => each else panic("a round has no measure"))
+  expect measures.map(each => each.0).min() == least
+    and measures.map(each => each.1).max() == greatest
+  expect measures[measures.size - 1].0 > least
+}
+
+expect measures_of(sample.design()) == [none, none, none]
+
+// Works in whole numbers. A distance rounds to the first `cm` that's less than half a centimeter
+// short of it.
+fn due_measure(cells: [grid.Cell], width_cm: Int) -> (Int, Int)? {
+  rounded = cells.map(cell => {
+    (across, along) = (2 * (cell % 100) - 99, 2 * (cell / 100) - 99)
+    var cm = 0
+    while (100 * (2 * cm + 1)).pow(2) < (across * across + along * along) * width_cm * width_cm {
+      cm += 1
+    }
+
+    cm
+  })
+
+  (try rounded.min(), try rounded.max())
+}
+
+test "a child's measure is for their own cells of regions in parts, and no others" {
+  var petals = Design { ..filled([ring(0, 50)]), width_cm: 150 }
+  petals.layers.push(Layer {
+    shape: shapes.Shape { kind: :petal, inner: 6, outer: 32, repeats: 8, girth: 80 },
+    fills: [Fill { repeat: 0, anchor: 0, flower: :red_rose }],
+  })
+
+  // At 350 cm, most of the sample's children have no part.
+  var screen = Screen(each(petals, Design { ..sample.design(), width_cm: 350 }))
+  wide = screen.app.project.plan.job_at.map(job => job is :unreachable)
+  var text = screen.press("4s")
+  project = copy screen.app.project
+  for round, posts in project.plan.rounds {
+    for row in 0..=posts.size {
+      var cells = List<grid.Cell>()
+      for cell in 0..grid.cell_count {
+        if wide[cell]
+            and project.plan.job_at[cell] is :laid(when, child)
+            and when == round
+            and (row == 0 or child == row - 1) {
+          cells.push(cell)
+        }
+      }
+
+      expect measure_in(text) == due_measure(cells, project.design.width_cm)
+      text = screen.press(if row < posts.size { down } else { right })
+    }
+  }
+}
+
+test "the widest sample's new lines and every key show in full on the smallest screen" {
+  // A failed save takes one row.
+  var screen =
+    Screen(Design { ..sample.design(), width_cm: 1000, team: each(6, 40) }, (80, each(24, 23)))
+  whole = screen.press("4")
+  expect whole.contains("× 27 too far") and whole.contains("in parts.") and not whole.contains("…")
+  expect screen.press("s").contains(" ₹26,796 ")
+
+  // The rim is laid whole. The last round with a part has the longest figures.
+  project = copy screen.app.project
+  var round = 0
+  for cell, job in project.plan.job_at {
+    if job is :laid(when, _) and project.plan.value.has_wide_region_at(project.carpet.value, cell) {
+      round = max(round, when)
+    }
+  }
+
+  screen.app.lay = LayPage { round }
+  var longest_cm = 0
+  for child, post in project.plan.rounds[round] {
+    text = screen.press(down)
+    expect text.contains("Wide regions: 27 in parts") and not text.contains("…")
+    expect text.contains("{child + 1}  {place(post.spot, 1000)}")
+    expect text.lines().last()?.trim()
+      == "←→ round  ↑↓ child  < > scroll flowers  + - reach  [ ] team size  s whole/parts"
+    if measure_in(text) is some((least, _)) { longest_cm = max(longest_cm, least) }
+  }
+
+  expect longest_cm >= 100
 }
