@@ -26,14 +26,7 @@ pub fn plan_in_parts(carpet: Carpet, scale: Scale, team: TeamSize) -> Plan {
   whole = plan_for(carpet, scale, team)
   if not whole.job_at.has(:unreachable) { return whole }
 
-  var wide = Set<Size>()
-  for cell, job in whole.job_at {
-    if job is :unreachable {
-      wide.add(carpet.region_at[cell] else panic("a filled cell has a region"))
-    }
-  }
-
-  found = checked_plan(carpet, scale, team, wide)
+  found = checked_plan(carpet, scale, team, marked_regions(whole, carpet))
   for cell, job in found.job_at {
     if job is :unreachable and whole.job_at[cell] is not :unreachable {
       panic("a region that can be laid whole is marked")
@@ -41,6 +34,29 @@ pub fn plan_in_parts(carpet: Carpet, scale: Scale, team: TeamSize) -> Plan {
   }
 
   found
+}
+
+fn marked_regions(found: Plan, carpet: Carpet) -> Set<Size> {
+  claim every cell, job in found.job_at {
+    if job is :unreachable {
+      carpet.region_at.get(cell) is some(some(region)) and result.has(region)
+    }
+  }
+
+  claim every region in result {
+    any cell, job in found.job_at {
+      job is :unreachable and carpet.region_at.get(cell) is some(some(own)) and own == region
+    }
+  }
+
+  var marked = Set<Size>()
+  for cell, job in found.job_at {
+    if job is :unreachable {
+      marked.add(carpet.region_at[cell] else panic("a filled cell has a region"))
+    }
+  }
+
+  marked
 }
 
 // What `whole` marks may be laid in parts. What it lays is still laid, and still whole. If it marks
@@ -58,7 +74,7 @@ fn checked_plan(carpet: Carpet, scale: Scale, team: TeamSize, wide: Set<Size>) -
   // The search isn't proved, so these hold because each of its answers is checked.
   claim plan.is_safe(result, carpet, scale, team)
   claim plan.needs_every_mark(result, carpet, scale)
-  claim result.wide == wide
+  claim identical(result.wide, wide)
 
   order = stages.order(carpet, scale, wide)
   found = Plan { ..share_out(order, carpet, scale, team), wide }
