@@ -65,6 +65,8 @@ proof fn none_is_last(
   decreases other.rounds.size - begun(other, carpet, hard)
 
   if not lays_group(other, deadlock) { return }
+
+  // Each piece is begun in one of the rounds, so there is a last one.
   prove every each in deadlock.hard_cells {
     plan.closed_from(other, carpet, each) is some(start)
       and other.job_at[each] is :laid(round, _)
