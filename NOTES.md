@@ -61,6 +61,10 @@ There are none.
 - A wide region is one that "whole" marks at the same width and reach. In parts, only those can be
   given up, and with a reach of 45 cm or more none is. Which regions are in parts, and which are
   marked, doesn't depend on the team's size or on earlier edits.
+- A part goes as deep as 85% of the reach allows. It waits if that would be a sliver, and takes the
+  whole reach if only a sliver would be left, or if the cells are too coarse for less.
+- A region that "whole" marks counts as in parts, and gets "Part" lines, even if the others' parts
+  make room to lay it in one round.
 - A "Part" line gives the least and the greatest distance from the carpet's center to the middles of
   the selected children's cells in this round, to the nearest centimeter. It counts only the cells of
   regions in parts.
