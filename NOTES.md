@@ -1,7 +1,9 @@
 # Notes
 
 ## Open questions
-There are none.
+- Should a sold-out flower choose its substitute before a dearer one that's in stock? It matters
+  where two flowers of one color touch, since only one of them can be offered the family's other
+  color. For now it does: the team has to replace it, and can do without a saving.
 
 ## Rules that must always hold
 1. Nobody is asked to kneel on petals, whether they were laid earlier or in the same round. A region
@@ -12,8 +14,9 @@ There are none.
    region is marked that could be laid along with all the unmarked ones, in parts if the switch says so.
 4. Nobody is walled in by petals, or shares a kneeling spot with another child.
 5. Each filled cell counts toward exactly one flower, and a bare cell toward none.
-6. A suggested substitute is cheaper and of a similar color, and never gives two neighboring
+6. A suggested substitute is in stock and of a similar color, and never gives two neighboring
    regions the same color. Neighbors that already share a flower may get its substitute together.
+   It's cheaper too, unless the flower that it replaces is sold out.
 7. Neither a save nor a rescue overwrites someone else's changes, an earlier rescue copy, or a file
    that can't be read.
 8. When the program ends after an edit, the design that was on the screen is in the file or in a
@@ -23,6 +26,8 @@ There are none.
 10. A region that "whole" lays is never marked, or laid in parts, because of the switch. If "whole"
     marks nothing, the plan is the same either way.
 11. The shopping list and the substitutes never depend on the switch.
+12. A swap changes the total by exactly what its line says.
+13. Marking a flower as sold out changes no weight, cost or laying order.
 
 ## Other rules
 - A carpet is 100 cells across, and from 50 cm to 10 m wide. Changing the width scales the design.
@@ -41,7 +46,11 @@ There are none.
 - Two flowers have the same color if it has the same name, such as yellow. The families are yellow
   with orange, red with pink, purple with blue, white, and green.
 - A substitute replaces a flower everywhere. One of the very same color is preferred, and then the
-  largest saving. The dearest flower gets the first choice.
+  lowest total, and then the earlier letter. Sold-out flowers choose before those in stock, and
+  within each of those groups the dearest chooses first.
+- A sold-out flower gets "no substitute" if each similar one in stock would match a neighbor, or a
+  sold-out neighbor's substitute. A neighbor's color counts even if that neighbor is sold out.
+- A sold-out flower's price can still be changed on the Fill page, though it's hidden there.
 - Neighbors with different flowers can't share a color after a substitute, even if they did before.
 - A price is from ₹1 to ₹99,999 a kilogram. `+` and `-` move it by ₹10, and `>` and `<` by ₹1. A
   step that would leave that range does nothing.
