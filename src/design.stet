@@ -45,6 +45,8 @@ pub data Design {
   prices: Prices = Prices {},
   // Whether regions that are too wide to lay whole are laid in parts.
   lays_in_parts: Bool = false,
+  // The flowers that the market has run out of. They keep their prices.
+  sold_out: Set<Flower> = Set(),
 }
 
 pub Design is Json { is_saved = true }
@@ -205,4 +207,8 @@ pub fn Design.replace_flower(edit self, from: Flower, to: Flower) {
       if fill.flower == from { fill.flower = to }
     }
   }
+}
+
+pub fn Design.toggle_sold_out(edit self, flower: Flower) {
+  if @sold_out.has(flower) { @sold_out.swap_remove(flower) } else { @sold_out.add(flower) }
 }

@@ -1,4 +1,5 @@
 import ./fixtures { beaded, filled, ring, rose_disc }
+import ./flowers { Flower }
 import ./grid { WidthCm }
 import ./reach { ReachCm }
 import ./sample
@@ -121,4 +122,14 @@ test "the switch leaves the shopping list and the substitutes alone" {
   whole = sample_at(each(200, 350, 1000), each(30, 75))
   in_parts = Project.new(Design { ..whole.design.value, lays_in_parts: true })
   expect in_parts.items == whole.items and in_parts.offers == whole.offers
+}
+
+test "marking flowers as sold out changes no weight, cost or laying order" {
+  (width_cm, lays_in_parts) = each((200, false), (350, false), (350, true))
+  var screen = Screen(Design { ..sample.design(), width_cm, lays_in_parts })
+  before = copy screen.app.project
+  _ = screen.press("2psjsos")
+  after = screen.app.project
+  expect after.design.sold_out == Set.of([Flower.fern, :vadamalli, :tulsi])
+  expect after.items == before.items and after.plan.value == before.plan.value
 }

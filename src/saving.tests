@@ -145,8 +145,8 @@ test "the switch is still at parts at the next start, with the same rounds" with
 
 test "a file from before there was a switch opens at whole" with scenarios {
   scenarios.run(main.main, autostart: false, () => {
-    saved =
-      json.encode(Design { ..sample.design(), width_cm: 350 }).replace(`,"lays_in_parts":false`, "")
+    saved = json.encode(Design { ..sample.design(), width_cm: 350 })
+      .replace(`,"lays_in_parts":false,"sold_out":[]`, "")
     expect saved.ends_with(`"team":6,"prices":{"changed":[]}}`)
     write_file("school.json", saved)
     app = open_window()
@@ -156,6 +156,27 @@ test "a file from before there was a switch opens at whole" with scenarios {
     )
     press(app, "s")
     expect screen(app).contains(" ₹3,286 ") and screen(app).contains("Wide regions: 2 in parts")
+  })
+}
+
+test "an older file has nothing sold out, and marks are still there at the next start"
+    with scenarios {
+  scenarios.run(main.main, autostart: false, () => {
+    saved = json.encode(sample.design()).replace(`,"sold_out":[]`, "")
+    expect saved.ends_with(`"lays_in_parts":false}`)
+    write_file("school.json", saved)
+    first = open_window()
+    press(first, "2")
+    expect screen(first).count("/kg") == 16
+    press(first, "psjs")
+    expect end_by(first, :q) == 0
+
+    second = open_window()
+    press(second, "2")
+    text = screen(second)
+    expect text.contains("Fern leaves       sold out")
+      and text.contains("Vadamalli         sold out")
+    expect text.count("/kg") == 14
   })
 }
 

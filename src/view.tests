@@ -126,10 +126,26 @@ test "a price takes a whole step or none, at both ends of its range" {
   expect screen.app.project.design.prices.of(:red_rose) == expected
 }
 
+test "s marks the chosen flower as sold out, and it's back in stock at the price that it had" {
+  var screen = Screen(sample.design())
+  in_stock = screen.press("2g+")
+  marked = screen.press("s")
+  expect in_stock.contains("Cockscomb          ₹170/kg")
+  expect marked == in_stock.replace(" ₹170/kg", "sold out")
+  expect screen.press("u") == in_stock and screen.press("U") == marked
+  expect screen.press("s") == in_stock
+}
+
+test "a sold-out flower can still be used to fill" {
+  var screen = Screen(Design { layers: [disc] })
+  expect screen.press("2is\r").contains("Here: Lotus")
+}
+
 test "the Fill page shows all its keys and flowers at 80 by 24, even below a failed save" {
   var screen = Screen(sample.design(), (80, each(24, 23)))
   text = screen.press("2")
   expect Flower.all.all(flower => text.contains(flower.title.pad_end(16)))
+  expect text.contains("s sold out/in stock")
   expect text.lines().last_items(2).map(line => line.trim()) == [
     "←↑↓→ move (Shift: finely)  Tab next region  a-p flower  + - its price  < > by ₹1",
     "Enter fill shape  t every other repeat  Space one region  x X clear region/shape",

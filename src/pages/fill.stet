@@ -34,12 +34,19 @@ pub fn FillPage.show(edit self, edit project: Project) {
       @cursor_keys(viewport, project.carpet.value)
       parts.heading("Here: {describe(project.carpet.value, @cursor)}")
       @flower_list(project.design.value)
+
+      // The two rows of keys below are full at 80 columns.
+      parts.key_row([("s", "sold out/in stock")])
     },
   )
 
   if ui.every("blink", blink) { @is_lit = not @is_lit }
   @fill_keys(edit project)
   @price_keys(edit project)
+  if ui.is_pressed(:char('s')) {
+    project.change((edit design) => design.toggle_sold_out(@flower))
+  }
+
   parts.key_row([
     ("←↑↓→", "move (Shift: finely)"),
     ("Tab", "next region"),
@@ -82,7 +89,12 @@ fn FillPage.flower_list(edit self, design: Design) {
   // The arrows move the cursor, so the list is only used to keep the chosen flower in view.
   row = ui.list("flowers", Flower.all.size, Int(@flower), takes_focus: false, index => {
     flower = Flower.all[index]
-    price = "{parts.money(design.prices.of(flower))}/kg"
+    price = if design.sold_out.has(flower) {
+      "sold out"
+    } else {
+      "{parts.money(design.prices.of(flower))}/kg"
+    }
+
     parts.flower_row(
       "{key_for(flower)} ",
       flower,
