@@ -28,6 +28,7 @@ pub fn BuyPage.show(edit self, edit project: Project) {
         if row == 0 { return total_row(project.items) }
         item = project.items[row - 1]
         item_row(item)
+        if project.design.sold_out.has(item.flower) { sold_out_row() }
         if offer_for(project, item.flower) is some(offer) { offer_row(offer) }
       })
     },
@@ -39,8 +40,12 @@ pub fn BuyPage.show(edit self, edit project: Project) {
       1 + (project.items.find_where(item => item.flower == offer.to) else panic("it's now used"))
   }
 
+  if selected is some(flower) and ui.is_pressed(:char('s')) {
+    project.change((edit design) => design.toggle_sold_out(flower))
+  }
+
   ui.label("Weights are estimates. Prices can be changed on the Fill page.")
-  parts.key_row([("↑↓", "flower"), ("Enter", "use the cheaper one")])
+  parts.key_row([("↑↓", "flower"), ("Enter", "use the cheaper one"), ("s", "sold out/in stock")])
 }
 
 fn columns(title: Str, grams: Int, rupees: Int) -> Text {
@@ -53,6 +58,11 @@ fn total_row(items: [Item]) {
 
 fn item_row(item: Item) {
   parts.flower_row("", item.flower, columns(item.flower.title, item.grams, item.rupees))
+}
+
+// This has a line of its own, since the largest numbers fill the lines above and below it.
+fn sold_out_row() {
+  ui.label("   sold out", style: Style { color: :red, bold: true })
 }
 
 fn offer_for(project: Project, flower: Flower?) -> Substitute? {

@@ -123,3 +123,27 @@ test "the page's own numbers add up, as they would at the stall" (
 
   expect amounts_in(rows[0]) == total
 }
+
+// Opens the page on a 100 cm disc of one flower.
+fn disc_of(flower: Flower) -> Screen {
+  disc = Layer { shape: ring(0, 50), fills: [Fill { repeat: 0, anchor: 0, flower }] }
+  var screen = Screen(Design { layers: [disc], width_cm: 100 }, (120, 30))
+  _ = screen.press("3")
+  screen
+}
+
+test "s marks the selected flower, which stays in the list and the total" {
+  var screen = disc_of(:cockscomb)
+  in_stock = screen.press(down)
+  expect rows_of(in_stock) == ["Total 1.022 kg ₹164", "Cockscomb 1.022 kg ₹164"]
+  expect rows_of(screen.press("s"))[..3]
+    == ["Total 1.022 kg ₹164", "Cockscomb 1.022 kg ₹164", "sold out"]
+  expect screen.press("2").contains("Cockscomb         sold out")
+  expect screen.press("3s") == in_stock
+}
+
+test "s does nothing on the total's row" {
+  var screen = disc_of(:red_rose)
+  before = screen.press("")
+  expect screen.press("s") == before and not screen.app.project.was_edited()
+}
