@@ -23,7 +23,8 @@ pub type Project {
   // Whatever is edited, undone or redone, all of this is for the design as it is now.
   claim @carpet.value == Carpet.of(@design.value)
   claim @items == shopping.list(@carpet.flower_at, @design.width_cm, @design.prices)
-  claim @offers == substitutes.suggest(@carpet.flower_at, @design.width_cm, @design.prices)
+  claim @offers
+    == substitutes.suggest(@carpet.flower_at, @design.width_cm, @design.prices, @design.sold_out)
   claim is_plan_for(@plan.value, @carpet.value, @design.value)
 
 // The plan keeps the rules at the width, the reach and the team's size that the pupils have set.
@@ -42,7 +43,7 @@ spec fn is_plan_for(found: Plan, carpet: Carpet, design: Design) -> Bool {
 pub fn Project.new(take design: Design) -> Project {
   carpet = Carpet.of(design)
   items = shopping.list(carpet.flower_at, design.width_cm, design.prices)
-  offers = substitutes.suggest(carpet.flower_at, design.width_cm, design.prices)
+  offers = substitutes.suggest(carpet.flower_at, design.width_cm, design.prices, design.sold_out)
   plan = if design.lays_in_parts {
     planner.plan_in_parts(carpet, design.scale(), design.team)
   } else {

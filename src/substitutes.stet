@@ -25,10 +25,20 @@ claim every from: Color {
 fn area_cost(flower: Flower, prices: Prices) -> Int { prices.of(flower) * flower.cover }
 
 // Returns at most one substitute for each flower, giving the dearest flowers the first choice.
-pub fn suggest(flower_at: [Flower?], width_cm: WidthCm, prices: Prices) -> List<Substitute> {
+pub fn suggest(
+  flower_at: [Flower?],
+  width_cm: WidthCm,
+  prices: Prices,
+  sold_out: Set<Flower>,
+) -> List<Substitute> {
   require flower_at.size == grid.cell_count
 
-  claim every offer in result { is_bargain(offer.from, offer.to, offer.saving, prices) }
+  claim every offer in result {
+    is_bargain(offer.from, offer.to, offer.saving, prices, sold_out)
+  }
+
+  // The team is never sent for a flower that nobody sells.
+  claim every offer in result { not sold_out.has(offer.to) }
 
   // Wherever two different flowers touch, a substitute for one doesn't have the color of the other,
   // or of the other's substitute. So the team can take any of them, or all.
@@ -53,7 +63,9 @@ pub fn suggest(flower_at: [Flower?], width_cm: WidthCm, prices: Prices) -> List<
 
   // A flower only goes without an offer if each bargain for it would match a neighbor.
   claim every from: Flower {
-    if flower_at.has(from) { is_served(result, flower_at, from, width_cm, prices) }
+    if flower_at.has(from) {
+      is_served(result, flower_at, from, width_cm, prices, sold_out)
+    }
   }
 
   items = shopping.list(flower_at, width_cm, prices)
@@ -72,10 +84,10 @@ pub fn suggest(flower_at: [Flower?], width_cm: WidthCm, prices: Prices) -> List<
     }
 
     invariant every done in items[..at] {
-      is_served(offers, flower_at, done.flower, width_cm, prices)
+      is_served(offers, flower_at, done.flower, width_cm, prices, sold_out)
     }
 
-    options = cheaper_options(item, items, width_cm, prices)
+    options = cheaper_options(item, items, width_cm, prices, sold_out)
     prove every to: Flower {
       listed_saving(item, items, to, width_cm, prices)
         == saving_of(flower_at, item.flower, to, width_cm, prices)
@@ -95,13 +107,13 @@ pub fn suggest(flower_at: [Flower?], width_cm: WidthCm, prices: Prices) -> List<
     if options.first_where(option => is_safe(option, borders, offers)) is some(offer) {
       offers.push(offer)
       prove every done in items[..at] {
-        is_served(offers, flower_at, done.flower, width_cm, prices)
+        is_served(offers, flower_at, done.flower, width_cm, prices, sold_out)
       } by {
-        stays_served(before, offer, flower_at, done.flower, width_cm, prices)
+        stays_served(before, offer, flower_at, done.flower, width_cm, prices, sold_out)
       }
     }
 
-    prove is_served(offers, flower_at, item.flower, width_cm, prices)
+    prove is_served(offers, flower_at, item.flower, width_cm, prices, sold_out)
   }
 
   offers
@@ -120,8 +132,15 @@ spec fn family_of(color: Color) -> Family {
   }
 }
 
-spec fn is_bargain(from: Flower, to: Flower, saving: Int, prices: Prices) -> Bool {
+spec fn is_bargain(
+  from: Flower,
+  to: Flower,
+  saving: Int,
+  prices: Prices,
+  sold_out: Set<Flower>,
+) -> Bool {
   family_of(from.color) == family_of(to.color)
+    and not sold_out.has(to)
     and prices.of(to) * to.cover < prices.of(from) * from.cover
     and saving > 0
 }
@@ -149,9 +168,10 @@ spec fn is_served(
   from: Flower,
   width_cm: WidthCm,
   prices: Prices,
+  sold_out: Set<Flower>,
 ) -> Bool {
   (any offer in offers { offer.from == from }) or every to: Flower {
-    if is_bargain(from, to, saving_of(flower_at, from, to, width_cm, prices), prices) {
+    if is_bargain(from, to, saving_of(flower_at, from, to, width_cm, prices), prices, sold_out) {
       would_match(offers, flower_at, from, to.color)
     }
   }
@@ -197,15 +217,22 @@ fn cheaper_options(
   items: [Item],
   width_cm: WidthCm,
   prices: Prices,
+  sold_out: Set<Flower>,
 ) -> List<Substitute> {
   claim every option in result {
     option.from == item.flower
       and option.saving == listed_saving(item, items, option.to, width_cm, prices)
-      and is_bargain(option.from, option.to, option.saving, prices)
+      and is_bargain(option.from, option.to, option.saving, prices, sold_out)
   }
 
   claim every to: Flower {
-    if is_bargain(item.flower, to, listed_saving(item, items, to, width_cm, prices), prices) {
+    if is_bargain(
+      item.flower,
+      to,
+      listed_saving(item, items, to, width_cm, prices),
+      prices,
+      sold_out,
+    ) {
       any option in result { option.to == to }
     }
   }
@@ -214,7 +241,13 @@ fn cheaper_options(
   var options = List<Substitute>()
   for at, to in Flower.all {
     invariant every done in Flower.all[..at] {
-      if is_bargain(from, done, listed_saving(item, items, done, width_cm, prices), prices) {
+      if is_bargain(
+        from,
+        done,
+        listed_saving(item, items, done, width_cm, prices),
+        prices,
+        sold_out,
+      ) {
         any option in options { option.to == done }
       }
     }
@@ -225,6 +258,7 @@ fn cheaper_options(
     saving = item.rupees + (listed?.rupees else 0) - combined.rupees
     prove saving == listed_saving(item, items, to, width_cm, prices)
     if is_similar(from.color, to.color)
+        and not sold_out.has(to)
         and area_cost(to, prices) < area_cost(from, prices)
         and saving > 0 {
       options.push(Substitute { from, to, saving })

@@ -3,8 +3,12 @@ fn stripes(pattern: [Flower?]) -> List<Flower?> {
   List.filled_by(grid.cell_count, cell => pattern[cell % grid.side * pattern.size / grid.side])
 }
 
-fn swaps_for(flower_at: [Flower?], prices: Prices = Prices {}) -> List<(Flower, Flower)> {
-  suggest(flower_at, 200, prices).map(offer => (offer.from, offer.to))
+fn swaps_for(
+  flower_at: [Flower?],
+  prices: Prices = Prices {},
+  sold_out: [Flower] = [],
+) -> List<(Flower, Flower)> {
+  suggest(flower_at, 200, prices, Set.of(sold_out)).map(offer => (offer.from, offer.to))
 }
 
 test "the same color is preferred to a larger saving" {
@@ -43,9 +47,10 @@ test "a substitute saves exactly what it says" (
   pattern: [Flower?; 5],
   width_cm: WidthCm,
   prices: Prices,
+  sold_out: List<Flower>,
 ) {
   before = shopping.total_rupees(shopping.list(stripes(pattern), width_cm, prices))
-  for offer in suggest(stripes(pattern), width_cm, prices) {
+  for offer in suggest(stripes(pattern), width_cm, prices, Set.of(sold_out)) {
     swapped = stripes(pattern.map(flower => if flower == offer.from { offer.to } else { flower }))
     expect shopping.total_rupees(shopping.list(swapped, width_cm, prices)) == before - offer.saving
   }
@@ -72,7 +77,11 @@ test "however cheap a flower is, it only stands in for one that looks like it" {
 }
 
 // A plain reading of NOTES.md, for a row of stripes. It prices each swap by making it.
-fn plain_swaps(pattern: [Flower?], prices: Prices) -> List<(Flower, Flower)> {
+fn plain_swaps(
+  pattern: [Flower?],
+  prices: Prices,
+  sold_out: [Flower] = [],
+) -> List<(Flower, Flower)> {
   items = shopping.list(stripes(pattern), 200, prices)
   var swaps = List<(Flower, Flower)>()
   for item in items.sorted_by(item => -item.rupees) {
@@ -93,6 +102,7 @@ fn plain_swaps(pattern: [Flower?], prices: Prices) -> List<(Flower, Flower)> {
       total = shopping.total_rupees(shopping.list(swapped, 200, prices))
       if prices.of(to) * to.cover < prices.of(from) * from.cover
           and total < shopping.total_rupees(items)
+          and not sold_out.has(to)
           and not taken.has(to.color) {
         choices.push((to, total))
       }
@@ -110,6 +120,14 @@ test "the best substitute is chosen, and the dearest flower chooses first" (
   prices: Prices,
 ) {
   expect swaps_for(stripes(pattern), prices) == plain_swaps(pattern, prices)
+}
+
+test "the best substitute in stock is chosen" (
+  pattern: [Flower?; 5],
+  prices: Prices,
+  sold_out: List<Flower>,
+) {
+  expect swaps_for(stripes(pattern), prices, sold_out) == plain_swaps(pattern, prices, sold_out)
 }
 
 test "neighbors of one family get the best that's left" {

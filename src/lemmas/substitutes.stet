@@ -43,7 +43,8 @@ proof fn stays_served(
   from: Flower,
   width_cm: WidthCm,
   prices: Prices,
+  sold_out: Set<Flower>,
 ) {
-  require is_served(offers, flower_at, from, width_cm, prices)
-  claim is_served(offers + [offer], flower_at, from, width_cm, prices)
+  require is_served(offers, flower_at, from, width_cm, prices, sold_out)
+  claim is_served(offers + [offer], flower_at, from, width_cm, prices, sold_out)
 }

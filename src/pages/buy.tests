@@ -147,3 +147,12 @@ test "s does nothing on the total's row" {
   before = screen.press("")
   expect screen.press("s") == before and not screen.app.project.was_edited()
 }
+
+test "a sold-out flower isn't offered" {
+  var screen = disc_of(:red_rose)
+  expect rows_of(screen.press(""))[1..] == ["Red rose 708 g ₹284", "↳ Cockscomb saves ₹120"]
+  expect screen.press("2gs").contains("Cockscomb         sold out")
+  expect rows_of(screen.press("3"))[2..] == ["↳ Chethi saves ₹87"]
+  expect rows_of(screen.press("2fs3"))[2..] == ["↳ Pink arali saves ₹95"]
+  expect rows_of(screen.press("2hs3"))[1..] == ["Red rose 708 g ₹284"]
+}
