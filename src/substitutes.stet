@@ -1,11 +1,12 @@
-// Suggests cheaper flowers of a similar color. A substitute replaces a flower wherever it's used.
+// Suggests flowers of a similar color, to save money or to stand in for one that's sold out. A
+// substitute replaces a flower wherever it's used.
 part lemmas/substitutes
 
 import ./flowers { Color, Flower, Prices }
 import ./grid { WidthCm }
 import ./shopping { Item }
 
-// `saving` is in rupees.
+// `saving` is in rupees. It can only be zero or less if `from` is sold out.
 pub data Substitute { from: Flower, to: Flower, saving: Int }
 
 table is_similar(from: Color, to: Color) -> Bool {
@@ -34,7 +35,7 @@ pub fn suggest(
   require flower_at.size == grid.cell_count
 
   claim every offer in result {
-    is_bargain(offer.from, offer.to, offer.saving, prices, sold_out)
+    is_option(offer.from, offer.to, offer.saving, prices, sold_out)
   }
 
   // The team is never sent for a flower that nobody sells.
@@ -61,7 +62,7 @@ pub fn suggest(
 
   claim every flower: Flower { result.count(offer => offer.from == flower) <= 1 }
 
-  // A flower only goes without an offer if each bargain for it would match a neighbor.
+  // A flower only goes without an offer if each option for it would match a neighbor.
   claim every from: Flower {
     if flower_at.has(from) {
       is_served(result, flower_at, from, width_cm, prices, sold_out)
@@ -87,7 +88,7 @@ pub fn suggest(
       is_served(offers, flower_at, done.flower, width_cm, prices, sold_out)
     }
 
-    options = cheaper_options(item, items, width_cm, prices, sold_out)
+    options = options_for(item, items, width_cm, prices, sold_out)
     prove every to: Flower {
       listed_saving(item, items, to, width_cm, prices)
         == saving_of(flower_at, item.flower, to, width_cm, prices)
@@ -132,7 +133,7 @@ spec fn family_of(color: Color) -> Family {
   }
 }
 
-spec fn is_bargain(
+spec fn is_option(
   from: Flower,
   to: Flower,
   saving: Int,
@@ -141,8 +142,8 @@ spec fn is_bargain(
 ) -> Bool {
   family_of(from.color) == family_of(to.color)
     and not sold_out.has(to)
-    and prices.of(to) * to.cover < prices.of(from) * from.cover
-    and saving > 0
+    and (sold_out.has(from)
+      or (prices.of(to) * to.cover < prices.of(from) * from.cover and saving > 0))
 }
 
 // How much the shopping list's total falls if one flower's cells are all given to another.
@@ -171,7 +172,7 @@ spec fn is_served(
   sold_out: Set<Flower>,
 ) -> Bool {
   (any offer in offers { offer.from == from }) or every to: Flower {
-    if is_bargain(from, to, saving_of(flower_at, from, to, width_cm, prices), prices, sold_out) {
+    if is_option(from, to, saving_of(flower_at, from, to, width_cm, prices), prices, sold_out) {
       would_match(offers, flower_at, from, to.color)
     }
   }
@@ -211,8 +212,9 @@ spec fn stays_distinct(offers: [Substitute], mine: Flower, theirs: Flower) -> Bo
   }
 }
 
-// The best comes first: one of the very same color, and then the one that saves most.
-fn cheaper_options(
+// The best comes first: one of the very same color, and then the one that leaves the lowest total.
+// The sort is stable, so a tie goes to the earlier letter.
+fn options_for(
   item: Item,
   items: [Item],
   width_cm: WidthCm,
@@ -222,11 +224,11 @@ fn cheaper_options(
   claim every option in result {
     option.from == item.flower
       and option.saving == listed_saving(item, items, option.to, width_cm, prices)
-      and is_bargain(option.from, option.to, option.saving, prices, sold_out)
+      and is_option(option.from, option.to, option.saving, prices, sold_out)
   }
 
   claim every to: Flower {
-    if is_bargain(
+    if is_option(
       item.flower,
       to,
       listed_saving(item, items, to, width_cm, prices),
@@ -241,7 +243,7 @@ fn cheaper_options(
   var options = List<Substitute>()
   for at, to in Flower.all {
     invariant every done in Flower.all[..at] {
-      if is_bargain(
+      if is_option(
         from,
         done,
         listed_saving(item, items, done, width_cm, prices),
@@ -257,10 +259,10 @@ fn cheaper_options(
     combined = Item.of(to, item.cells + (listed?.cells else 0), width_cm, prices)
     saving = item.rupees + (listed?.rupees else 0) - combined.rupees
     prove saving == listed_saving(item, items, to, width_cm, prices)
+    is_cheaper = area_cost(to, prices) < area_cost(from, prices) and saving > 0
     if is_similar(from.color, to.color)
         and not sold_out.has(to)
-        and area_cost(to, prices) < area_cost(from, prices)
-        and saving > 0 {
+        and (is_cheaper or sold_out.has(from)) {
       options.push(Substitute { from, to, saving })
     }
   }

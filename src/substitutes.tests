@@ -43,6 +43,22 @@ test "a flower that's cheaper by weight but not by area isn't offered" {
   expect swaps_for(stripes([:jasmine]), prices).is_empty()
 }
 
+test "a sold-out flower's substitute doesn't match a neighbor either" {
+  expect swaps_for(stripes([:white_jamanthi, :jasmine]), sold_out: [:white_jamanthi]).is_empty()
+  expect swaps_for(stripes([:vadamalli, :aster]), sold_out: [:vadamalli])
+    == [(:vadamalli, :shankhupushpam)]
+}
+
+test "of two substitutes that give the same total, the earlier letter is offered" {
+  // Both cost ₹390 for a square meter.
+  prices = Prices { changed: Map.of_pairs([(:chethi, 390), (:cockscomb, 300)]) }
+  totals = [Flower.chethi, :cockscomb].map(
+    flower => shopping.list(stripes([flower]), 200, prices)[0].rupees
+  )
+  expect totals[0] == totals[1]
+  expect swaps_for(stripes([:red_rose]), prices, [:red_rose]) == [(:red_rose, :chethi)]
+}
+
 test "a substitute saves exactly what it says" (
   pattern: [Flower?; 5],
   width_cm: WidthCm,
@@ -100,15 +116,14 @@ fn plain_swaps(
     for to in lookalikes.first_where(group => group.has(from)) else panic("it's in a group") {
       swapped = stripes(pattern.map(flower => if flower == from { to } else { flower }))
       total = shopping.total_rupees(shopping.list(swapped, 200, prices))
-      if prices.of(to) * to.cover < prices.of(from) * from.cover
-          and total < shopping.total_rupees(items)
-          and not sold_out.has(to)
-          and not taken.has(to.color) {
+      saves_money = prices.of(to) * to.cover < prices.of(from) * from.cover
+        and total < shopping.total_rupees(items)
+      if (saves_money or sold_out.has(from)) and not sold_out.has(to) and not taken.has(to.color) {
         choices.push((to, total))
       }
     }
 
-    best = choices.min_by(((to, total)) => (to.color != from.color, total)) else continue
+    best = choices.min_by(((to, total)) => (to.color != from.color, total, Int(to))) else continue
     swaps.push((from, best.0))
   }
 

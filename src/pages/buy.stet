@@ -28,8 +28,13 @@ pub fn BuyPage.show(edit self, edit project: Project) {
         if row == 0 { return total_row(project.items) }
         item = project.items[row - 1]
         item_row(item)
-        if project.design.sold_out.has(item.flower) { sold_out_row() }
-        if offer_for(project, item.flower) is some(offer) { offer_row(offer) }
+        is_sold_out = project.design.sold_out.has(item.flower)
+        if is_sold_out { sold_out_row() }
+        if offer_for(project, item.flower) is some(offer) {
+          offer_row(offer)
+        } else if is_sold_out {
+          ui.label("   ↳ no substitute")
+        }
       })
     },
   )
@@ -45,7 +50,7 @@ pub fn BuyPage.show(edit self, edit project: Project) {
   }
 
   ui.label("Weights are estimates. Prices can be changed on the Fill page.")
-  parts.key_row([("↑↓", "flower"), ("Enter", "use the cheaper one"), ("s", "sold out/in stock")])
+  parts.key_row([("↑↓", "flower"), ("Enter", "use the substitute"), ("s", "sold out/in stock")])
 }
 
 fn columns(title: Str, grams: Int, rupees: Int) -> Text {
@@ -70,7 +75,11 @@ fn offer_for(project: Project, flower: Flower?) -> Substitute? {
 }
 
 fn offer_row(offer: Substitute) {
-  ui.label("   ↳ {offer.to.title} saves {parts.money(offer.saving)}", style: Style {
-    color: :green,
-  })
+  (verb, style) = if offer.saving > 0 {
+    ("saves", Style { color: :green })
+  } else {
+    ("adds", Style { color: :yellow })
+  }
+
+  ui.label("   ↳ {offer.to.title} {verb} {parts.money(offer.saving.abs())}", style: style)
 }

@@ -6,13 +6,18 @@ import /src/grid { WidthCm }
 import /src/screens { Screen, down }
 
 // Opens the page on rings of these flowers. Each touches the next.
-fn rings_of(pattern: [Flower], width_cm: WidthCm, prices: Prices) -> Screen {
+fn rings_of(
+  pattern: [Flower],
+  width_cm: WidthCm,
+  prices: Prices,
+  sold_out: [Flower] = [],
+) -> Screen {
   layers = List.filled_by(pattern.size, index => Layer {
     shape: ring(4 * index, 4 * index + 4),
     fills: [Fill { repeat: 0, anchor: 0, flower: pattern[index] }],
   })
 
-  Screen(Design { layers, width_cm, reach_cm: 200, prices }, (120, 30))
+  Screen(Design { layers, width_cm, reach_cm: 200, prices, sold_out: Set.of(sold_out) }, (120, 30))
 }
 
 // Returns the panel's rows from the total down, with single spaces and no commas. The picture takes
@@ -35,15 +40,23 @@ test "each flower is shown with its own weight, cost and offer" (
   pattern: [Flower; 5],
   width_cm: WidthCm,
   prices: Prices,
+  sold_out: List<Flower>,
 ) {
-  var screen = rings_of(pattern, width_cm, prices)
+  var screen = rings_of(pattern, width_cm, prices, sold_out)
   project = copy screen.app.project
   var due = List<Text>(), grams = 0, rupees = 0
   for item in project.items {
     (grams, rupees) = (grams + item.grams, rupees + item.rupees)
     due.push("{item.flower.title} {parts.weight(item.grams)} ₹{item.rupees}")
-    for offer in project.offers {
-      if offer.from == item.flower { due.push("↳ {offer.to.title} saves ₹{offer.saving}") }
+    offers = project.offers.filter(offer => offer.from == item.flower)
+    if sold_out.has(item.flower) {
+      due.push("sold out")
+      if offers.is_empty() { due.push("↳ no substitute") }
+    }
+
+    for offer in offers {
+      change = if offer.saving > 0 { "saves ₹{offer.saving}" } else { "adds ₹{-offer.saving}" }
+      due.push("↳ {offer.to.title} {change}")
     }
   }
 
@@ -54,9 +67,10 @@ test "each flower is shown with its own weight, cost and offer" (
 test "Enter takes the selected flower's offer, and gives it no neighbor's color" (
   pattern: [Flower; 5],
   prices: Prices,
+  sold_out: List<Flower>,
   pick: u8,
 ) {
-  var screen = rings_of(pattern, 200, prices)
+  var screen = rings_of(pattern, 200, prices, sold_out)
   before = copy screen.app.project
   row = pick % before.items.size
   _ = screen.press("3{down.repeat(row + 1)}\r")
@@ -155,4 +169,35 @@ test "a sold-out flower isn't offered" {
   expect rows_of(screen.press("3"))[2..] == ["↳ Chethi saves ₹87"]
   expect rows_of(screen.press("2fs3"))[2..] == ["↳ Pink arali saves ₹95"]
   expect rows_of(screen.press("2hs3"))[1..] == ["Red rose 708 g ₹284"]
+}
+
+test "a sold-out flower is offered a dearer one, while there's any in stock" {
+  var screen = disc_of(:red_rose)
+  offered = screen.press("2gsfshs3{down}s")
+  expect rows_of(offered)
+    == ["Total 708 g ₹284", "Red rose 708 g ₹284", "sold out", "↳ Lotus adds ₹47"]
+
+  stuck = screen.press("2is3")
+  expect rows_of(stuck)[2..] == ["sold out", "↳ no substitute"]
+  expect screen.press("\r") == stuck
+  expect screen.press("u") == offered
+}
+
+test "a sold-out flower's own color is preferred, and undoing the swap leaves it sold out" {
+  var screen = disc_of(:cockscomb)
+  offered = screen.press("{down}s")
+  expect rows_of(offered)[2..] == ["sold out", "↳ Chethi adds ₹33"]
+  expect rows_of(screen.press("\r"))
+    == ["Total 786 g ₹197", "Chethi 786 g ₹197", "↳ Pink arali saves ₹8"]
+  expect screen.press("u") == offered
+}
+
+test "a swap that leaves the total as it is adds nothing, and isn't offered back" {
+  var screen = disc_of(:white_jamanthi)
+  expect screen.press("2m{"-".repeat(56)}").contains("Jasmine            ₹440/kg")
+  expect rows_of(screen.press("ns3"))
+    == ["Total 865 g ₹277", "White jamanthi 865 g ₹277", "sold out", "↳ Jasmine adds ₹0"]
+  expect rows_of(screen.press("{down}\r"))[0] == "Total 629 g ₹277"
+  expect screen.press("2s").contains("White jamanthi     ₹320/kg")
+  expect rows_of(screen.press("3")) == ["Total 629 g ₹277", "Jasmine 629 g ₹277"]
 }
