@@ -25,7 +25,8 @@ claim every from: Color {
 // A flower that's cheaper by the kilogram may need more kilograms, so compare what an area costs.
 fn area_cost(flower: Flower, prices: Prices) -> Int { prices.of(flower) * flower.cover }
 
-// Returns at most one substitute for each flower, giving the dearest flowers the first choice.
+// Returns at most one substitute for each flower. Those that are sold out get the first choice,
+// since they have to be replaced, and after that the dearest do.
 pub fn suggest(
   flower_at: [Flower?],
   width_cm: WidthCm,
@@ -69,7 +70,8 @@ pub fn suggest(
     }
   }
 
-  items = shopping.list(flower_at, width_cm, prices)
+  items =
+    shopping.list(flower_at, width_cm, prices).sorted_by(item => not sold_out.has(item.flower))
   borders = borders_in(flower_at)
   var offers = List<Substitute>()
   for at, item in items {

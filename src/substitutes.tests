@@ -49,6 +49,13 @@ test "a sold-out flower's substitute doesn't match a neighbor either" {
     == [(:vadamalli, :shankhupushpam)]
 }
 
+test "a dearer neighbor's saving doesn't take the only color that a sold-out flower can have" {
+  reds = stripes([:red_rose, :chethi])
+  expect swaps_for(reds) == [(:red_rose, :arali)]
+  expect swaps_for(reds, sold_out: [:chethi]) == [(:chethi, :arali)]
+  expect swaps_for(reds, sold_out: [:chethi, :red_rose]) == [(:red_rose, :arali)]
+}
+
 test "of two substitutes that give the same total, the earlier letter is offered" {
   // Both cost ₹390 for a square meter.
   prices = Prices { changed: Map.of_pairs([(:chethi, 390), (:cockscomb, 300)]) }
@@ -100,7 +107,9 @@ fn plain_swaps(
 ) -> List<(Flower, Flower)> {
   items = shopping.list(stripes(pattern), 200, prices)
   var swaps = List<(Flower, Flower)>()
-  for item in items.sorted_by(item => -item.rupees) {
+  dearest_first = items.sorted_by(item => -item.rupees)
+  needed = dearest_first.filter(item => sold_out.has(item.flower))
+  for item in needed + dearest_first.filter(item => not sold_out.has(item.flower)) {
     from = item.flower
     var taken = List<Color>()
     for i in 1..pattern.size {
@@ -149,4 +158,16 @@ test "neighbors of one family get the best that's left" {
   // Each is a red or a pink, so every choice is contested.
   pattern: List<Flower?> = [each(lookalikes[1]), each(lookalikes[1]), each(lookalikes[1])]
   expect swaps_for(stripes(pattern)) == plain_swaps(pattern, Prices {})
+}
+
+test "neighbors of one family get the best that's left, whichever of it is sold out" {
+  family = lookalikes[1]
+  pattern: List<Flower?> = [each(family), each(family)]
+  var sold_out = List<Flower>()
+  for flower in family {
+    if each(false, true) { sold_out.push(flower) }
+  }
+
+  expect swaps_for(stripes(pattern), sold_out: sold_out)
+    == plain_swaps(pattern, Prices {}, sold_out)
 }
