@@ -12,7 +12,7 @@ import ./design { Design }
 import ./fixtures { rose_disc }
 import ./main
 import ./sample
-import ./screens { right }
+import ./screens { down, right }
 
 test "a file that's changed while the program runs isn't overwritten" with scenarios {
   scenarios.run(main.main, autostart: false, () => {
@@ -168,7 +168,15 @@ test "an older file has nothing sold out, and marks are still there at the next 
     first = open_window()
     press(first, "2")
     expect screen(first).count("/kg") == 16
-    press(first, "psjs")
+    press(first, "4")
+    rounds = screen(first)
+    press(first, "2psjs4")
+    expect screen(first) == rounds and rounds.contains("Round 1 of 3")
+    press(first, "3")
+    list = screen(first)
+    expect [" ₹1,075 ", "↳ Tulsi adds ₹25", "↳ Aster adds ₹65", "↳ White jamanthi saves ₹360"].all(
+      line => list.contains(line)
+    )
     expect end_by(first, :q) == 0
 
     second = open_window()
@@ -177,6 +185,14 @@ test "an older file has nothing sold out, and marks are still there at the next 
     expect text.contains("Fern leaves       sold out")
       and text.contains("Vadamalli         sold out")
     expect text.count("/kg") == 14
+    press(second, "4")
+    expect screen(second) == rounds
+    press(second, "3")
+    expect screen(second) == list
+
+    // Vadamalli is the fourth flower. Its aster is then the second, and the ferns are the sixth.
+    press(second, "{down.repeat(4)}\r{down.repeat(4)}\r")
+    expect screen(second).contains(" ₹1,165 ")
   })
 }
 

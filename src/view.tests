@@ -268,3 +268,31 @@ test "nothing is cut off on the smallest screen, however large the numbers are" 
     }
   }
 }
+
+test "a sold-out flower's figures and the keys show in full on the smallest screen" {
+  prices = Prices { changed: Map.of_pairs([(:jasmine, 99_999)]) }
+  var screen = Screen(Design { layers: [disc], width_cm: 1000, prices })
+  text = screen.press("2n\rs3")
+  expect text.contains("White jamanthi   86.460 kg     ₹27,668")
+  expect text.count("sold out") == 2 and text.contains("↳ Jasmine adds ₹6,260,270")
+  expect text.lines().last()?.trim() == "↑↓ flower  Enter use the substitute  s sold out/in stock"
+}
+
+test "the longest line about a sold-out flower shows in full" {
+  prices = Prices { changed: Map.of_pairs([(:yellow_marigold, 99_999)]) }
+  var screen = Screen(Design { layers: [disc], width_cm: 1000, prices })
+  text = screen.press("2b\rs3")
+
+  // That's 94.320 kg at ₹99,999, less 86.460 kg at ₹350.
+  expect text.contains("↳ Yellow marigold adds ₹9,401,645") and not text.contains("…")
+}
+
+test "with everything sold out, the keys reach each flower's lines on the smallest screen" {
+  var screen = Screen(Design { layers: bordered(:fern), sold_out: Set.of(Flower.all) })
+  _ = screen.press("3")
+  for item in copy screen.app.project.items {
+    lines = screen.press(down).lines().map(line => "{line}")
+    at = lines.find_where(line => line.contains("██ {item.flower.title}")) else panic("it's hidden")
+    expect lines[at + 1].contains("sold out") and lines[at + 2].contains("↳ no substitute")
+  }
+}

@@ -201,3 +201,24 @@ test "a swap that leaves the total as it is adds nothing, and isn't offered back
   expect screen.press("2s").contains("White jamanthi     ₹320/kg")
   expect rows_of(screen.press("3")) == ["Total 629 g ₹277", "Jasmine 629 g ₹277"]
 }
+
+test "a swap changes the total on the page by just what its line says" (
+  pattern: [Flower; 5],
+  width_cm: WidthCm,
+  prices: Prices,
+  sold_out: List<Flower>,
+) {
+  var screen = rings_of(pattern, width_cm, prices, sold_out)
+  rows = rows_of(screen.press("3"))
+  for row in rows[1..] {
+    if Flower.all.any(flower => row.starts_with(flower.title)) { _ = screen.press(down) }
+    [.., verb, amount] = row.words().list() else continue
+    if verb is not "saves" | "adds" { continue }
+    expect not sold_out.any(flower => row.starts_with("↳ {flower.title}"))
+
+    rupees = amount.trim_prefix("₹").to_int() else panic("no amount in {row}")
+    var swapped = copy screen
+    change = amounts_in(rows_of(swapped.press("\r"))[0]).1 - amounts_in(rows[0]).1
+    expect change == if verb == "adds" { rupees } else { -rupees }
+  }
+}
