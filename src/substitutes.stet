@@ -72,6 +72,10 @@ pub fn suggest(
 
   items =
     shopping.list(flower_at, width_cm, prices).sorted_by(item => not sold_out.has(item.flower))
+  prove every i in 1..items.size {
+    if sold_out.has(items[i].flower) { sold_out.has(items[i - 1].flower) }
+  }
+
   borders = borders_in(flower_at)
   var offers = List<Substitute>()
   for at, item in items {
@@ -90,6 +94,10 @@ pub fn suggest(
       is_served(offers, flower_at, done.flower, width_cm, prices, sold_out)
     }
 
+    invariant if at < items.size and sold_out.has(items[at].flower) {
+      every offer in offers { sold_out.has(offer.from) }
+    }
+
     options = options_for(item, items, width_cm, prices, sold_out)
     prove every to: Flower {
       listed_saving(item, items, to, width_cm, prices)
@@ -100,10 +108,10 @@ pub fn suggest(
 
     prove every option in options {
       if not is_safe(option, borders, offers) {
-        would_match(offers, flower_at, item.flower, option.to.color)
+        would_match(offers, flower_at, item.flower, option.to.color, sold_out)
       }
     } by {
-      refusal_has_cause(flower_at, option, borders, offers)
+      refusal_has_cause(flower_at, option, borders, offers, sold_out)
     }
 
     spec before = offers
@@ -175,22 +183,25 @@ spec fn is_served(
 ) -> Bool {
   (any offer in offers { offer.from == from }) or every to: Flower {
     if is_option(from, to, saving_of(flower_at, from, to, width_cm, prices), prices, sold_out) {
-      would_match(offers, flower_at, from, to.color)
+      would_match(offers, flower_at, from, to.color, sold_out)
     }
   }
 }
 
-// A different flower that touches this one has the color, or has been offered it.
+// A different flower that touches this one has the color, or has been offered it. An offer that
+// only saves money is no reason to leave a sold-out flower without one.
 spec fn would_match(
   offers: [Substitute],
   flower_at: [Flower?],
   mine: Flower,
   color: Color,
+  sold_out: Set<Flower>,
 ) -> Bool {
   any theirs: Flower {
     meet(flower_at, mine, theirs)
       and (theirs.color == color
-        or any offer in offers { offer.from == theirs and offer.to.color == color })
+        or ((sold_out.has(theirs) or not sold_out.has(mine))
+          and any offer in offers { offer.from == theirs and offer.to.color == color }))
   }
 }
 

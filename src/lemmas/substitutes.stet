@@ -27,13 +27,18 @@ proof fn refusal_has_cause(
   option: Substitute,
   borders: Set<(Flower, Flower)>,
   offers: [Substitute],
+  sold_out: Set<Flower>,
 ) {
   require every border in borders {
     meet(flower_at, border.0, border.1) and meet(flower_at, border.1, border.0)
   }
 
+  require if sold_out.has(option.from) {
+    every offer in offers { sold_out.has(offer.from) }
+  }
+
   require not is_safe(option, borders, offers)
-  claim would_match(offers, flower_at, option.from, option.to.color)
+  claim would_match(offers, flower_at, option.from, option.to.color, sold_out)
 }
 
 proof fn stays_served(
