@@ -1,7 +1,7 @@
 // What the Draw page's edits do to the flowers.
 import json
 import /src/flowers { Flower }
-import /src/screens { Screen, down, right }
+import /src/screens { Screen, down, left, right, up }
 import /src/shopping
 
 // A thin ring parts a center of jasmine, or a bare one, from a field of fern leaves.
@@ -56,4 +56,19 @@ test "nor does it come back from a file that still has the fills of both pieces"
   _ = saved.layers.pop()
   var screen = Screen(saved)
   expect screen.grams_after("") == [(:fern, 472)] and screen.grams_after("a") == [(:fern, 412)]
+}
+
+test "pieces that join take the larger one's flower, though it's been cut since it was filled" {
+  var screen = parted_disc()
+  expect screen.grams_after("a") == [(:fern, 393), (:jasmine, 17)]
+  expect screen.grams_after("{up}x") == [(:fern, 412)] and screen.rupees() == 25
+}
+
+test "a hidden center keeps its flower, and wins once it has grown larger than the field" {
+  var screen = parted_disc()
+  expect screen.grams_after("{down}{down}{left.repeat(8)}") == [(:fern, 453)]
+  expect screen.grams_after(right.repeat(8)) == [(:fern, 453), (:jasmine, 17)]
+  expect screen.grams_after("\t{right.repeat(37)}\t{right.repeat(37)}")
+    == [(:jasmine, 511), (:fern, 55)]
+  expect screen.grams_after("x") == [(:jasmine, 629)] and screen.rupees() == 629
 }
