@@ -1,6 +1,8 @@
 // What the Draw page's edits do to the flowers.
 import json
+import /src/fixtures { ring }
 import /src/flowers { Flower }
+import /src/grid { Cell }
 import /src/screens { Screen, down, left, right, up }
 import /src/shopping
 
@@ -71,4 +73,98 @@ test "a hidden center keeps its flower, and wins once it has grown larger than t
   expect screen.grams_after("\t{right.repeat(37)}\t{right.repeat(37)}")
     == [(:jasmine, 511), (:fern, 55)]
   expect screen.grams_after("x") == [(:jasmine, 629)] and screen.rupees() == 629
+}
+
+// A setting is moved by several presses of an arrow.
+type Edit = add(tool: u8) | delete | lower | raise | adjust(setting: u8, is_up: Bool, presses: u8)
+
+// Returns the key, and how often it's pressed.
+fn Edit.key(self) -> (Str, Int) {
+  match self {
+    :add(tool) => (["r", "a", "p"][tool % 3], 1)
+    :delete => ("x", 1)
+    :lower => ("[", 1)
+    :raise => ("]", 1)
+    :adjust(_, is_up, presses) => (if is_up { right } else { left }, 1 + presses % 4)
+  }
+}
+
+// A region as the pupils saw it.
+data Seen { cells: Set<Cell>, flower: Flower? }
+
+// Returns the regions of the one shape that has been filled.
+fn Screen.seen(self) -> List<Seen> {
+  (layers, carpet) = (@app.project.design.layers, @app.project.carpet.value)
+  carpet.regions
+    .filter(region => not layers[region.layer].fills.is_empty())
+    .map(region => Seen { cells: Set.of(region.cells), flower: carpet.flower_at[region.anchor] })
+}
+
+fn Seen.shared_with(self, other: Seen) -> Int { @cells.count(cell => other.cells.has(cell)) }
+
+// What stays in view keeps its flower, unless it joins something that's at least as large. Most of
+// a region counts as all of it, and a lesser part of it counts at its own size.
+fn expect_flowers_kept(before: [Seen], after: [Seen]) {
+  for earlier in before {
+    shares = after.map(region => earlier.shared_with(region))
+    for index, region in after {
+      if shares[index] == 0 or region.flower == earlier.flower { continue }
+      size = if 2 * shares[index] > shares.sum() { earlier.cells.size } else { shares[index] }
+      expect before.any(other => {
+        other.flower == region.flower and other.cells.size >= size and other.shared_with(region) > 0
+      })
+    }
+  }
+}
+
+// A region whose cells have all been in view has a flower that one of them last showed.
+fn expect_no_older_flower(last_shown: Map<Cell, Flower?>, after: [Seen]) {
+  for region in after {
+    had = region.cells.filter_map(cell => last_shown.get(cell))
+    if had.size == region.cells.size { expect had.has(region.flower) }
+  }
+}
+
+// Two rings part a disc, and spokes may cut it again. Its regions take turns at five fills.
+fn patchwork(edges: (u8, u8), spokes: u8) -> Design {
+  (first, second) = (2 + edges.0 % 20, 24 + edges.1 % 22)
+  var drawn: List<Shape> = [ring(0, 50), ring(first, first + 2), ring(second, second + 2)]
+  if spokes % 4 > 0 {
+    drawn.push(Shape { kind: :arc, inner: 0, outer: 50, repeats: spokes % 4, girth: 10 })
+  }
+
+  pattern: List<Flower?> = [:jasmine, :fern, none, :lotus, :aster]
+  var design = Design { layers: drawn.map(shape => Layer { shape }), width_cm: 50 }
+  for index, region in design.layout().regions.filter(region => region.layer == 0) {
+    design.fill(region, :one_region, pattern[index % pattern.size])
+  }
+
+  design
+}
+
+// The disc can't be turned, so each of its cells stays where it is.
+test "over any edits, a region keeps its flower unless it joins one that's at least as large" (
+  edges: (u8, u8),
+  spokes: u8,
+  edits: [(u8, Edit); 6],
+) {
+  set_time_limit(120s)
+  var screen = Screen(patchwork(edges, spokes)), last_shown = Map<Cell, Flower?>()
+  for (pick, change) in edits {
+    count = screen.app.project.design.layers.size
+    if count == 0 { return }
+    setting = if change is :adjust(chosen, _, _) { chosen } else { 0 }
+    screen.app.draw = DrawPage { row: count - pick % count, setting }
+    (key, presses) = change.key()
+    for _ in 0..presses {
+      before = screen.seen()
+      for region in before {
+        for cell in region.cells { last_shown[cell] = region.flower }
+      }
+
+      _ = screen.press(key)
+      expect_flowers_kept(before, screen.seen())
+      expect_no_older_flower(last_shown, screen.seen())
+    }
+  }
 }
