@@ -4,6 +4,9 @@
 - Should a sold-out flower choose its substitute before a dearer one that's in stock? It matters
   where two flowers of one color touch, since only one of them can be offered the family's other
   color. For now it does: the team has to replace it, and can do without a saving.
+- If a piece is partly under another shape when it joins a larger one, does the covered part lose its
+  flower too? For now it counts as merely hidden. So it shows its old flower if it's later uncovered
+  as a region of its own.
 
 ## Rules that must always hold
 1. Nobody is asked to kneel on petals, whether they were laid earlier or in the same round. A region
@@ -28,6 +31,8 @@
 11. The shopping list and the substitutes never depend on the switch.
 12. A swap changes the total by exactly what its line says.
 13. Marking a flower as sold out changes no weight, cost or laying order.
+14. When shapes are added, adjusted, reordered or deleted, a region that stays in view keeps its
+    flower, unless it joins one that's at least as large.
 
 ## Other rules
 - A carpet is 100 cells across, and from 50 cm to 10 m wide. Changing the width scales the design.
@@ -37,9 +42,13 @@
   paste only closes the question.
 - Cells that meet only at a corner count as touching, both within a region and between neighbors.
 - A shape repeats up to 32 times. Its flowers follow it when it's moved, cut or given more repeats.
-- When edges move, a region takes the flower of the filled piece that it has the largest share of,
-  or else of the nearest. So pieces that join take the larger piece's flower, even where that differs
-  from one repeat to the next.
+- Pieces that join take the flower of the one that was larger just before that edit, even if it's
+  bare, or differs from one repeat to the next. The other flower comes back only by undo or a fill.
+- When an edit splits a region, the part with the most of it counts at the region's full size. Any
+  other part counts at its own, so a piece that takes a little of a larger neighbor keeps its flower.
+- A region with no cell that was in view takes the flower that most of its cells last had, or else
+  the nearest. Cells that have been hidden ever since the last fill count last.
+- A file from an earlier version opens with the flowers that it showed there.
 - What's hidden under another shape keeps its flower. Filling a whole shape, or every other repeat,
   fills the hidden parts too.
 - Added repeats go on with the pattern of as many repeats as the shape had when it was last filled.

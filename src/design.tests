@@ -1,4 +1,5 @@
 import ./carpet { Carpet }
+import ./redraw
 
 const petals = Shape { kind: :petal, inner: 10, outer: 40, repeats: 4, girth: 60 }
 const band = Shape { kind: :ring, inner: 22, outer: 28 }
@@ -10,6 +11,40 @@ fn Design.fill_at(edit self, index: Size, spread: Spread, flower: Flower?) {
 }
 
 fn Design.region_flowers(self) -> List<Flower?> { @flowers_of(@layout()) }
+
+// Earlier versions changed the shapes and left the fills alone. Their files still have to open with
+// the flowers that they showed.
+type Version = present | earlier
+
+fn Design.add(edit self, shape: Shape, version: Version) {
+  if version is :earlier { return @layers.push(Layer { shape }) }
+  redraw.apply(edit self, :add(shape))
+}
+
+fn Design.delete_top(edit self, version: Version) {
+  if version is :present { return redraw.apply(edit self, :delete(@layers.size - 1)) }
+  _ = @layers.pop()
+}
+
+// Goes a step at a time, as the keys do. An edge that moves outward goes before one that moves in.
+fn Design.adjust(edit self, layer: Size, goal: Shape, version: Version) {
+  if version is :earlier { @layers[layer].shape = goal }
+  while @layers[layer].shape != goal {
+    shape = @layers[layer].shape
+    gaps: List<(shapes.Setting, Int)> = [
+      (:outer, max(goal.outer - shape.outer, 0)),
+      (:inner, goal.inner - shape.inner),
+      (:outer, goal.outer - shape.outer),
+      (:repeats, goal.repeats - shape.repeats),
+      (:turn, goal.turn - shape.turn),
+      (:girth, goal.girth - shape.girth),
+    ]
+
+    (setting, gap) = gaps.first_where(each => each.1 != 0) else panic("a setting differs")
+    next = shape.adjusted(setting, gap.sign()) else panic("the step is in range")
+    redraw.apply(edit self, :adjust(layer, next))
+  }
+}
 
 test "a fill covers one region, every other repeat or the whole shape" {
   var design = design_of([petals])
@@ -23,14 +58,15 @@ test "a fill covers one region, every other repeat or the whole shape" {
 }
 
 test "a pattern survives turning, cutting and adding repeats" {
+  version = each(Version.all)
   var design = design_of([petals])
   design.fill_at(0, :whole_shape, :lotus)
   design.fill_at(0, :alternate_repeats, :fern)
-  design.layers[0].shape.turn = 7
+  design.adjust(0, Shape { ..petals, turn: 7 }, version)
   expect design.region_flowers() == [:fern, :lotus, :fern, :lotus]
-  design.layers[0].shape.repeats = 6
+  design.adjust(0, Shape { ..petals, turn: 7, repeats: 6 }, version)
   expect design.region_flowers() == [:fern, :lotus, :fern, :lotus, :fern, :lotus]
-  design.layers.push(Layer { shape: band })
+  design.add(band, version)
   expect design.region_flowers()[..4] == [:fern, :fern, :lotus, :lotus]
 }
 
@@ -39,7 +75,7 @@ test "the pieces of a cut ring keep their own flowers when it's widened" {
   design.fill_at(0, :whole_shape, :lotus)
   design.fill_at(2, :one_region, :fern)
   anchor = design.layout().regions[2].anchor
-  design.layers[0].shape.outer = 30
+  design.adjust(0, Shape { ..band, outer: 30 }, each(Version.all))
   expect Carpet.of(design).flower_at[anchor] == :fern
   expect design.region_flowers().count(flower => flower == :lotus) == 3
 }
@@ -91,7 +127,7 @@ fn Design.repeat_flowers(self) -> List<List<Flower?>> {
 test "petals keep their tips' flower when they're turned or given more repeats" {
   var design = two_tone(4)
   (repeats, turn) = each((5, 0), (8, 0), (4, 7))
-  design.layers[0].shape = Shape { ..long_petals, repeats, turn }
+  design.adjust(0, Shape { ..long_petals, repeats, turn }, each(Version.all))
   expect design.repeat_flowers() == List.filled_by<List<Flower?>>(repeats, _ => [:fern, :lotus])
 }
 
@@ -140,9 +176,14 @@ test "each piece keeps its flower at any other turn and number of repeats" (
     design.fill(region, :one_region, pattern[(2 * region.repeat + half) % 5])
   }
 
+  // The halves would join while one shape has moved and the other hasn't, so they're hidden then.
+  version = each(Version.all)
+  design.add(Shape { ..band, inner: 0, outer: 50 }, version)
   for index, layer in halved(after, is_lengthwise).layers {
-    design.layers[index].shape = layer.shape
+    design.adjust(index, layer.shape, version)
   }
+
+  design.delete_top(version)
 
   carpet = Carpet.of(design)
   for region in design.bottom_regions() {
@@ -153,26 +194,27 @@ test "each piece keeps its flower at any other turn and number of repeats" (
 }
 
 test "a tip that's cut again keeps its flower on both sides of the cut" {
+  version = each(Version.all)
   var design = two_tone(4)
-  design.layers[1].shape = Shape { ..band, inner: 10, outer: 13 }
+  design.adjust(1, Shape { ..band, inner: 10, outer: 13 }, version)
   for region in design.bottom_regions() {
     design.fill(region, :one_region, if radius_of(region) < 12.0 { :fern } else { :lotus })
   }
 
-  design.layers.push(Layer { shape: Shape { ..band, inner: 17, outer: 20 } })
+  design.add(Shape { ..band, inner: 17, outer: 20 }, version)
   expect design.repeat_flowers() == List.filled_by<List<Flower?>>(4, _ => [:fern, :lotus, :lotus])
 }
 
 test "bases and tips keep their flowers when the ring between them is moved" {
   var design = two_tone(8)
   inner = each(10, 34, 36)
-  design.layers[1].shape = Shape { ..band, inner, outer: inner + 6 }
+  design.adjust(1, Shape { ..band, inner, outer: inner + 6 }, each(Version.all))
   expect design.repeat_flowers() == List.filled_by<List<Flower?>>(8, _ => [:fern, :lotus])
 }
 
 test "petals stay alike when the ring across them is deleted" {
   var design = two_tone(8)
-  _ = design.layers.pop()
+  design.delete_top(each(Version.all))
   shown = design.region_flowers()
   expect shown.all(flower => flower == shown[0])
 }
@@ -199,7 +241,7 @@ test "a new shape changes no flower but those that it covers" (
 ) {
   var design = patchwork([each(grounds), cuts[0], cuts[1]], pattern)
   before = Carpet.of(design).flower_at
-  design.layers.push(Layer { shape: added })
+  design.add(added, each(Version.all))
   for cell, flower in Carpet.of(design).flower_at {
     if added.repeat_at(grid.point_of(cell)) is none { expect flower == before[cell] }
   }
@@ -215,30 +257,32 @@ test "each base and tip keeps its flower wherever the ring is moved from and to"
 ) {
   var design = patchwork([long_petals, Shape { ..band, inner: from, outer: from + 4 }], pattern)
   before = design.repeat_flowers()
-  design.layers[1].shape = Shape { ..band, inner: to, outer: to + 4 }
+  design.adjust(1, Shape { ..band, inner: to, outer: to + 4 }, each(Version.all))
   expect design.repeat_flowers() == before
 }
 
 test "a hidden petal keeps its flower when another is filled" {
+  version = each(Version.all)
   var design = design_of([Shape { ..long_petals, repeats: 8 }])
   design.fill_at(0, :whole_shape, :fern)
   design.fill_at(0, :alternate_repeats, :lotus)
-  design.layers.push(Layer { shape: Shape { kind: :arc, inner: 0, outer: 50, girth: 20 } })
+  design.add(Shape { kind: :arc, inner: 0, outer: 50, girth: 20 }, version)
   expect design.bottom_regions().all(region => region.repeat != 0)
   design.fill(
     design.layout().regions.first_where(region => region.repeat == 3) else panic("it shows"),
     :one_region,
     :red_rose,
   )
-  _ = design.layers.pop()
+  design.delete_top(version)
   expect design.region_flowers() == [:lotus, :fern, :lotus, :red_rose, :lotus, :fern, :lotus, :fern]
 }
 
 test "hidden tips keep their flower when a base is filled" {
+  version = each(Version.all)
   var design = two_tone(2)
-  design.layers[1].shape.outer = 50
+  design.adjust(1, Shape { ..band, outer: 50 }, version)
   design.fill_at(0, :one_region, :red_rose)
-  design.layers[1].shape = band
+  design.adjust(1, band, version)
   expect design.repeat_flowers() == [[:red_rose, :lotus], [:fern, :lotus]]
 }
 
@@ -257,13 +301,14 @@ test "a fill under a cover does to each region what it would have done without i
     Shape { ..band, inner: 0 },
   )
 
+  version = each(Version.all)
   var covered = copy design
-  covered.layers.push(Layer { shape: cover })
+  covered.add(cover, version)
   showing = covered.bottom_regions()
   if showing.is_empty() { return }
   chosen = showing[pick % showing.size]
   covered.fill(chosen, spread, :aster)
-  _ = covered.layers.pop()
+  covered.delete_top(version)
 
   whole = Carpet.of(design).region_under(grid.point_of(chosen.anchor)) else panic("it shows")
   is_split = showing.count(piece => whole.cells.has(piece.anchor)) > 1
@@ -272,4 +317,72 @@ test "a fill under a cover does to each region what it would have done without i
   if spread is :one_region and is_split { return }
   design.fill(whole, spread, :aster)
   expect covered.region_flowers() == design.region_flowers()
+}
+
+test "added repeats go on with the pattern, and those that were taken away come back" {
+  var design = two_tone(3)
+  design.fill_at(0, :one_region, :red_rose)
+  (pattern, version) = (design.repeat_flowers(), each(Version.all))
+  for repeats in [8, 1, 7] {
+    design.adjust(0, Shape { ..long_petals, repeats }, version)
+    expect design.repeat_flowers() == List.filled_by(repeats, repeat => pattern[repeat % 3])
+  }
+}
+
+test "an added repeat doesn't bring back a flower that was lost when pieces joined" {
+  var design = two_tone(4)
+  design.adjust(0, Shape { ..long_petals, repeats: 6, turn: 1 }, :present)
+  design.adjust(0, Shape { ..long_petals, turn: 2 }, :present)
+  design.delete_top(each(Version.all))
+  expect design.region_flowers().all(flower => flower == :lotus)
+  design.adjust(0, Shape { ..long_petals, repeats: 32 }, :present)
+  design.add(band, :present)
+  expect design.repeat_flowers() == List.filled_by<List<Flower?>>(32, _ => [:lotus, :lotus])
+}
+
+test "tips that are drawn in under the ring come out again with their flower" {
+  var design = two_tone(4)
+  design.adjust(0, Shape { ..long_petals, outer: 26 }, :present)
+  design.adjust(0, Shape { ..long_petals, outer: 26, repeats: 5, turn: 3 }, :present)
+  design.adjust(0, Shape { ..long_petals, repeats: 5, turn: 3 }, :present)
+  expect design.repeat_flowers() == List.filled_by<List<Flower?>>(5, _ => [:fern, :lotus])
+}
+
+test "the slices of a ring keep their flowers while thin spokes turn across them" {
+  spokes = Shape { kind: :arc, inner: 10, outer: 50, repeats: 5, girth: 10 }
+  var design = patchwork([band, spokes], [:fern, :lotus, none, :aster, :jasmine])
+  before = Carpet.of(design)
+  design.adjust(1, Shape { ..spokes, turn: 3 }, :present)
+  after = Carpet.of(design)
+  for slice in before.regions[..5] {
+    // Each slice has turned with the spokes.
+    middle = spokes.place_of(slice.anchor, 0)
+    expect after.flower_at[Shape { ..spokes, turn: 3 }.cell_at(0, middle)]
+      == before.flower_at[slice.anchor]
+  }
+}
+
+test "bases and tips keep their flowers over any series of turns and counts, in view or not" (
+  cut: RingEdge,
+  settings: [(shapes.Repeats, shapes.Turn); 3],
+  is_covered: Bool,
+) {
+  set_time_limit(120s)
+  var design = design_of([long_petals, Shape { ..band, inner: cut, outer: cut + 2 }])
+  is_base =
+    List.filled_by(grid.cell_count, cell => grid.point_of(cell).distance_from_center() < F64(cut))
+  for region in design.bottom_regions() {
+    design.fill(region, :one_region, if is_base[region.anchor] { :fern } else { :lotus })
+  }
+
+  if is_covered { design.add(Shape { ..band, inner: 0, outer: 50 }, :present) }
+  for (repeats, turn) in settings {
+    design.adjust(0, Shape { ..long_petals, repeats, turn }, :present)
+  }
+
+  if is_covered { design.delete_top(:present) }
+  carpet = Carpet.of(design)
+  for region in design.bottom_regions() {
+    expect carpet.flower_at[region.anchor] == if is_base[region.anchor] { :fern } else { :lotus }
+  }
 }

@@ -57,7 +57,7 @@ fn claim_piece(edit unclaimed: List<Owner?>, start: Cell) -> List<Cell> {
 }
 
 // A curved region's centroid lies outside it, so this cares most about being at the mean radius.
-fn middle(cells: [Cell]) -> Cell {
+pub fn middle(cells: [Cell]) -> Cell {
   points = cells.map(cell => grid.point_of(cell))
   centroid = grid.centroid(points)
   mean_radius = points.sum(point => point.distance_from_center()) / F64(points.size)

@@ -1,9 +1,10 @@
 // The page for adding shapes and adjusting them.
 import extra/term_ui as ui
 import extra/tui { Style }
-import /src/design { Design, Layer }
+import /src/design { Design }
 import /src/grid
 import /src/project { Project }
+import /src/redraw
 import /src/shapes { Kind, Setting, Shape }
 import ./parts
 
@@ -119,7 +120,7 @@ fn DrawPage.shape_settings(edit self, edit project: Project, layer: Size) {
   if ui.is_pressed(:tab, mods: :shift) { @setting = (selected - 1).floor_mod(settings.size) }
   steps = parts.step_keys(:left, :right) else return
   adjusted = shape.adjusted(settings[selected], steps) else return
-  project.change((edit design) => design.layers[layer].shape = adjusted)
+  project.change((edit design) => redraw.apply(edit design, :adjust(layer, adjusted)))
 }
 
 fn value_text(shape: Shape, setting: Setting, design: Design) -> Text {
@@ -135,7 +136,7 @@ fn value_text(shape: Shape, setting: Setting, design: Design) -> Text {
 fn DrawPage.edit_keys(edit self, edit project: Project) {
   for tool in Tool.all {
     if ui.is_pressed(:char(tool.key)) {
-      project.change((edit design) => design.layers.push(Layer { shape: tool.shape }))
+      project.change((edit design) => redraw.apply(edit design, :add(tool.shape)))
       self = DrawPage { row: project.design.layers.size }
     }
   }
@@ -144,12 +145,12 @@ fn DrawPage.edit_keys(edit self, edit project: Project) {
 
   layer = @layer(project.design.value) else return
   if ui.is_pressed(:char('x')) {
-    project.change((edit design) => _ = design.layers.remove(layer))
+    project.change((edit design) => redraw.apply(edit design, :delete(layer)))
   }
 
   steps = parts.step_keys(:char('['), :char(']')) else return
   if 0 <= layer + steps < project.design.layers.size {
-    project.change((edit design) => design.layers.swap(layer, layer + steps))
+    project.change((edit design) => redraw.apply(edit design, :swap(layer, layer + steps)))
     @row += steps
   }
 }

@@ -1,5 +1,6 @@
 // What the Draw page's edits do to the flowers.
 import json
+import /src/design { Layer }
 import /src/fixtures { ring }
 import /src/flowers { Flower }
 import /src/grid { Cell }

@@ -1,0 +1,170 @@
+// Changes the shapes, and carries each region's flower over from what showed just before.
+import ./design { Design, Fill, Layer }
+import ./flowers { Flower }
+import ./grid { Cell }
+import ./regions { Region }
+import ./shapes { Shape }
+
+pub type Change =
+  | add(Shape)
+  | adjust(layer: Size, shape: Shape)
+  | delete(layer: Size)
+  | swap(layer: Size, other: Size)
+
+// A layer as it was, with its regions then, and the shape that it's to have.
+data Draft { layer: Layer, showed: List<Region>, shape: Shape }
+
+pub fn apply(edit redrawn: Design, change: Change) {
+  before = redrawn.layout()
+  var drafts = List.filled_by(redrawn.layers.size, index => Draft {
+    layer: redrawn.layers[index],
+    showed: before.regions.filter(region => region.layer == index),
+    shape: redrawn.layers[index].shape,
+  })
+
+  match change {
+    :add(shape) => drafts.push(Draft { layer: Layer { shape }, showed: [], shape })
+    :adjust(layer, shape) => drafts[layer].shape = shape
+    :delete(layer) => _ = drafts.remove(layer)
+    :swap(layer, other) => drafts.swap(layer, other)
+  }
+
+  after = regions.divide(drafts.map(draft => draft.shape))
+  redrawn.layers = List.filled_by(drafts.size, index => {
+    drafts[index].finished(after.regions.filter(region => region.layer == index))
+  })
+}
+
+// Records the fills again, for the new shape and its regions.
+fn Draft.finished(self, showing: [Region]) -> Layer {
+  // A repeat with one flower has it whatever its regions are.
+  repeats = @layer.fills.map(fill => Int(fill.repeat))
+  if @layer.pattern_size is none and repeats == List.filled_by(repeats.size, repeat => repeat) {
+    return Layer { ..@layer, shape: @shape }
+  }
+
+  pattern_size = @layer.pattern_size else (1 + (repeats.max() else 0))
+  var fills = List<Fill>()
+  for repeat in 0..max(@shape.repeats, pattern_size) {
+    source = if repeat < @layer.shape.repeats { repeat } else { repeat % pattern_size }
+    fills.append(@carry(source, repeat, showing.filter(piece => piece.repeat == repeat)))
+  }
+
+  // A fill that hasn't changed goes on sharing its cells with the undo list.
+  shared = fills.map(fill => @layer.fills.first_where(earlier => earlier == fill) else fill)
+  Layer { shape: @shape, fills: shared, filled_as: @layer.shape_when_filled(), pattern_size }
+}
+
+// Returns the fills of a repeat that has these pieces, and takes over from the repeat `source`.
+fn Draft.carry(self, source: Int, repeat: Int, pieces: [Region]) -> List<Fill> {
+  stored = @layer.stored_for(source)
+  if stored is [only] { return [Fill { ..only, repeat }] }
+
+  showed = @showed.filter(piece => piece.repeat == source)
+  earlier = @layer.fills_of(source)
+  seen = showed.map(piece => in_view(piece, design.flower_for(piece, earlier)))
+  before = seen + @out_of_view(stored, showed, Site { shape: @layer.shape, repeat: source })
+
+  site = Site { shape: @shape, repeat }
+  moved = before.map(fill => Fill { ..fill, cells: Frozen.of(@cells_on(site, fill)) })
+  design.shortened(inherit(pieces, moved) + @out_of_view(before, pieces, site))
+}
+
+fn in_view(piece: Region, flower: Flower?) -> Fill {
+  Fill { ..Fill.of(piece, flower), is_in_view: true }
+}
+
+// What a fill has to say for itself in one piece.
+data Bid { was_in_view: Bool, has_shown: Bool, cells: Int, flower: Flower? }
+
+// Gives each piece the flower of the fill that has the most cells in it, or else of the nearest.
+//
+// A region that was in view counts at its full size in the piece that has the most of it, so of
+// those that join, the largest wins. What was out of view only counts where nothing was in view.
+fn inherit(pieces: [Region], fills: [Fill]) -> List<Fill> {
+  var piece_at = Map<Cell, Size>()
+  for index, piece in pieces {
+    for cell in piece.cells { piece_at[cell] = index }
+  }
+
+  var bids = List.filled(pieces.size, List<Bid>())
+  for fill in fills {
+    var counts = Map<Size, Int>()
+    for cell in fill.cells.value {
+      if piece_at.get(cell) is some(piece) { counts.increment(piece) }
+    }
+
+    most = counts.values().max()
+    for piece, count in counts {
+      bids[piece].push(Bid {
+        was_in_view: fill.is_in_view,
+        has_shown: not fill.is_hidden,
+        cells: if fill.is_in_view and count == most { fill.cells.value.size } else { count },
+        flower: fill.flower,
+      })
+    }
+  }
+
+  List.filled_by(pieces.size, index => {
+    piece = pieces[index]
+    best = bids[index].max_by(bid => (bid.was_in_view, bid.has_shown, bid.cells))
+    if best is some(bid) { return in_view(piece, bid.flower) }
+    nearest =
+      fills.min_by(fill => (fill.is_hidden, design.squared_gap(piece.anchor, fill.cells.value)))
+    in_view(piece, nearest?.flower)
+  })
+}
+
+// Returns what these pieces leave of the fills, gathered by flower. What's under another shape is
+// kept. What's beyond the shape's edge is only kept if none of that fill is left in view.
+//
+// These go on the shape as it was filled, and then stay there, so rounding doesn't add up.
+fn Draft.out_of_view(self, fills: [Fill], pieces: [Region], site: Site) -> List<Fill> {
+  showing = Set.of(pieces.flat_map(piece => piece.cells))
+  home = Site { ..site, shape: @layer.shape_when_filled() }
+  var left = Map<(Flower?, Bool), Set<Cell>>()
+  for fill in fills {
+    (cells, at_home) = (@cells_on(site, fill), @cells_on(home, fill))
+    is_gone = not cells.any(cell => showing.has(cell))
+    for index, cell in cells {
+      if showing.has(cell) { continue }
+      if is_gone or site.shape.repeat_at(grid.point_of(cell)) == site.repeat {
+        left.get_or_insert((fill.flower, fill.is_hidden), Set()).add(at_home[index])
+      }
+    }
+  }
+
+  left.map(((flower, is_hidden), cells) => Fill {
+    repeat: site.repeat,
+    anchor: regions.middle(cells.keys()),
+    flower,
+    cells: Frozen.of(cells.keys()),
+    is_hidden,
+  })
+}
+
+// One repeat of a shape.
+data Site { shape: Shape, repeat: Int }
+
+// Returns where the fill's cells lie on this site. In the oldest files, it has just an anchor.
+fn Draft.cells_on(self, site: Site, fill: Fill) -> List<Cell> {
+  cells: List<Cell> = if fill.cells.value.is_empty() { [fill.anchor] } else { fill.cells.value }
+  from = @layer.shape_under(fill)
+  if (fill.repeat, from.repeats, from.turn) == (site.repeat, site.shape.repeats, site.shape.turn) {
+    return cells
+  }
+
+  cells.map(
+    cell => in_ring_of(cell, site.shape.cell_at(site.repeat, from.place_of(cell, fill.repeat)))
+  )
+}
+
+// Edges are at whole distances from the center. This returns a cell at or beside `near` that's
+// between the same two as `cell`, so that rounding doesn't take a fill across an edge.
+fn in_ring_of(cell: Cell, near: Cell) -> Cell {
+  if ring_of(near) == ring_of(cell) { return near }
+  beside = grid.point_of(near).beside().filter_map(point => point.cell())
+  beside.first_where(other => ring_of(other) == ring_of(cell)) else near
+}
+
+fn ring_of(cell: Cell) -> F64 { grid.point_of(cell).distance_from_center().floor() }
