@@ -22,9 +22,9 @@
    It's cheaper too, unless the flower that it replaces is sold out.
 7. Neither a save nor a rescue overwrites someone else's changes, an earlier rescue copy, or a file
    that can't be read.
-8. When the program ends after an edit, the design that was on the screen is in the file or in a
-   rescue copy, unless neither the file's folder nor the current one can be written. README.md says
-   what a power cut or a forced kill can lose.
+8. When the program ends after an edit, however busy it is, the design is in the file or in a rescue
+   copy, unless neither the file's folder nor the current one can be written. It has every edit that
+   was on the screen. README.md says what a frozen terminal, a power cut or a forced kill can lose.
 9. `N` never deletes the shapes without a `y`.
 10. A region that "whole" lays is never marked, or laid in parts, because of the switch. If "whole"
     marks nothing, the plan is the same either way.

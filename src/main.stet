@@ -6,6 +6,7 @@ import io
 import json
 import screen_io { ScreenIo }
 import system { Setting }
+import tasks
 import terminal
 import extra/term_ui as ui
 import ./app { App }
@@ -37,6 +38,9 @@ fn State.save(edit self, path: Path) {
 
 // The work goes on after a failed save, which is tried again.
 fn State.show(edit self, path: Path) {
+  // A signal only arrives at a wait, and there's none between keys that are already waiting. Those
+  // are dropped after a signal, since they could use up the time that's left for a rescue.
+  if not tasks.yield_now() { return ui.quit() }
   if ui.every("save", save_interval) { @save(path) }
   if @save_problem is some(problem) { ui.label("Not saved: {problem}", style: parts.warning) }
   view.show(edit @app)
