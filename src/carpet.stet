@@ -1,5 +1,5 @@
 // A design as it will lie on the floor.
-import ./design { Design }
+import ./design { Design, Layer }
 import ./flowers { Flower }
 import ./grid { Point }
 import ./regions { Region }
@@ -7,7 +7,11 @@ import ./regions { Region }
 // `region_at` and `flower_at` have an item for each cell.
 pub data Carpet { regions: List<Region>, region_at: List<Size?>, flower_at: List<Flower?> }
 
-pub fn Carpet.of(design: Design) -> Carpet {
+pub fn Carpet.of(design: Design) -> Carpet { Carpet.of_layers(design.layers) }
+
+// The prover can tell from this that no other part of a design changes its carpet.
+fn Carpet.of_layers(layers: List<Layer>) -> Carpet {
+  design = Design { layers }
   layout = design.layout()
   var flower_at: List<Flower?> = List.filled(grid.cell_count, none)
   for index, flower in design.flowers_of(layout) {

@@ -68,7 +68,8 @@ pub fn Project.change(edit self, apply: fn(edit Design)) {
   apply(edit next)
   if next == @design.value { return }
   @undoable.push(@design)
-  self = Project { ..Project.new(next), undoable: @undoable }
+  @redoable.clear()
+  @switch_to(next)
 }
 
 // An edit counts even if it's been undone.
@@ -77,15 +78,24 @@ pub fn Project.was_edited(self) -> Bool { not @undoable.is_empty() or not @redoa
 pub fn Project.undo(edit self) {
   earlier = @undoable.pop() else return
   @redoable.push(@design)
-  @restore(earlier.value)
+  @switch_to(earlier.value)
 }
 
 pub fn Project.redo(edit self) {
   later = @redoable.pop() else return
   @undoable.push(@design)
-  @restore(later.value)
+  @switch_to(later.value)
 }
 
-fn Project.restore(edit self, design: Design) {
-  self = Project { ..Project.new(design), undoable: @undoable, redoable: @redoable }
+// Planning can take most of a second, which is too slow for a held key. So a change of prices or of
+// what's sold out keeps the carpet and its plan.
+fn Project.switch_to(edit self, take design: Design) {
+  if design != Design { ..@design.value, prices: design.prices, sold_out: design.sold_out } {
+    self = Project { ..Project.new(design), undoable: @undoable, redoable: @redoable }
+    return
+  }
+
+  @items = shopping.list(@carpet.flower_at, design.width_cm, design.prices)
+  @offers = substitutes.suggest(@carpet.flower_at, design.width_cm, design.prices, design.sold_out)
+  @design = Frozen.of(design)
 }

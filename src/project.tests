@@ -133,3 +133,13 @@ test "marking flowers as sold out changes no weight, cost or laying order" {
   expect after.design.sold_out == Set.of([Flower.fern, :vadamalli, :tulsi])
   expect after.items == before.items and after.plan.value == before.plan.value
 }
+
+test "after prices change, and are undone or redone, all is as if the design had been opened" {
+  var screen = Screen(Design { ..sample.design(), width_cm: 350, lays_in_parts: true })
+  for keys in ["2m+", "s", "4]", "2<", "u", "u", "u", "U"] {
+    _ = screen.press(keys)
+    (kept, opened) = (screen.app.project, Project.new(screen.app.project.design.value))
+    expect kept.items == opened.items and kept.offers == opened.offers
+    expect kept.carpet.value == opened.carpet.value and kept.plan.value == opened.plan.value
+  }
+}
