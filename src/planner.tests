@@ -159,3 +159,11 @@ test "a child inside a ring leaves by its gap" {
   expect not inside.is_empty()
   expect inside.all(post => post.way_out.last() is some(end) and end.y >= grid.side)
 }
+
+test "one more child never adds a round to the sample at 250 cm" {
+  set_time_limit(120s)
+  (carpet, scale) = (Carpet.of(sample.design()), Scale { ..usual, width_cm: 250 })
+  counts = List.filled_by(40, index => plan_for(carpet, scale, index + 1).rounds.size)
+  expect counts == counts.sorted().reversed()
+  expect counts[4 - 1] <= 11 and counts[8 - 1] <= 7
+}
