@@ -167,3 +167,16 @@ test "one more child never adds a round to the sample at 250 cm" {
   expect counts == counts.sorted().reversed()
   expect counts[4 - 1] <= 11 and counts[8 - 1] <= 7
 }
+
+test "a larger team never gets more rounds, whole or in parts" (
+  drawn: [shapes.Shape; 2],
+  scale: Scale,
+  smallest: TeamSize,
+) {
+  set_time_limit(120s)
+  carpet = Carpet.of(filled([ring(0, 40), drawn[0], drawn[1]]))
+  teams = [smallest, min(smallest + 1, 40), min(smallest + 3, 40)]
+  whole = teams.map(team => plan_for(carpet, scale, team).rounds.size)
+  in_parts = teams.map(team => plan_in_parts(carpet, scale, team).rounds.size)
+  expect whole == whole.sorted().reversed() and in_parts == in_parts.sorted().reversed()
+}
