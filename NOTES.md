@@ -33,6 +33,7 @@
 13. Marking a flower as sold out changes no weight, cost or laying order.
 14. When shapes are added, adjusted, reordered or deleted, a region that stays in view keeps its
     flower, unless it joins one that's at least as large.
+15. A larger team never gets more rounds than a smaller one, whole or in parts.
 
 ## Other rules
 - A carpet is 100 cells across, and from 50 cm to 10 m wide. Changing the width scales the design.

@@ -118,7 +118,7 @@ fn share_out(order: stages.Order, carpet: Carpet, scale: Scale, team: TeamSize) 
 
 fn add_round(edit found: Plan, round: [rounds.Patch], exits: Exits) {
   for child, patch in round {
-    for point in patch.points {
+    for point in patch.points.value {
       found.job_at[point.cell() else panic("a patch is on the carpet")] =
         :laid(found.rounds.size, child)
     }

@@ -3,43 +3,50 @@ import ./grid { Point }
 import ./plan { TeamSize }
 import ./reach { Scale }
 
-// What one child lays in one round.
-pub data Patch { spot: Point, points: List<Point> }
+// What one child lays in one round. Many tries share its points.
+pub data Patch { spot: Point, points: Frozen<List<Point>> }
 
 pub type Round = List<Patch>
 
 // Cuts the work like a cake, into more and more slices, and keeps the best try. Each point has to
 // be in reach of one of `spots`.
+//
+// Children can sit out, so this makes every try that a smaller team would, unless it can't win.
 pub fn share(points: [Point], spots: [Point], scale: Scale, team: TeamSize) -> List<Round> {
   clockwise = points.sorted_by(point => point.bearing())
-  var best = pack(cover(clockwise, spots, scale), scale, team), slices = 2
-  while slices <= min(best.size * team, points.size) {
+  var best = pack(cut(clockwise, 1, spots, scale), scale, team)
+  for slices in 1..=points.size {
     var patches = List<Patch>()
-    for slice in 0..slices {
-      patches.append(
-        cover(
-          clockwise[points.size * slice / slices..points.size * (slice + 1) / slices],
-          spots,
-          scale,
-        )
-      )
+    for working in reverse 1..=team {
+      // Each slice has at least one patch.
+      if max(slices, patches.size) > best.size * working { break }
+
+      // Past the first round, only try the counts that would keep them all busy.
+      if slices > working and slices % working != 0 { continue }
+      if patches.is_empty() { patches = cut(clockwise, slices, spots, scale) }
+      rounds = pack(patches, scale, working)
+      if effort(rounds) < effort(best) { best = rounds }
     }
-
-    rounds = pack(patches, scale, team)
-    if effort(rounds) < effort(best) { best = rounds }
-
-    // Past the first round, only try the counts that would keep the whole team busy.
-    slices += if slices < team { 1 } else { team }
   }
 
   best
+}
+
+fn cut(clockwise: [Point], slices: Int, spots: [Point], scale: Scale) -> List<Patch> {
+  var patches = List<Patch>()
+  for slice in 0..slices {
+    (start, end) = (clockwise.size * slice / slices, clockwise.size * (slice + 1) / slices)
+    patches.append(cover(clockwise[start..end], spots, scale))
+  }
+
+  patches
 }
 
 // Fewer rounds are better, and then a smaller share for whoever has the most to do.
 fn effort(rounds: [Round]) -> (Int, Int) {
   var largest = 0
   for round in rounds {
-    for patch in round { largest = max(largest, patch.points.size) }
+    for patch in round { largest = max(largest, patch.points.value.size) }
   }
 
   (rounds.size, largest)
@@ -52,7 +59,10 @@ fn cover(points: [Point], all_spots: [Point], scale: Scale) -> List<Patch> {
   far = scale.cells_in(scale.reach_cm)
   (left, right, top, bottom) = (low.x - far, high.x + far, low.y - far, high.y + far)
   spots = all_spots.filter(spot => left <= spot.x <= right and top <= spot.y <= bottom)
-  if best_spot(points, spots, scale) is some(spot) { return [Patch { spot, points: copy points }] }
+  if best_spot(points, spots, scale) is some(spot) {
+    return [Patch { spot, points: Frozen.of(copy points) }]
+  }
+
   if points.size == 1 { panic("each cell of a stage is in reach of a spot") }
 
   is_wide = high.x - low.x > high.y - low.y
