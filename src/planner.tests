@@ -180,3 +180,16 @@ test "a larger team never gets more rounds, whole or in parts" (
   in_parts = teams.map(team => plan_in_parts(carpet, scale, team).rounds.size)
   expect whole == whole.sorted().reversed() and in_parts == in_parts.sorted().reversed()
 }
+
+// Returns how many rounds lay under 500 square cm.
+fn small_rounds(found: Plan, scale: Scale) -> Int {
+  cells = List.filled_by(found.rounds.size, round => patch_sizes(found, round).sum())
+  cells.count(count => count * scale.width_cm * scale.width_cm < 500 * 100 * 100)
+}
+
+test "few of the sample's rounds in parts lay just a handful of petals" {
+  scale = Scale { ..usual, width_cm: each(380, 400, 500) }
+  found = plan_in_parts(Carpet.of(sample.design()), scale, 6)
+  expect small_rounds(found, scale) <= 3 and not found.job_at.has(:unreachable)
+  if scale.width_cm == 400 { expect found.rounds.size <= 35 }
+}
