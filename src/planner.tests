@@ -193,3 +193,13 @@ test "few of the sample's rounds in parts lay just a handful of petals" {
   expect small_rounds(found, scale) <= 3 and not found.job_at.has(:unreachable)
   if scale.width_cm == 400 { expect found.rounds.size <= 35 }
 }
+
+test "small rounds are few at any width, where petals leave pockets of a wide region" {
+  set_time_limit(120s)
+  petals = shapes.Shape { kind: :petal, inner: 6, outer: 32, repeats: 8, girth: 80 }
+  carpet = Carpet.of(each(sample.design(), filled([ring(0, 50), petals])))
+  for width_cm in 280..=700 by 20 {
+    scale = Scale { ..usual, width_cm }
+    expect small_rounds(plan_in_parts(carpet, scale, 6), scale) <= 3
+  }
+}
