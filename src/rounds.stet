@@ -68,8 +68,32 @@ fn cover(points: [Point], all_spots: [Point], scale: Scale) -> List<Patch> {
   is_wide = high.x - low.x > high.y - low.y
   in_line = points.sorted_by(point => if is_wide { point.x } else { point.y })
   var patches = cover(in_line[..points.size / 2], spots, scale)
-  patches.append(cover(in_line[points.size / 2..], spots, scale))
+  for patch in cover(in_line[points.size / 2..], spots, scale) {
+    add_patch(edit patches, patch, scale)
+  }
+
   patches
+}
+
+// Halving cuts through pockets of cells, and in a narrow gap each scrap would need a round of its
+// own. So two patches become one if the spot of either reaches all of the other.
+fn add_patch(edit patches: List<Patch>, take patch: Patch, scale: Scale) {
+  limit = scale.stretch_for(scale.reach_cm)
+  for edit other in patches {
+    if not patch.is_within(limit, of: other.spot) {
+      if not other.is_within(limit, of: patch.spot) { continue }
+      other.spot = patch.spot
+    }
+
+    other.points.edit_value(points => points.extend(patch.points.value))
+    return
+  }
+
+  patches.push(patch)
+}
+
+fn Patch.is_within(self, stretch: Int, of: Point) -> Bool {
+  @points.value.all(point => reach.stretch(of, point) <= stretch)
 }
 
 // Returns the top left and the bottom right of the box around these points.

@@ -151,7 +151,7 @@ test "a file from before there was a switch opens at whole" with scenarios {
     write_file("school.json", saved)
     app = open_window()
     press(app, "4")
-    expect ["× 2 too far", "Wide regions: whole", "Round 1 of 16"].all(
+    expect ["× 2 too far", "Wide regions: whole", "Round 1 of 13"].all(
       text => screen(app).contains(text)
     )
     press(app, "s")
