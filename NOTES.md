@@ -1,9 +1,6 @@
 # Notes
 
 ## Open questions
-- Should a sold-out flower choose its substitute before a dearer one that's in stock? It matters
-  where two flowers of one color touch, since only one of them can be offered the family's other
-  color. For now it does: the team has to replace it, and can do without a saving.
 - If a piece is partly under another shape when it joins a larger one, does the covered part lose its
   flower too? For now it counts as merely hidden. So it shows its old flower if it's later uncovered
   as a region of its own.
@@ -82,6 +79,7 @@
   marked, doesn't depend on the team's size or on earlier edits.
 - A part goes as deep as 85% of the reach allows. It waits if that would be a sliver, and takes the
   whole reach if only a sliver would be left, or if the cells are too coarse for less.
+- Some of a team may sit out every round, if fewer children get the work done in fewer rounds.
 - A region that "whole" marks counts as in parts, and gets "Part" lines, even if the others' parts
   make room to lay it in one round.
 - A "Part" line gives the least and the greatest distance from the carpet's center to the middles of

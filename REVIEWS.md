@@ -1,5 +1,9 @@
 # Reviews
 
+Each review describes the program as it was that day. The three bugs below have since been fixed, and
+a larger team no longer gets more rounds. The owner has chosen to keep what the other questions
+describe.
+
 ## 2027-01-09, after the ticket on sold-out flowers
 
 ### Bugs

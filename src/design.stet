@@ -167,7 +167,7 @@ pub fn Design.fill(edit self, chosen: Region, spread: Spread, flower: Flower?) {
     earlier = layer.fills_of(repeat)
     var fills = siblings
       .filter(piece => piece.repeat == repeat)
-      .map(piece => { Fill.of(piece, flower_for(piece, earlier)) })
+      .map(piece => Fill.of(piece, flower_for(piece, earlier)))
 
     fills.append(hidden_fills(earlier, cells))
 
