@@ -130,7 +130,7 @@ pub fn suggest(
   offers
 }
 
-// The families in NOTES.md. This is kept apart from `is_similar`, so that a slip there is caught.
+// The families in README.md. This is kept apart from `is_similar`, so that a slip there is caught.
 type Family = sunny | rosy | violet | white | leafy
 
 spec fn family_of(color: Color) -> Family {

@@ -99,7 +99,7 @@ test "however cheap a flower is, it only stands in for one that looks like it" {
     == if is_alike { [(from, to)] } else { [] }
 }
 
-// A plain reading of NOTES.md, for a row of stripes. It prices each swap by making it.
+// A plain reading of README.md and NOTES.md, for a row of stripes. It prices a swap by making it.
 fn plain_swaps(
   pattern: [Flower?],
   prices: Prices,
