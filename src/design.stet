@@ -38,6 +38,18 @@ pub data Layer {
   pattern_size: shapes.Repeats? = none,
 }
 
+// Returns a layer whose repeats take turns at these flowers.
+pub fn Layer.patterned(shape: Shape, pattern: [Flower]) -> Layer {
+  Layer {
+    shape,
+    fills: List.filled_by(pattern.size, repeat => Fill {
+      repeat,
+      anchor: 0,
+      flower: pattern[repeat],
+    }),
+  }
+}
+
 pub Layer is Json {
   version = 2
   fn upgrade(take old: LayerV1) -> Layer {

@@ -1,10 +1,9 @@
 import ./carpet { Carpet }
+import ./fixtures { unfilled }
 import ./redraw
 
 const petals = Shape { kind: :petal, inner: 10, outer: 40, repeats: 4, girth: 60 }
 const band = Shape { kind: :ring, inner: 22, outer: 28 }
-
-fn design_of(drawn: [Shape]) -> Design { Design { layers: drawn.map(shape => Layer { shape }) } }
 
 fn Design.fill_at(edit self, index: Size, spread: Spread, flower: Flower?) {
   @fill(@layout().regions[index], spread, flower)
@@ -47,7 +46,7 @@ fn Design.adjust(edit self, layer: Size, goal: Shape, version: Version) {
 }
 
 test "a fill covers one region, every other repeat or the whole shape" {
-  var design = design_of([petals])
+  var design = unfilled([petals])
   design.fill_at(1, :one_region, :lotus)
   expect design.region_flowers() == [none, :lotus, none, none]
   design.fill_at(2, :alternate_repeats, :fern)
@@ -59,7 +58,7 @@ test "a fill covers one region, every other repeat or the whole shape" {
 
 test "a pattern survives turning, cutting and adding repeats" {
   version = each(Version.all)
-  var design = design_of([petals])
+  var design = unfilled([petals])
   design.fill_at(0, :whole_shape, :lotus)
   design.fill_at(0, :alternate_repeats, :fern)
   design.adjust(0, Shape { ..petals, turn: 7 }, version)
@@ -71,7 +70,7 @@ test "a pattern survives turning, cutting and adding repeats" {
 }
 
 test "the pieces of a cut ring keep their own flowers when it's widened" {
-  var design = design_of([band, petals])
+  var design = unfilled([band, petals])
   design.fill_at(0, :whole_shape, :lotus)
   design.fill_at(2, :one_region, :fern)
   anchor = design.layout().regions[2].anchor
@@ -103,7 +102,7 @@ const long_petals = Shape { ..petals, inner: 6, outer: 45, girth: 80 }
 
 // The band cuts each petal into a base of fern and a tip of lotus.
 fn two_tone(repeats: shapes.Repeats) -> Design {
-  var design = design_of([Shape { ..long_petals, repeats }, band])
+  var design = unfilled([Shape { ..long_petals, repeats }, band])
   for region in design.layout().regions.filter(region => region.layer == 0) {
     design.fill(region, :one_region, if radius_of(region) < 25.0 { :fern } else { :lotus })
   }
@@ -134,7 +133,7 @@ test "petals keep their tips' flower when they're turned or given more repeats" 
 // A shape that's cut in two along its middle, or else across it by the band.
 fn halved(shape: Shape, is_lengthwise: Bool) -> Design {
   spokes = Shape { ..shape, kind: :arc, inner: 0, outer: 50, girth: 20 }
-  design_of([shape, if is_lengthwise { spokes } else { band }])
+  unfilled([shape, if is_lengthwise { spokes } else { band }])
 }
 
 // Returns 1 for the clockwise or the outer half of a repeat, and 0 for the other.
@@ -221,7 +220,7 @@ test "petals stay alike when the ring across them is deleted" {
 
 // Gives the bottom shape's first few regions the flowers of the pattern, and the rest another.
 fn patchwork(drawn: [Shape], pattern: [Flower?]) -> Design {
-  var design = design_of(drawn)
+  var design = unfilled(drawn)
   pieces = design.bottom_regions()
   if pieces.first() is some(first) { design.fill(first, :whole_shape, :tulsi) }
   for index, piece in pieces.first_items(pattern.size) {
@@ -263,7 +262,7 @@ test "each base and tip keeps its flower wherever the ring is moved from and to"
 
 test "a hidden petal keeps its flower when another is filled" {
   version = each(Version.all)
-  var design = design_of([Shape { ..long_petals, repeats: 8 }])
+  var design = unfilled([Shape { ..long_petals, repeats: 8 }])
   design.fill_at(0, :whole_shape, :fern)
   design.fill_at(0, :alternate_repeats, :lotus)
   design.add(Shape { kind: :arc, inner: 0, outer: 50, girth: 20 }, version)
@@ -368,7 +367,7 @@ test "bases and tips keep their flowers over any series of turns and counts, in 
   is_covered: Bool,
 ) {
   set_time_limit(120s)
-  var design = design_of([long_petals, Shape { ..band, inner: cut, outer: cut + 2 }])
+  var design = unfilled([long_petals, Shape { ..band, inner: cut, outer: cut + 2 }])
   is_base =
     List.filled_by(grid.cell_count, cell => grid.point_of(cell).distance_from_center() < F64(cut))
   for region in design.bottom_regions() {

@@ -1,27 +1,43 @@
 // Designs for the tests of several modules.
-import ./design { Design, Fill, Layer }
+import ./design { Design, Layer }
+import ./flowers { Flower }
 import ./grid
 import ./reach { Scale }
 import ./shapes { Shape }
+
+// A cell is 2 cm wide, so a child can reach some 27 cells past the edge of their spot.
+pub const usual_scale = Scale { width_cm: 200, reach_cm: 75 }
 
 pub fn ring(inner: shapes.Radius, outer: shapes.Radius) -> Shape {
   Shape { kind: :ring, inner, outer }
 }
 
-// Returns a design in which every shape is filled.
-pub fn filled(drawn: [Shape]) -> Design {
-  Design {
-    layers: drawn.map(shape => Layer {
-      shape,
-      fills: [Fill { repeat: 0, anchor: 0, flower: :fern }],
-    }),
-  }
+pub fn unfilled(drawn: [Shape]) -> Design { Design { layers: drawn.map(shape => Layer { shape }) } }
+
+// Returns a design in which every shape has this flower.
+pub fn filled(drawn: [Shape], flower: Flower = :fern) -> Design {
+  Design { layers: drawn.map(shape => Layer.patterned(shape, [flower])) }
 }
 
-pub fn rose_disc(width_cm: grid.WidthCm) -> Design {
-  var design = Design { ..filled([ring(0, 50)]), width_cm }
-  design.replace_flower(:fern, :red_rose)
-  design
+// Returns a carpet that's all one region, which is bare if `flower` is none.
+pub fn disc(flower: Flower?, width_cm: grid.WidthCm = 200) -> Design {
+  design = if flower is some(petals) {
+    filled([ring(0, 50)], petals)
+  } else {
+    unfilled([ring(0, 50)])
+  }
+
+  Design { ..design, width_cm }
+}
+
+// A border with all sixteen flowers, which makes every list long enough to scroll.
+pub fn every_flower_border(inner: shapes.Radius) -> Layer {
+  Layer.patterned(Shape { kind: :arc, inner, outer: 50, repeats: Flower.all.size }, Flower.all)
+}
+
+// A disc of one flower inside that border.
+pub fn bordered(flower: Flower) -> List<Layer> {
+  [every_flower_border(47), Layer.patterned(ring(0, 47), [flower])]
 }
 
 // When the reach is cramped, some of the beads are wide, and others can't be got at in parts.

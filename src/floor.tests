@@ -1,3 +1,5 @@
+import ./fixtures { usual_scale }
+
 fn covered_where(is_covered: fn(Point) -> Bool) -> List<Bool> {
   List.filled_by(grid.cell_count, cell => is_covered(grid.point_of(cell)))
 }
@@ -5,7 +7,7 @@ fn covered_where(is_covered: fn(Point) -> Bool) -> List<Bool> {
 fn is_on_rim(point: Point) -> Bool { 45.0 < point.distance_from_center() < 50.0 }
 
 fn has_spot_inside(is_covered: [Bool]) -> Bool {
-  spots = edge_spots(is_covered, Scale { width_cm: 200, reach_cm: 75 })
+  spots = edge_spots(is_covered, usual_scale)
   spots.any(spot => spot.distance_from_center() < 40.0 and spot.y > grid.radius)
 }
 

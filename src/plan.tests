@@ -1,6 +1,5 @@
+import ./fixtures { usual_scale }
 import ./flowers { Flower }
-
-const scale = Scale { width_cm: 200, reach_cm: 75 }
 
 fn at(x: Int) -> Point { Point { x, y: 0 } }
 
@@ -33,7 +32,7 @@ fn plan_of(rounds: [List<Point>], first: Job, second: Job) -> Plan {
 }
 
 fn passes(rounds: [List<Point>], first: Job, second: Job, team: TeamSize = 2) -> Bool {
-  plan_of(rounds, first, second).passes_check(two_cells((0, 1)), scale, team)
+  plan_of(rounds, first, second).passes_check(two_cells((0, 1)), usual_scale, team)
 }
 
 test "a child may kneel on a cell before it's laid, but not then or later" {
@@ -60,18 +59,20 @@ test "a round has room for its children, and no more than the team has" {
 
 test "a region isn't laid in part, or knelt on once it's begun" {
   one_region = two_cells((0, 0))
-  expect plan_of([[at(-20)], [at(60)]], :laid(0, 0), :laid(1, 0)).passes_check(one_region, scale, 2)
+  expect plan_of([[at(-20)], [at(60)]], :laid(0, 0), :laid(1, 0))
+    .passes_check(one_region, usual_scale, 2)
   expect not plan_of([[at(30)], [at(60)]], :laid(0, 0), :laid(1, 0))
-    .passes_check(one_region, scale, 2)
-  expect not plan_of([[at(-20)]], :laid(0, 0), :unreachable).passes_check(one_region, scale, 2)
-  expect not plan_of([[at(60)]], :unreachable, :laid(0, 0)).passes_check(one_region, scale, 2)
+    .passes_check(one_region, usual_scale, 2)
+  expect not plan_of([[at(-20)]], :laid(0, 0), :unreachable)
+    .passes_check(one_region, usual_scale, 2)
+  expect not plan_of([[at(60)]], :unreachable, :laid(0, 0)).passes_check(one_region, usual_scale, 2)
 }
 
 // Both cells are in one region, which may be laid in parts.
 fn passes_in_parts(rounds: [List<Point>], first: Job, second: Job) -> Bool {
   Plan { ..plan_of(rounds, first, second), wide: Set.of([0]) }.passes_check(
     two_cells((0, 0)),
-    scale,
+    usual_scale,
     2,
   )
 }
@@ -90,14 +91,14 @@ test "a wide region is finished, or left wholly bare" {
 
 test "one region's being wide doesn't let anyone kneel on another" {
   found = Plan { ..plan_of([[at(30)], [at(60)]], :laid(0, 0), :laid(1, 0)), wide: Set.of([1]) }
-  expect not found.passes_check(two_cells((0, 0)), scale, 2)
+  expect not found.passes_check(two_cells((0, 0)), usual_scale, 2)
 }
 
 // Cell 30 is laid from a spot that's 30 cm below it, and its child leaves by this way.
 fn passes_with_way(way_out: [Point]) -> Bool {
   var found = plan_of([[Point { x: 30, y: 15 }]], :unreachable, :laid(0, 0))
   found.rounds[0][0].way_out = copy way_out
-  found.passes_check(two_cells((0, 1)), scale, 1)
+  found.passes_check(two_cells((0, 1)), usual_scale, 1)
 }
 
 test "a way out is unbroken, misses the petals, and goes from the spot right off the carpet" {

@@ -1,10 +1,8 @@
 import ./design { Design, Layer }
-import ./fixtures { Cramped, beaded, filled, ring }
+import ./fixtures { Cramped, beaded, filled, ring, usual_scale }
 import ./grid { Point }
 import ./sample
 import ./shapes
-
-const usual = Scale { width_cm: 200, reach_cm: 75 }
 
 fn patch_sizes(found: Plan, round: Size) -> List<Int> {
   List.filled_by(
@@ -14,7 +12,7 @@ fn patch_sizes(found: Plan, round: Size) -> List<Int> {
 }
 
 test "a team shares a ring evenly, in one round" {
-  found = plan_for(Carpet.of(filled([ring(25, 30)])), usual, 6)
+  found = plan_for(Carpet.of(filled([ring(25, 30)])), usual_scale, 6)
   expect found.rounds.size == 1 and found.rounds[0].size == 6
   sizes = patch_sizes(found, 0)
   expect sizes.all(size => (size - sizes[0]).abs() <= 1)
@@ -22,16 +20,17 @@ test "a team shares a ring evenly, in one round" {
 
 test "the whole team gets a place around a disc" {
   // Every spot is equally far from the center, which is the hardest cell of each slice.
-  expect plan_for(Carpet.of(filled([ring(0, 15)])), usual, 6).rounds.map(posts => posts.size) == [6]
+  expect plan_for(Carpet.of(filled([ring(0, 15)])), usual_scale, 6).rounds.map(posts => posts.size)
+    == [6]
 }
 
 test "one child lays a ring over several rounds" {
-  found = plan_for(Carpet.of(filled([ring(25, 30)])), usual, 1)
+  found = plan_for(Carpet.of(filled([ring(25, 30)])), usual_scale, 1)
   expect found.rounds.size > 1 and not found.job_at.has(:unreachable)
 }
 
 test "the sample can be laid in a few rounds" {
-  found = plan_for(Carpet.of(sample.design()), usual, 6)
+  found = plan_for(Carpet.of(sample.design()), usual_scale, 6)
   expect found.rounds.size <= 8 and not found.job_at.has(:unreachable)
 }
 
@@ -143,7 +142,7 @@ test "the same regions are in parts, and the same are marked, whatever the team'
 }
 
 test "the sample at 350 cm is all laid, with two of its 43 regions in parts" {
-  (carpet, scale) = (Carpet.of(sample.design()), Scale { ..usual, width_cm: 350 })
+  (carpet, scale) = (Carpet.of(sample.design()), Scale { ..usual_scale, width_cm: 350 })
   found = plan_in_parts(carpet, scale, 6)
   expect carpet.regions.size == 43 and found.wide.size == 2 and not found.job_at.has(:unreachable)
   rehearse(sample.design(), scale, 6)
@@ -162,7 +161,7 @@ test "a child inside a ring leaves by its gap" {
 
 test "one more child never adds a round to the sample at 250 cm" {
   set_time_limit(120s)
-  (carpet, scale) = (Carpet.of(sample.design()), Scale { ..usual, width_cm: 250 })
+  (carpet, scale) = (Carpet.of(sample.design()), Scale { ..usual_scale, width_cm: 250 })
   counts = List.filled_by(40, index => plan_for(carpet, scale, index + 1).rounds.size)
   expect counts == counts.sorted().reversed()
   expect counts[4 - 1] <= 11 and counts[8 - 1] <= 7
@@ -188,7 +187,7 @@ fn small_rounds(found: Plan, scale: Scale) -> Int {
 }
 
 test "few of the sample's rounds in parts lay just a handful of petals" {
-  scale = Scale { ..usual, width_cm: each(380, 400, 500) }
+  scale = Scale { ..usual_scale, width_cm: each(380, 400, 500) }
   found = plan_in_parts(Carpet.of(sample.design()), scale, 6)
   expect small_rounds(found, scale) <= 3 and not found.job_at.has(:unreachable)
   if scale.width_cm == 400 { expect found.rounds.size <= 35 }
@@ -199,7 +198,7 @@ test "small rounds are few at any width, where petals leave pockets of a wide re
   petals = shapes.Shape { kind: :petal, inner: 6, outer: 32, repeats: 8, girth: 80 }
   carpet = Carpet.of(each(sample.design(), filled([ring(0, 50), petals])))
   for width_cm in 280..=700 by 20 {
-    scale = Scale { ..usual, width_cm }
+    scale = Scale { ..usual_scale, width_cm }
     expect small_rounds(plan_in_parts(carpet, scale, 6), scale) <= 3
   }
 }

@@ -1,4 +1,4 @@
-import ./fixtures { beaded, filled, ring, rose_disc }
+import ./fixtures { beaded, disc }
 import ./flowers { Flower }
 import ./grid { WidthCm }
 import ./reach { ReachCm }
@@ -30,9 +30,7 @@ test "the sample as it starts has no marks, and takes three rounds" {
 }
 
 test "a disc that's too wide is marked, and leaves nothing to lay" {
-  var design = Design { ..filled([ring(0, 50)]), width_cm: 120 }
-  design.replace_flower(:fern, :red_rose)
-  project = Project.new(design)
+  project = Project.new(disc(:red_rose, 120))
   expect project.unreachable.size == 1 and project.plan.rounds.is_empty()
 }
 
@@ -43,7 +41,7 @@ test "a design gets the same marks however it was come to, and whatever the team
 }
 
 test "a disc that's too wide loses its mark on every page once it's laid in parts" {
-  var screen = Screen(rose_disc(120))
+  var screen = Screen(disc(:red_rose, 120))
   expect screen.press("3").contains("Red rose          1.019 kg")
   before = screen.press("4")
   expect ["× 1 too far", "Nothing to lay", "Wide regions: whole", "press s"].all(
@@ -58,7 +56,7 @@ test "a disc that's too wide loses its mark on every page once it's laid in part
 }
 
 test "the switch is an edit, which can be undone, redone or switched back" {
-  var screen = Screen(rose_disc(120))
+  var screen = Screen(disc(:red_rose, 120))
   whole = screen.press("4")
   in_parts = screen.press("s")
   expect screen.app.project.was_edited()
@@ -72,7 +70,7 @@ test "the switch changes nothing in a plan that has no marks" {
 }
 
 test "the background of eight petals is laid in parts, until the reach is long enough" {
-  var screen = Screen(Design { ..filled([ring(0, 50)]), width_cm: 150 })
+  var screen = Screen(disc(:fern, 150))
   expect screen.press("p2{right.repeat(3)}\te\r4").contains("× 1 too far")
   text = screen.press("s")
   expect text.contains(" ₹186 ") and text.contains("Wide regions: 1 in parts")
@@ -81,7 +79,7 @@ test "the background of eight petals is laid in parts, until the reach is long e
 }
 
 test "a 3 m disc takes ten rounds at most, and one child can lay it too" {
-  var screen = Screen(rose_disc(300))
+  var screen = Screen(disc(:red_rose, 300))
   expect screen.press("4s").contains(" ₹2,547 ") and screen.app.project.plan.rounds.size <= 10
   text = screen.press("[[[[[")
   expect text.contains("1 child")
@@ -90,7 +88,7 @@ test "a 3 m disc takes ten rounds at most, and one child can lay it too" {
 }
 
 test "a 10 m disc stays marked in parts at a reach of 35 cm, but not at 40" {
-  var screen = Screen(Design { ..rose_disc(1000), reach_cm: 35 })
+  var screen = Screen(Design { ..disc(:red_rose, 1000), reach_cm: 35 })
   stuck = screen.press("4s")
   expect ["× 1 too far", "Nothing to lay", "Wide regions: 0 in parts"].all(
     text => stuck.contains(text)

@@ -9,7 +9,7 @@ import server/scenarios {
   write_file,
 }
 import ./design { Design }
-import ./fixtures { rose_disc }
+import ./fixtures { disc }
 import ./main
 import ./sample
 import ./screens { down, right }
@@ -129,7 +129,7 @@ test "Ctrl-C ends the program while N asks, and the shapes are kept" with scenar
 
 test "the switch is still at parts at the next start, with the same rounds" with scenarios {
   scenarios.run(main.main, autostart: false, () => {
-    write_file("school.json", json.encode(rose_disc(120)))
+    write_file("school.json", json.encode(disc(:red_rose, 120)))
     first = open_window()
     press(first, "4su")
     expect screen(first).contains("× 1 too far") and screen(first).contains("Wide regions: whole")

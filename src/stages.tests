@@ -1,15 +1,12 @@
 import ./design { Design }
-import ./fixtures { Cramped, beaded, filled, ring }
+import ./fixtures { Cramped, beaded, filled, ring, usual_scale }
 import ./sample
 import ./shapes { Shape }
-
-// A cell is 2 cm wide, so a child can reach some 27 cells past the edge of their spot.
-const usual = Scale { width_cm: 200, reach_cm: 75 }
 
 fn Order.marked(self) -> List<Size> { @marks.map(mark => mark.region) }
 
 // Returns the regions of each stage, and the unreachable ones.
-fn outline(drawn: [Shape], scale: Scale = usual) -> (List<List<Size>>, List<Size>) {
+fn outline(drawn: [Shape], scale: Scale = usual_scale) -> (List<List<Size>>, List<Size>) {
   carpet = Carpet.of(filled(drawn))
   found = order(carpet, scale)
   (found.stages.map(stage => stage.regions(carpet)), found.marked())
@@ -30,7 +27,7 @@ test "regions that are all in reach are laid together" {
 test "a region that's too wide is marked, and the others are still laid" {
   expect outline([ring(0, 10), ring(10, 45), ring(45, 50)]) == ([[0], [2]], [1])
   expect outline([ring(0, 50)]) == ([], [0])
-  expect outline([ring(0, 50)], Scale { ..usual, reach_cm: 125 }) == ([[0]], [])
+  expect outline([ring(0, 50)], Scale { ..usual_scale, reach_cm: 125 }) == ([[0]], [])
 }
 
 test "a ring isn't laid from inside, where the child would be walled in" {
@@ -44,7 +41,7 @@ test "of slices that all meet in the middle, only enough to kneel in are given u
 }
 
 test "an empty design has no stages" {
-  expect order(Carpet.of(Design {}), usual) == Order { stages: [], marks: [] }
+  expect order(Carpet.of(Design {}), usual_scale) == Order { stages: [], marks: [] }
 }
 
 // A plain model of the floor, which shares no geometry with the code. Positions are in cells from
@@ -152,7 +149,7 @@ test "something is marked only if no order lays everything" {
       girth: each(70, 100),
     },
   ]))
-  expect_as_modeled(carpet, Scale { ..usual, reach_cm: each(50, 65, 80) })
+  expect_as_modeled(carpet, Scale { ..usual_scale, reach_cm: each(50, 65, 80) })
 }
 
 test "any few shapes are marked only if no order lays them" (drawn: [Shape; 3], scale: Scale) {
@@ -239,7 +236,7 @@ fn order_in_parts(carpet: Carpet, scale: Scale) -> Order {
 
 test "a wide region is laid in parts, around the regions that are laid whole" {
   carpet = Carpet.of(filled([ring(0, 10), ring(10, 45), ring(45, 50)]))
-  found = order_in_parts(carpet, usual)
+  found = order_in_parts(carpet, usual_scale)
   expect found.marks.is_empty()
   expect found.stages.map(stage => stage.regions(carpet).sorted()) == [[0], [1], [1, 2]]
 }
@@ -248,7 +245,7 @@ test "no part of a disc or a ring is a sliver, at any width" {
   set_time_limit(120s)
   carpet = Carpet.of(filled([ring(each(0, 20), 50)]))
   for width_cm in 120..=500 by 10 {
-    for stage in order_in_parts(carpet, Scale { ..usual, width_cm }).stages {
+    for stage in order_in_parts(carpet, Scale { ..usual_scale, width_cm }).stages {
       distances = stage.cells.map(cell => grid.point_of(cell).distance_from_center()).sorted()
       depth_cm = (distances[distances.size - 1] - distances[0] + 1.0) * F64(width_cm) / 100.0
       expect depth_cm >= 10.0

@@ -1,4 +1,5 @@
-import ./design { Design, Fill, Layer }
+import ./design { Design }
+import ./fixtures { bordered, disc, ring, unfilled }
 import ./flowers { Flower, Prices }
 import ./sample
 import ./screens { Screen, down, left, right, up }
@@ -137,7 +138,7 @@ test "s marks the chosen flower as sold out, and it's back in stock at the price
 }
 
 test "a sold-out flower can still be used to fill" {
-  var screen = Screen(Design { layers: [disc] })
+  var screen = Screen(disc(none))
   expect screen.press("2is\r").contains("Here: Lotus")
 }
 
@@ -152,10 +153,8 @@ test "the Fill page shows all its keys and flowers at 80 by 24, even below a fai
   ]
 }
 
-const disc = Layer { shape: Shape { kind: :ring, inner: 0, outer: 50 } }
-
 test "the shopping list follows the fills and the width" {
-  var screen = Screen(Design { layers: [disc] })
+  var screen = Screen(disc(none))
   expect screen.press("3").contains("Total                  0 g          ₹0")
 
   // A 2 m disc has an area of 3.14 square meters, and marigolds cover one with 1.2 kg.
@@ -164,7 +163,7 @@ test "the shopping list follows the fills and the width" {
 }
 
 test "a substitute is offered, and Enter takes it" {
-  var screen = Screen(Design { layers: [disc] })
+  var screen = Screen(disc(none))
   expect screen.press("2m\r3\r").contains("↳ White jamanthi saves ₹1,409")
   text = screen.press("{down}\r")
   expect text.contains("White jamanthi    3.459 kg      ₹1,107") and not text.contains("↳")
@@ -172,8 +171,7 @@ test "a substitute is offered, and Enter takes it" {
 }
 
 test "neighbors that share a flower get its substitute together" {
-  middle = Layer { shape: Shape { kind: :ring, inner: 0, outer: 25 } }
-  var screen = Screen(Design { layers: [disc, middle] })
+  var screen = Screen(unfilled([ring(0, 50), ring(0, 25)]))
   _ = screen.press("2m\r\t\r")
   expect screen.region_flowers() == [:jasmine, :jasmine]
   _ = screen.press("3{down}\r")
@@ -191,7 +189,7 @@ test "the rounds are shown one at a time, with a spot and flowers for each child
 }
 
 test "an unreachable region is marked on every page, until the reach is long enough" {
-  var screen = Screen(Design { layers: [disc] })
+  var screen = Screen(disc(none))
   _ = screen.press("2\r")
   text = screen.press(each("1", "2", "3", "4"))
   expect text.contains("× 1 too far") and text.count("×") > 20
@@ -200,8 +198,7 @@ test "an unreachable region is marked on every page, until the reach is long eno
 }
 
 test "a region that's too small to see is still marked" {
-  dot = Layer { shape: Shape { kind: :ring, inner: 0, outer: 1 } }
-  var screen = Screen(Design { layers: [dot], width_cm: 1000, reach_cm: 30 })
+  var screen = Screen(Design { ..unfilled([ring(0, 1)]), width_cm: 1000, reach_cm: 30 })
   expect screen.press("2\r3").count("×") == 2
 }
 
@@ -234,21 +231,6 @@ test "no keys break the screen, and undo leads back to the start" (
   expect screen.app.project.design.value == sample.design()
 }
 
-// A disc of one flower, with a border that has all sixteen. Every list is then long enough to
-// scroll.
-fn bordered(flower: Flower) -> List<Layer> {
-  [
-    Layer {
-      shape: Shape { kind: :arc, inner: 47, outer: 50, repeats: Flower.all.size },
-      fills: Flower.all.map(each => Fill { repeat: Int(each), anchor: 0, flower: each }),
-    },
-    Layer {
-      shape: Shape { kind: :ring, inner: 0, outer: 47 },
-      fills: [Fill { repeat: 0, anchor: 0, flower }],
-    },
-  ]
-}
-
 test "a cost of over a lakh can be read on the smallest screen" {
   prices = Prices { changed: Map.of_pairs([(:jasmine, 4000)]) }
   var screen = Screen(Design { layers: bordered(:jasmine), width_cm: 1000, prices })
@@ -271,7 +253,7 @@ test "nothing is cut off on the smallest screen, however large the numbers are" 
 
 test "a sold-out flower's figures and the keys show in full on the smallest screen" {
   prices = Prices { changed: Map.of_pairs([(:jasmine, 99_999)]) }
-  var screen = Screen(Design { layers: [disc], width_cm: 1000, prices })
+  var screen = Screen(Design { ..disc(none, 1000), prices })
   text = screen.press("2n\rs3")
   expect text.contains("White jamanthi   86.460 kg     ₹27,668")
   expect text.count("sold out") == 2 and text.contains("↳ Jasmine adds ₹6,260,270")
@@ -280,7 +262,7 @@ test "a sold-out flower's figures and the keys show in full on the smallest scre
 
 test "the longest line about a sold-out flower shows in full" {
   prices = Prices { changed: Map.of_pairs([(:yellow_marigold, 99_999)]) }
-  var screen = Screen(Design { layers: [disc], width_cm: 1000, prices })
+  var screen = Screen(Design { ..disc(none, 1000), prices })
   text = screen.press("2b\rs3")
 
   // That's 94.320 kg at ₹99,999, less 86.460 kg at ₹350.

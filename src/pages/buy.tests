@@ -1,9 +1,16 @@
 // The team buys what the screen says, so these tests set it against the proved list and offers.
-import /src/design { Design, Fill, Layer }
-import /src/fixtures { ring }
+import /src/design { Design, Layer }
+import /src/fixtures { disc, ring }
 import /src/flowers { Prices }
 import /src/grid { WidthCm }
 import /src/screens { Screen, down }
+
+// Opens the page on a screen that's large enough for every row.
+fn buy_page(design: Design) -> Screen {
+  var screen = Screen(design, (120, 30))
+  _ = screen.press("3")
+  screen
+}
 
 // Opens the page on rings of these flowers. Each touches the next.
 fn rings_of(
@@ -12,12 +19,11 @@ fn rings_of(
   prices: Prices,
   sold_out: [Flower] = [],
 ) -> Screen {
-  layers = List.filled_by(pattern.size, index => Layer {
-    shape: ring(4 * index, 4 * index + 4),
-    fills: [Fill { repeat: 0, anchor: 0, flower: pattern[index] }],
+  layers = List.filled_by(pattern.size, index => {
+    Layer.patterned(ring(4 * index, 4 * index + 4), [pattern[index]])
   })
 
-  Screen(Design { layers, width_cm, reach_cm: 200, prices, sold_out: Set.of(sold_out) }, (120, 30))
+  buy_page(Design { layers, width_cm, reach_cm: 200, prices, sold_out: Set.of(sold_out) })
 }
 
 // Returns the panel's rows from the total down, with single spaces and no commas. The picture takes
@@ -61,7 +67,7 @@ test "each flower is shown with its own weight, cost and offer" (
   }
 
   due.insert(0, "Total {parts.weight(grams)} ₹{rupees}")
-  expect rows_of(screen.press("3")) == due
+  expect rows_of(screen.press("")) == due
 }
 
 test "Enter takes the selected flower's offer, and gives it no neighbor's color" (
@@ -73,7 +79,7 @@ test "Enter takes the selected flower's offer, and gives it no neighbor's color"
   var screen = rings_of(pattern, 200, prices, sold_out)
   before = copy screen.app.project
   row = pick % before.items.size
-  _ = screen.press("3{down.repeat(row + 1)}\r")
+  _ = screen.press("{down.repeat(row + 1)}\r")
   after = screen.app.project
   offer = before.offers.first_where(each => each.from == before.items[row].flower) else {
     expect after.design.value == before.design.value
@@ -105,9 +111,8 @@ test "a weight is shown to the gram" {
 }
 
 test "the cost of a 4 m disc of jasmine pays for the weight that's shown" {
-  disc = Layer { shape: ring(0, 50), fills: [Fill { repeat: 0, anchor: 0, flower: :jasmine }] }
-  var screen = Screen(Design { layers: [disc], width_cm: 400 }, (120, 30))
-  expect rows_of(screen.press("3"))[1] == "Jasmine 10.061 kg ₹10061"
+  var screen = buy_page(disc(:jasmine, 400))
+  expect rows_of(screen.press(""))[1] == "Jasmine 10.061 kg ₹10061"
 }
 
 // Reads the weight and the cost at the end of a row, in grams and rupees.
@@ -126,7 +131,7 @@ test "the page's own numbers add up, as they would at the stall" (
   prices: Prices,
 ) {
   var screen = rings_of(pattern, width_cm, prices)
-  rows = rows_of(screen.press("3"))
+  rows = rows_of(screen.press(""))
   var total = (0, 0)
   for row in rows[1..] {
     flower = Flower.all.first_where(each => row.starts_with(each.title)) else continue
@@ -138,16 +143,8 @@ test "the page's own numbers add up, as they would at the stall" (
   expect amounts_in(rows[0]) == total
 }
 
-// Opens the page on a 100 cm disc of one flower.
-fn disc_of(flower: Flower) -> Screen {
-  disc = Layer { shape: ring(0, 50), fills: [Fill { repeat: 0, anchor: 0, flower }] }
-  var screen = Screen(Design { layers: [disc], width_cm: 100 }, (120, 30))
-  _ = screen.press("3")
-  screen
-}
-
 test "s marks the selected flower, which stays in the list and the total" {
-  var screen = disc_of(:cockscomb)
+  var screen = buy_page(disc(:cockscomb, 100))
   in_stock = screen.press(down)
   expect rows_of(in_stock) == ["Total 1.022 kg ₹164", "Cockscomb 1.022 kg ₹164"]
   expect rows_of(screen.press("s"))[..3]
@@ -157,13 +154,13 @@ test "s marks the selected flower, which stays in the list and the total" {
 }
 
 test "s does nothing on the total's row" {
-  var screen = disc_of(:red_rose)
+  var screen = buy_page(disc(:red_rose, 100))
   before = screen.press("")
   expect screen.press("s") == before and not screen.app.project.was_edited()
 }
 
 test "a sold-out flower isn't offered" {
-  var screen = disc_of(:red_rose)
+  var screen = buy_page(disc(:red_rose, 100))
   expect rows_of(screen.press(""))[1..] == ["Red rose 708 g ₹284", "↳ Cockscomb saves ₹120"]
   expect screen.press("2gs").contains("Cockscomb         sold out")
   expect rows_of(screen.press("3"))[2..] == ["↳ Chethi saves ₹87"]
@@ -172,7 +169,7 @@ test "a sold-out flower isn't offered" {
 }
 
 test "a sold-out flower is offered a dearer one, while there's any in stock" {
-  var screen = disc_of(:red_rose)
+  var screen = buy_page(disc(:red_rose, 100))
   offered = screen.press("2gsfshs3{down}s")
   expect rows_of(offered)
     == ["Total 708 g ₹284", "Red rose 708 g ₹284", "sold out", "↳ Lotus adds ₹47"]
@@ -184,7 +181,7 @@ test "a sold-out flower is offered a dearer one, while there's any in stock" {
 }
 
 test "a sold-out flower's own color is preferred, and undoing the swap leaves it sold out" {
-  var screen = disc_of(:cockscomb)
+  var screen = buy_page(disc(:cockscomb, 100))
   offered = screen.press("{down}s")
   expect rows_of(offered)[2..] == ["sold out", "↳ Chethi adds ₹33"]
   expect rows_of(screen.press("\r"))
@@ -193,7 +190,7 @@ test "a sold-out flower's own color is preferred, and undoing the swap leaves it
 }
 
 test "a swap that leaves the total as it is adds nothing, and isn't offered back" {
-  var screen = disc_of(:white_jamanthi)
+  var screen = buy_page(disc(:white_jamanthi, 100))
   expect screen.press("2m{"-".repeat(56)}").contains("Jasmine            ₹440/kg")
   expect rows_of(screen.press("ns3"))
     == ["Total 865 g ₹277", "White jamanthi 865 g ₹277", "sold out", "↳ Jasmine adds ₹0"]
@@ -209,7 +206,7 @@ test "a swap changes the total on the page by just what its line says" (
   sold_out: List<Flower>,
 ) {
   var screen = rings_of(pattern, width_cm, prices, sold_out)
-  rows = rows_of(screen.press("3"))
+  rows = rows_of(screen.press(""))
   for row in rows[1..] {
     if Flower.all.any(flower => row.starts_with(flower.title)) { _ = screen.press(down) }
     [.., verb, amount] = row.words().list() else continue

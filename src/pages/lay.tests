@@ -1,6 +1,6 @@
 // The children only see the screen, so these tests read it and set it against the checked plan.
-import /src/design { Design, Fill, Layer }
-import /src/fixtures { filled, ring, rose_disc }
+import /src/design { Design, Layer }
+import /src/fixtures { disc, every_flower_border, filled, ring }
 import /src/sample
 import /src/screens { Screen, down, right }
 import /src/shapes
@@ -232,22 +232,15 @@ fn readable_flowers(screen: Screen) -> Set<Flower> {
   seen
 }
 
-fn every_flower_ring() -> Layer {
-  Layer {
-    shape: shapes.Shape { kind: :arc, inner: 40, outer: 50, repeats: Flower.all.size },
-    fills: Flower.all.map(flower => Fill { repeat: Int(flower), anchor: 0, flower }),
-  }
-}
-
 test "a round's sixteen flowers can all be read on the smallest screen, without a mouse" {
-  var screen = Screen(Design { layers: [every_flower_ring()] })
+  var screen = Screen(Design { layers: [every_flower_border(40)] })
   expect screen.press("4").contains("Round 1 of 1")
   expect readable_flowers(screen).size == 16
 }
 
 test "whoever is selected, keys bring each of their flowers into view on the smallest screen" {
   // The disc is too wide at the larger width. The warning about it, or its measure, takes up rows.
-  layers = filled([ring(0, 40)]).layers + [every_flower_ring()]
+  layers = filled([ring(0, 40)]).layers + [every_flower_border(40)]
   (width_cm, lays_in_parts) = each((100, false), (200, false), (200, true))
   var screen = Screen(Design { layers, width_cm, team: each(1, 40), lays_in_parts })
   last_round = screen.app.project.plan.rounds.size - 1
@@ -283,7 +276,8 @@ fn measures_of(design: Design) -> List<(Int, Int)?> {
 
 test "a disc's parts run from its center, which isn't laid last, to its edge" {
   (width_cm, least, greatest) = each((120, 1, 60), (300, 2, 150))
-  measures = measures_of(rose_disc(width_cm)).map(each => each else panic("a round has no measure"))
+  measures =
+    measures_of(disc(:red_rose, width_cm)).map(each => each else panic("a round has no measure"))
   expect measures.map(each => each.0).min() == least
     and measures.map(each => each.1).max() == greatest
   expect measures[measures.size - 1].0 > least
@@ -308,11 +302,9 @@ fn due_measure(cells: [grid.Cell], width_cm: Int) -> (Int, Int)? {
 }
 
 test "a child's measure is for their own cells of regions in parts, and no others" {
-  var petals = Design { ..filled([ring(0, 50)]), width_cm: 150 }
-  petals.layers.push(Layer {
-    shape: shapes.Shape { kind: :petal, inner: 6, outer: 32, repeats: 8, girth: 80 },
-    fills: [Fill { repeat: 0, anchor: 0, flower: :red_rose }],
-  })
+  var petals = disc(:fern, 150)
+  shape = shapes.Shape { kind: :petal, inner: 6, outer: 32, repeats: 8, girth: 80 }
+  petals.layers.push(Layer.patterned(shape, [:red_rose]))
 
   // At 350 cm, most of the sample's children have no part.
   var screen = Screen(each(petals, Design { ..sample.design(), width_cm: 350 }))
