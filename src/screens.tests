@@ -3,6 +3,8 @@ import extra/term_ui as ui
 import extra/tui { Frame }
 import ./app { App }
 import ./design { Design }
+import ./flowers { Flower }
+import ./shapes { Shape }
 import ./view
 
 pub const up = "\x1b[A"
@@ -24,4 +26,10 @@ pub fn Screen.frame(edit self) -> Frame {
 pub fn Screen.press(edit self, keys: Str) -> Text {
   @session.send_keys(keys)
   @frame().text()
+}
+
+pub fn Screen.shapes(self) -> List<Shape> { @app.project.design.layers.map(layer => layer.shape) }
+
+pub fn Screen.region_flowers(self) -> List<Flower?> {
+  @app.project.carpet.regions.map(region => @app.project.carpet.flower_at[region.anchor])
 }

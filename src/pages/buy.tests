@@ -1,9 +1,34 @@
 // The team buys what the screen says, so these tests set it against the proved list and offers.
 import /src/design { Design, Layer }
-import /src/fixtures { disc, ring }
+import /src/fixtures { bordered, disc, ring, unfilled }
 import /src/flowers { Prices }
 import /src/grid { WidthCm }
-import /src/screens { Screen, down }
+import /src/screens { Screen, down, left }
+
+test "the shopping list follows the fills and the width" {
+  var screen = Screen(disc(none))
+  expect screen.press("3").contains("Total                  0 g          ₹0")
+
+  // A 2 m disc has an area of 3.14 square meters, and marigolds cover one with 1.2 kg.
+  expect screen.press("2a\r3").contains("Yellow marigold   3.773 kg        ₹453")
+  expect screen.press("1{left.repeat(10)}3").contains("Yellow marigold      944 g        ₹114")
+}
+
+test "a substitute is offered, and Enter takes it" {
+  var screen = Screen(disc(none))
+  expect screen.press("2m\r3\r").contains("↳ White jamanthi saves ₹1,409")
+  text = screen.press("{down}\r")
+  expect text.contains("White jamanthi    3.459 kg      ₹1,107") and not text.contains("↳")
+  expect screen.region_flowers() == [:white_jamanthi]
+}
+
+test "neighbors that share a flower get its substitute together" {
+  var screen = Screen(unfilled([ring(0, 50), ring(0, 25)]))
+  _ = screen.press("2m\r\t\r")
+  expect screen.region_flowers() == [:jasmine, :jasmine]
+  _ = screen.press("3{down}\r")
+  expect screen.region_flowers() == [:white_jamanthi, :white_jamanthi]
+}
 
 // Opens the page on a screen that's large enough for every row.
 fn buy_page(design: Design) -> Screen {
@@ -217,5 +242,40 @@ test "a swap changes the total on the page by just what its line says" (
     var swapped = copy screen
     change = amounts_in(rows_of(swapped.press("\r"))[0]).1 - amounts_in(rows[0]).1
     expect change == if verb == "adds" { rupees } else { -rupees }
+  }
+}
+
+test "a cost of over a lakh can be read on the smallest screen" {
+  prices = Prices { changed: Map.of_pairs([(:jasmine, 4000)]) }
+  var screen = Screen(Design { layers: bordered(:jasmine), width_cm: 1000, prices })
+  expect screen.press("3")
+    .contains("₹{shopping.total_rupees(screen.app.project.items).with_commas()}")
+}
+
+test "a sold-out flower's figures and the keys show in full on the smallest screen" {
+  prices = Prices { changed: Map.of_pairs([(:jasmine, 99_999)]) }
+  var screen = Screen(Design { ..disc(none, 1000), prices })
+  text = screen.press("2n\rs3")
+  expect text.contains("White jamanthi   86.460 kg     ₹27,668")
+  expect text.count("sold out") == 2 and text.contains("↳ Jasmine adds ₹6,260,270")
+  expect text.lines().last()?.trim() == "↑↓ flower  Enter use the substitute  s sold out/in stock"
+}
+
+test "the longest line about a sold-out flower shows in full" {
+  prices = Prices { changed: Map.of_pairs([(:yellow_marigold, 99_999)]) }
+  var screen = Screen(Design { ..disc(none, 1000), prices })
+  text = screen.press("2b\rs3")
+
+  // That's 94.320 kg at ₹99,999, less 86.460 kg at ₹350.
+  expect text.contains("↳ Yellow marigold adds ₹9,401,645") and not text.contains("…")
+}
+
+test "with everything sold out, the keys reach each flower's lines on the smallest screen" {
+  var screen = Screen(Design { layers: bordered(:fern), sold_out: Set.of(Flower.all) })
+  _ = screen.press("3")
+  for item in copy screen.app.project.items {
+    lines = screen.press(down).lines().map(line => "{line}")
+    at = lines.find_where(line => line.contains("██ {item.flower.title}")) else panic("it's hidden")
+    expect lines[at + 1].contains("sold out") and lines[at + 2].contains("↳ no substitute")
   }
 }

@@ -1,11 +1,76 @@
-// What the Draw page's edits do to the flowers.
+// The Draw page's keys, and what its edits do to the flowers.
 import json
 import /src/design { Layer }
 import /src/fixtures { ring }
 import /src/flowers { Flower }
 import /src/grid { Cell }
+import /src/sample
 import /src/screens { Screen, down, left, right, up }
 import /src/shopping
+
+test "the sample is drawn beside its shapes" {
+  var screen = Screen(sample.design())
+  text = screen.press("")
+  expect text.contains("▄") and text.contains("16 arcs    82 to 94 cm")
+}
+
+test "a new shape is selected, and can be adjusted" {
+  var screen = Screen(Design {})
+  text = screen.press("p{right}\t{left}{left}\t{right}\t{left}\t{right}")
+  expect screen.shapes()
+    == [Shape { kind: :petal, inner: 7, outer: 30, repeats: 9, girth: 70, turn: 1 }]
+  expect text.contains("◂ 5.0° ▸")
+}
+
+test "the width stops at its limit" {
+  var screen = Screen(Design {})
+  expect screen.press(right).contains("◂ 210 cm ▸")
+  expect screen.press(left.repeat(20)).contains("◂ 50 cm ▸")
+}
+
+test "shapes can be reordered and deleted" {
+  var screen = Screen(Design {})
+  _ = screen.press("rap[[[")
+  expect screen.shapes().map(shape => shape.kind) == [:petal, :ring, :arc]
+  _ = screen.press("{down}x")
+  expect screen.shapes().map(shape => shape.kind) == [:petal, :arc]
+  _ = screen.press("Nyx]")
+  expect screen.shapes().is_empty()
+}
+
+test "N asks before it deletes the shapes, and u brings them back" {
+  var screen = Screen(sample.design())
+  expect screen.press("{down}N").contains("Delete all 7 shapes? y/n")
+  expect not screen.press("x").contains("y/n") and screen.shapes().size == 7
+  expect not screen.press("Nq").contains("y/n") and screen.shapes().size == 7
+  expect not screen.session.has_quit() and not screen.app.project.was_edited()
+  expect screen.press("Ny").contains(" ₹0 ") and screen.shapes().is_empty()
+  expect not screen.press("N").contains("y/n")
+  expect screen.press("u").contains("₹1,075") and screen.app.project.design.value == sample.design()
+}
+
+test "N counts a single shape as one" {
+  var screen = Screen(Design {})
+  expect screen.press("rN").contains("Delete 1 shape? y/n")
+  expect screen.press("nrN").contains("Delete all 2 shapes? y/n")
+}
+
+test "any key but y only closes the question" {
+  var screen = Screen(Design {})
+
+  // There's then something to undo and to redo, and a shape with another on each side of it.
+  before = screen.press("raprU{up}{up}{right}u")
+  design = copy screen.app.project.design.value
+  characters = List.filled_by(128, code => "{Char(u8(code))}")
+  sequences = [up, down, left, right, "\x1b[Z", "\x1b[H", "\x1b[6~", "\x1bOP", "\x1by", "ഓ"]
+  pasted_y = "\x1b[200~y\x1b[201~"
+  for key in characters + sequences.map(key => "{key}") + [pasted_y] {
+    if key is "y" | "\x03" { continue }
+    expect screen.press("N").contains("y/n")
+    expect screen.press(key) == before and screen.press("y") == before
+    expect screen.app.project.design.value == design and not screen.session.has_quit()
+  }
+}
 
 // A thin ring parts a center of jasmine, or a bare one, from a field of fern leaves.
 fn parted_disc(center_keys: Str = "m ") -> Screen {

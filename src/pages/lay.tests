@@ -2,8 +2,18 @@
 import /src/design { Design, Layer }
 import /src/fixtures { disc, every_flower_border, filled, ring }
 import /src/sample
-import /src/screens { Screen, down, right }
+import /src/screens { Screen, down, left, right }
 import /src/shapes
+
+test "the rounds are shown one at a time, with a spot and flowers for each child" {
+  var screen = Screen(sample.design())
+  count = screen.app.project.plan.rounds.size
+  expect screen.press("4{left}").contains("Round 1 of {count}")
+  expect screen.press(down).contains("cm from the center")
+  text = screen.press(right.repeat(count + 1))
+  expect text.contains("Round {count} of {count}") and text.contains("Fern leaves")
+  expect screen.press("[[[[[[").contains("1 child, reaching 75 cm")
+}
 
 // Follows a place as a child would, with a protractor and a tape measure. Returns how many
 // centimeters that ends up from the spot.
