@@ -29,11 +29,6 @@ test "one child lays a ring over several rounds" {
   expect found.rounds.size > 1 and not found.job_at.has(:unreachable)
 }
 
-test "the sample can be laid in a few rounds" {
-  found = plan_for(Carpet.of(sample.design()), usual_scale, 6)
-  expect found.rounds.size <= 8 and not found.job_at.has(:unreachable)
-}
-
 test "nothing is laid if even the nearest cell is too far" {
   found = plan_for(Carpet.of(filled([ring(49, 50)])), Scale { width_cm: 1000, reach_cm: 30 }, 6)
   expect found.rounds.is_empty() and found.job_at.has(:unreachable)

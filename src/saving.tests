@@ -127,7 +127,8 @@ test "Ctrl-C ends the program while N asks, and the shapes are kept" with scenar
   })
 }
 
-test "the switch is still at parts at the next start, with the same rounds" with scenarios {
+test "a design that's laid in parts still is at the next start, with the same rounds"
+    with scenarios {
   scenarios.run(main.main, autostart: false, () => {
     write_file("school.json", json.encode(disc(:red_rose, 120)))
     first = open_window()
@@ -143,7 +144,7 @@ test "the switch is still at parts at the next start, with the same rounds" with
   })
 }
 
-test "a file from before there was a switch opens at whole" with scenarios {
+test "an older file, which doesn't say how wide regions are laid, lays them whole" with scenarios {
   scenarios.run(main.main, autostart: false, () => {
     saved = json.encode(Design { ..sample.design(), width_cm: 350 })
       .replace(`,"lays_in_parts":false,"sold_out":[]`, "")
@@ -159,7 +160,7 @@ test "a file from before there was a switch opens at whole" with scenarios {
   })
 }
 
-test "an older file has nothing sold out, and marks are still there at the next start"
+test "an older file has nothing sold out, and what's then marked is kept for the next start"
     with scenarios {
   scenarios.run(main.main, autostart: false, () => {
     saved = json.encode(sample.design()).replace(`,"sold_out":[]`, "")

@@ -54,7 +54,7 @@ test "on a failing disk, a last save that succeeds outlasts a power cut" {
   if is_saved { expect stored().team == 1 }
 }
 
-test "a file from before shapes were saved with their fills opens, and its flowers follow too" {
+test "the oldest files, whose fills have just an anchor, open with flowers that follow a turn" {
   run_as_written()
   petals = `{"kind":"petal","inner":6,"outer":45,"repeats":1}`
   fills = `[{"repeat":0,"anchor":1549,"flower":"lotus"},{"repeat":0,"anchor":3349,"flower":"fern"}]`

@@ -43,7 +43,7 @@ test "a flower that's cheaper by weight but not by area isn't offered" {
   expect swaps_for(stripes([:jasmine]), prices).is_empty()
 }
 
-test "a sold-out flower's substitute doesn't match a neighbor either" {
+test "a sold-out flower's substitute doesn't match a neighbor" {
   expect swaps_for(stripes([:white_jamanthi, :jasmine]), sold_out: [:white_jamanthi]).is_empty()
   expect swaps_for(stripes([:vadamalli, :aster]), sold_out: [:vadamalli])
     == [(:vadamalli, :shankhupushpam)]

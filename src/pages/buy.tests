@@ -1,4 +1,5 @@
-// The team buys what the screen says, so these tests set it against the proved list and offers.
+// The Buy page's keys, and what it shows. The team buys what the screen says, so these tests set it
+// against the proved list and offers.
 import /src/design { Design, Layer }
 import /src/fixtures { bordered, disc, ring, unfilled }
 import /src/flowers { Prices }

@@ -106,19 +106,19 @@ test "undo brings back a flower that was lost when pieces joined" {
   expect screen.grams_after("uu") == [(:fern, 453), (:jasmine, 17)] and screen.rupees() == 45
 }
 
-test "a bare center that has joined the field doesn't come back either" {
+test "a bare center that has joined the field stays filled at the next edit" {
   var screen = parted_disc(center_keys: "")
   expect screen.grams_after("{down}{down}xa") == [(:fern, 412)]
 }
 
-test "nor does a lost flower come back after a restart" {
+test "a flower that was lost when pieces joined doesn't come back after a restart" {
   var screen = parted_disc()
   _ = screen.press("{down}{down}x")
   screen = Screen(json.decode_saved<Design>(json.encode(screen.app.project.design.value)))
   expect screen.grams_after("a") == [(:fern, 412)]
 }
 
-test "nor does it come back from a file that still has the fills of both pieces" {
+test "a flower that was lost when pieces joined doesn't come back from an older file that has it" {
   // Earlier versions took a shape away, and left the other shapes' fills as they were.
   var saved = copy parted_disc().app.project.design.value
   _ = saved.layers.pop()

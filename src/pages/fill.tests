@@ -24,7 +24,7 @@ test "the arrows move the cursor, and leave the flower alone" {
   expect screen.app.fill.flower == :orange_marigold
 }
 
-test "a price can be changed, but not to nothing" {
+test "+ and - change a price by ₹10, but not to nothing" {
   var screen = Screen(Design {})
   expect screen.press("2p++").contains("₹80/kg")
   expect screen.press("-".repeat(9)).contains("₹10/kg")

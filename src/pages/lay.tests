@@ -1,6 +1,7 @@
-// The children only see the screen, so these tests read it and set it against the checked plan.
+// The Lay page's keys, and what it shows. The children only see the screen, so these tests read it
+// and set it against the checked plan.
 import /src/design { Design, Layer }
-import /src/fixtures { disc, every_flower_border, filled, ring }
+import /src/fixtures { beaded, disc, every_flower_border, filled, ring }
 import /src/sample
 import /src/screens { Screen, down, left, right }
 import /src/shapes
@@ -13,6 +14,75 @@ test "the rounds are shown one at a time, with a spot and flowers for each child
   text = screen.press(right.repeat(count + 1))
   expect text.contains("Round {count} of {count}") and text.contains("Fern leaves")
   expect screen.press("[[[[[[").contains("1 child, reaching 75 cm")
+}
+
+test "a disc that's too wide loses its mark on every page once it's laid in parts" {
+  var screen = Screen(disc(:red_rose, 120))
+  expect screen.press("3").contains("Red rose          1.019 kg")
+  before = screen.press("4")
+  expect ["× 1 too far", "Nothing to lay", "Wide regions: whole", "press s"].all(
+    text => before.contains(text)
+  )
+
+  after = screen.press("s")
+  expect after.contains(" ₹408 ") and after.contains("Wide regions: 1 in parts")
+  expect after.contains("Round 1 of 2") or after.contains("Round 1 of 3")
+  for page in ["1", "2", "4", "3"] { expect not screen.press(page).contains("×") }
+  expect screen.press("").contains("Red rose          1.019 kg")
+}
+
+test "switching to parts is an edit, which can be undone, redone or switched back" {
+  var screen = Screen(disc(:red_rose, 120))
+  whole = screen.press("4")
+  in_parts = screen.press("s")
+  expect screen.app.project.was_edited()
+  expect screen.press("u") == whole and screen.press("U") == in_parts and screen.press("s") == whole
+}
+
+test "switching to parts changes nothing in a plan that has no marks" {
+  var screen = Screen(sample.design())
+  whole = copy screen.app.project.plan
+  expect screen.press("4s").contains("Wide regions: 0 in parts")
+  expect screen.app.project.plan.value == whole.value
+}
+
+test "the background of eight petals is laid in parts, until the reach is long enough" {
+  var screen = Screen(disc(:fern, 150))
+  expect screen.press("p2{right.repeat(3)}\te\r4").contains("× 1 too far")
+  text = screen.press("s")
+  expect text.contains(" ₹186 ") and text.contains("Wide regions: 1 in parts")
+  farther = screen.press("+++++")
+  expect farther.contains("Wide regions: 0 in parts") and farther.contains("Round 1 of 2")
+}
+
+test "a 3 m disc takes ten rounds at most, and one child can lay it too" {
+  var screen = Screen(disc(:red_rose, 300))
+  expect screen.press("4s").contains(" ₹2,547 ") and screen.app.project.plan.rounds.size <= 10
+  text = screen.press("[[[[[")
+  expect text.contains("1 child")
+    and text.contains("Wide regions: 1 in parts")
+    and not text.contains("×")
+}
+
+test "a 10 m disc stays marked in parts at a reach of 35 cm, but not at 40" {
+  var screen = Screen(Design { ..disc(:red_rose, 1000), reach_cm: 35 })
+  stuck = screen.press("4s")
+  expect ["× 1 too far", "Nothing to lay", "Wide regions: 0 in parts"].all(
+    text => stuck.contains(text)
+  )
+  expect stuck.contains("× is out of reach") and not stuck.contains("press s")
+
+  text = screen.press("+")
+  expect text.contains(" ₹28,296 ")
+    and text.contains("Wide regions: 1 in parts")
+    and not text.contains("×")
+}
+
+test "a region that stays marked isn't counted as in parts" {
+  var screen = Screen(Design { ..beaded(8), width_cm: 850, reach_cm: 35 })
+  expect screen.press("4").contains("× 6 too far")
+  text = screen.press("s")
+  expect text.contains("× 1 too far") and text.contains("Wide regions: 5 in parts")
 }
 
 // Follows a place as a child would, with a protractor and a tape measure. Returns how many
@@ -339,7 +409,7 @@ test "a child's measure is for their own cells of regions in parts, and no other
   }
 }
 
-test "the widest sample's new lines and every key show in full on the smallest screen" {
+test "the lines on wide regions, and every key, show in full at 10 m on the smallest screen" {
   // A failed save takes one row.
   var screen =
     Screen(Design { ..sample.design(), width_cm: 1000, team: each(6, 40) }, (80, each(24, 23)))
