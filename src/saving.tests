@@ -224,6 +224,10 @@ fn make_read_only(path: Path) {
   main_host().run_function(() => file_details.chmod(path, 0o555) catch e { panic("{e}") })
 }
 
+fn make_link(path: Path, to: Path) {
+  main_host().run_function(() => file_details.make_symlink(to, path) catch e { panic("{e}") })
+}
+
 // What stops team/school.json from being saved, and where the design then has to go.
 table Obstacle           | rescued_to: Str?             | reason: Str {
   changed                | "team/school-rescued-1.json" | "something else has changed the file"
@@ -302,6 +306,29 @@ test "a file that's replaced after the last save is kept, and the design is resc
     expect end_by(app, :q) == 1 and message(app).contains("school-rescued-2.json")
     expect shapes_and_width("school-rescued-2.json") == (8, 200)
     expect are_unchanged(before) and not app.terminal_output().contains("layers")
+  })
+}
+
+test "a save goes through a link, and a rescue copy goes beside the link" with scenarios {
+  scenarios.run(main.main, autostart: false, () => {
+    write_file("store/real.json", `{"width_cm":300}`)
+    main_host().run_function(() => io.make_folders("team") catch e { panic("{e}") })
+    make_link("team/school.json", to: "../store/real.json")
+    app = open_window("team/school.json")
+    press(app, right)
+    expect design_in("store/real.json") == Design { width_cm: 310 }
+    main_host().run_function(() => {
+      target = file_details.link_target("team/school.json") catch e { panic("{e}") }
+      expect target == "../store/real.json".bytes
+    })
+
+    write_file("store/real.json", "\{}")
+    before = all_files()
+    press(app, right)
+    expect screen(app).contains("Not saved") and end_by(app, :q) == 1
+    expect design_in("team/school-rescued-1.json") == Design { width_cm: 320 }
+    expect new_files(before) == ["team/school-rescued-1.json"] and are_unchanged(before)
+    expect all_files().keys().filter(name => name.starts_with("store/")) == ["store/real.json"]
   })
 }
 

@@ -11,6 +11,8 @@ pub const up = "\x1b[A"
 pub const down = "\x1b[B"
 pub const right = "\x1b[C"
 pub const left = "\x1b[D"
+pub const shift_right = "\x1b[1;2C"
+pub const shift_tab = "\x1b[Z"
 
 pub data Screen { app: App, session: ui.Session }
 

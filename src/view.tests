@@ -1,9 +1,19 @@
-// What holds on every page: marks, undo, and fitting the screen.
+// What takes in several pages: a first carpet, marks, undo, and fitting the screen.
 import ./design { Design }
 import ./fixtures { bordered, disc, ring, unfilled }
 import ./flowers { Flower, Prices }
 import ./sample
 import ./screens { Screen, down }
+
+test "the first carpet in README.md is priced and laid as it says" {
+  var screen = Screen(sample.design())
+  list = screen.press("Nyp2\te\r3")
+  expect list.contains("Red rose             598 g        ₹240")
+  expect list.contains("↳ Cockscomb saves ₹101")
+  rounds = screen.press("4")
+  expect rounds.contains("Round 1 of 1") and rounds.contains("6 children, reaching 75 cm")
+  expect rounds.count("cm from the center") == 6 and rounds.count("°, 70 cm from the center") == 6
+}
 
 test "an unreachable region is marked on every page, until the reach is long enough" {
   var screen = Screen(disc(none))

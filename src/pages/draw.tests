@@ -5,7 +5,7 @@ import /src/fixtures { ring }
 import /src/flowers { Flower }
 import /src/grid { Cell }
 import /src/sample
-import /src/screens { Screen, down, left, right, up }
+import /src/screens { Screen, down, left, right, shift_tab, up }
 import /src/shopping
 
 test "the sample is drawn beside its shapes" {
@@ -22,10 +22,23 @@ test "a new shape is selected, and can be adjusted" {
   expect text.contains("◂ 5.0° ▸")
 }
 
+test "Shift-Tab goes around to the last setting, and a turn goes around too" {
+  var screen = Screen(sample.design())
+  expect screen.press("{down}{down}{shift_tab}").contains("Turn       ◂ 0.0° ▸")
+  expect screen.press(left).contains("Turn       ◂ 19.7° ▸")
+  expect screen.press(right).contains("Turn       ◂ 0.0° ▸")
+}
+
 test "the width stops at its limit" {
   var screen = Screen(Design {})
   expect screen.press(right).contains("◂ 210 cm ▸")
   expect screen.press(left.repeat(20)).contains("◂ 50 cm ▸")
+}
+
+test "a step past the greatest width isn't one to undo" {
+  var screen = Screen(sample.design())
+  expect screen.press(right.repeat(81)).contains("◂ 1000 cm ▸")
+  expect screen.press("u").contains("◂ 990 cm ▸")
 }
 
 test "shapes can be reordered and deleted" {
@@ -62,7 +75,7 @@ test "any key but y only closes the question" {
   before = screen.press("raprU{up}{up}{right}u")
   design = copy screen.app.project.design.value
   characters = List.filled_by(128, code => "{Char(u8(code))}")
-  sequences = [up, down, left, right, "\x1b[Z", "\x1b[H", "\x1b[6~", "\x1bOP", "\x1by", "ഓ"]
+  sequences = [up, down, left, right, shift_tab, "\x1b[H", "\x1b[6~", "\x1bOP", "\x1by", "ഓ"]
   pasted_y = "\x1b[200~y\x1b[201~"
   for key in characters + sequences.map(key => "{key}") + [pasted_y] {
     if key is "y" | "\x03" { continue }
@@ -139,6 +152,26 @@ test "a hidden center keeps its flower, and wins once it has grown larger than t
   expect screen.grams_after("\t{right.repeat(37)}\t{right.repeat(37)}")
     == [(:jasmine, 511), (:fern, 55)]
   expect screen.grams_after("x") == [(:jasmine, 629)] and screen.rupees() == 629
+}
+
+test "the covered part of a piece keeps its flower when the rest of it joins a larger one" {
+  var screen = parted_disc()
+  expect screen.grams_after("r{left.repeat(28)}\t{left.repeat(29)}")
+    == [(:fern, 453), (:jasmine, 11)]
+  expect screen.grams_after("{up}x") == [(:fern, 467)]
+  expect screen.grams_after("\t{right.repeat(3)}") == [(:fern, 467), (:jasmine, 3)]
+  expect screen.shapes().last() == ring(3, 5) and screen.rupees() == 32
+  expect screen.grams_after("x") == [(:fern, 472)] and screen.rupees() == 29
+}
+
+test "a shape that's raised to the top hides what it covers, until it's lowered again" {
+  var screen = Screen(sample.design())
+  raised = screen.grams_after("{down.repeat(6)}]")
+  expect raised.has((:red_rose, 258)) and not raised.any(item => item.0 == :yellow_marigold)
+  expect screen.rupees() == 1089
+  at_top = screen.press("")
+  expect screen.press("]") == at_top
+  expect screen.grams_after("[").has((:yellow_marigold, 75)) and screen.rupees() == 1075
 }
 
 // A setting is moved by several presses of an arrow.

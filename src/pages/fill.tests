@@ -2,7 +2,7 @@
 import /src/fixtures { disc }
 import /src/flowers { Prices }
 import /src/sample
-import /src/screens { Screen, left, up }
+import /src/screens { Screen, left, shift_right, shift_tab, up }
 
 test "regions are filled and cleared from the cursor" {
   var screen = Screen(Design {})
@@ -22,6 +22,24 @@ test "the arrows move the cursor, and leave the flower alone" {
   expect screen.press(up.repeat(2)).contains("Here: Red rose")
   expect screen.press(up.repeat(30)).contains("Here: Fern leaves")
   expect screen.app.fill.flower == :orange_marigold
+}
+
+test "with Shift, an arrow moves the cursor by one cell" {
+  var screen = Screen(sample.design())
+  expect screen.press("2{shift_right.repeat(6)}").contains("Here: Yellow marigold")
+  expect screen.press(shift_right).contains("Here: Red rose")
+}
+
+test "Shift-Tab goes back through the regions" {
+  var screen = Screen(sample.design())
+  expect screen.press("2{shift_tab}").contains("Here: Red rose")
+  expect screen.press(shift_tab).contains("Here: Jasmine")
+}
+
+test "Tab goes around from the last region to the first" {
+  var screen = Screen(sample.design())
+  expect screen.press("2\t").contains("Here: Fern leaves")
+  expect screen.app.fill.cursor.cell() == screen.app.project.carpet.regions[0].anchor
 }
 
 test "+ and - change a price by ₹10, but not to nothing" {

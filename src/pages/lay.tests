@@ -16,6 +16,25 @@ test "the rounds are shown one at a time, with a spot and flowers for each child
   expect screen.press("[[[[[[").contains("1 child, reaching 75 cm")
 }
 
+test "the reach and the team stop at their limits, and a step past one isn't one to undo" {
+  (key, presses, at_limit, undone) = each(
+    ("+", 26, "6 children, reaching 200 cm", "6 children, reaching 195 cm"),
+    ("]", 35, "40 children, reaching 75 cm", "39 children, reaching 75 cm"),
+    ("-", 34, "6 children, reaching 30 cm", "6 children, reaching 35 cm"),
+  )
+
+  var screen = Screen(sample.design())
+  expect screen.press("4{key.repeat(presses)}").contains(at_limit)
+  expect screen.press("u").contains(undone)
+}
+
+test "an edit that leaves fewer rounds shows the last, and undo stays at that round" {
+  var screen = Screen(sample.design())
+  expect screen.press("4[[[[[{right.repeat(13)}").contains("Round 14 of 14")
+  expect screen.press("]").contains("Round 7 of 7")
+  expect screen.press("u").contains("Round 7 of 14")
+}
+
 test "a disc that's too wide loses its mark on every page once it's laid in parts" {
   var screen = Screen(disc(:red_rose, 120))
   expect screen.press("3").contains("Red rose          1.019 kg")
