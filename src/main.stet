@@ -10,7 +10,7 @@ import tasks
 import terminal
 import extra/term_ui as ui
 import ./app { App }
-import ./pages/parts
+import ./pages/common
 import ./rescue
 import ./sample
 import ./storage { Storage }
@@ -42,7 +42,7 @@ fn State.show(edit self, path: Path) {
   // are dropped after a signal, since they could use up the time that's left for a rescue.
   if not tasks.yield_now() { return ui.quit() }
   if ui.every("save", save_interval) { @save(path) }
-  if @save_problem is some(problem) { ui.label("Not saved: {problem}", style: parts.warning) }
+  if @save_problem is some(problem) { ui.label("Not saved: {problem}", style: common.warning) }
   view.show(edit @app)
 }
 

@@ -63,11 +63,11 @@ fn Draft.carry(self, source: Int, repeat: Int, pieces: [Region]) -> List<Fill> {
   showed = @showed.filter(piece => piece.repeat == source)
   earlier = @layer.fills_of(source)
   seen = showed.map(piece => in_view(piece, design.flower_for(piece, earlier)))
-  before = seen + @out_of_view(stored, showed, Site { shape: @layer.shape, repeat: source })
+  before = seen + @out_of_view(stored, showed, Outline { shape: @layer.shape, repeat: source })
 
-  site = Site { shape: @shape, repeat }
-  moved = before.map(fill => Fill { ..fill, cells: Frozen.of(@cells_on(site, fill)) })
-  design.shortened(inherit(pieces, moved) + @out_of_view(before, pieces, site))
+  outline = Outline { shape: @shape, repeat }
+  moved = before.map(fill => Fill { ..fill, cells: Frozen.of(@cells_on(outline, fill)) })
+  design.shortened(inherit(pieces, moved) + @out_of_view(before, pieces, outline))
 }
 
 fn in_view(piece: Region, flower: Flower?) -> Fill {
@@ -119,23 +119,23 @@ fn inherit(pieces: [Region], fills: [Fill]) -> List<Fill> {
 // kept. What's beyond the shape's edge is only kept if none of that fill is left in view.
 //
 // These go on the shape as it was filled, and then stay there, so rounding doesn't add up.
-fn Draft.out_of_view(self, fills: [Fill], pieces: [Region], site: Site) -> List<Fill> {
+fn Draft.out_of_view(self, fills: [Fill], pieces: [Region], outline: Outline) -> List<Fill> {
   showing = Set.of(pieces.flat_map(piece => piece.cells))
-  home = Site { ..site, shape: @layer.shape_when_filled() }
+  home = Outline { ..outline, shape: @layer.shape_when_filled() }
   var left = Map<(Flower?, Bool), Set<Cell>>()
   for fill in fills {
-    (cells, at_home) = (@cells_on(site, fill), @cells_on(home, fill))
+    (cells, at_home) = (@cells_on(outline, fill), @cells_on(home, fill))
     is_gone = not cells.any(cell => showing.has(cell))
     for index, cell in cells {
       if showing.has(cell) { continue }
-      if is_gone or site.shape.repeat_at(grid.point_of(cell)) == site.repeat {
+      if is_gone or outline.shape.repeat_at(grid.point_of(cell)) == outline.repeat {
         left.get_or_insert((fill.flower, fill.is_hidden), Set()).add(at_home[index])
       }
     }
   }
 
   left.map(((flower, is_hidden), cells) => Fill {
-    repeat: site.repeat,
+    repeat: outline.repeat,
     anchor: regions.middle(cells.keys()),
     flower,
     cells: Frozen.of(cells.keys()),
@@ -144,18 +144,22 @@ fn Draft.out_of_view(self, fills: [Fill], pieces: [Region], site: Site) -> List<
 }
 
 // One repeat of a shape.
-data Site { shape: Shape, repeat: Int }
+data Outline { shape: Shape, repeat: Int }
 
-// Returns where the fill's cells lie on this site. In the oldest files, it has just an anchor.
-fn Draft.cells_on(self, site: Site, fill: Fill) -> List<Cell> {
+// Returns where the fill's cells lie on this outline. In the oldest files, it has just an anchor.
+fn Draft.cells_on(self, outline: Outline, fill: Fill) -> List<Cell> {
   cells: List<Cell> = if fill.cells.value.is_empty() { [fill.anchor] } else { fill.cells.value }
   from = @layer.shape_under(fill)
-  if (fill.repeat, from.repeats, from.turn) == (site.repeat, site.shape.repeats, site.shape.turn) {
+  if (fill.repeat, from.repeats, from.turn)
+      == (outline.repeat, outline.shape.repeats, outline.shape.turn) {
     return cells
   }
 
   cells.map(
-    cell => in_ring_of(cell, site.shape.cell_at(site.repeat, from.place_of(cell, fill.repeat)))
+    cell => in_ring_of(
+      cell,
+      outline.shape.cell_at(outline.repeat, from.place_of(cell, fill.repeat)),
+    )
   )
 }
 

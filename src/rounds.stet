@@ -65,8 +65,8 @@ fn cover(points: [Point], all_spots: [Point], scale: Scale) -> List<Patch> {
 
   if points.size == 1 { panic("each cell of a stage is in reach of a spot") }
 
-  is_wide = high.x - low.x > high.y - low.y
-  in_line = points.sorted_by(point => if is_wide { point.x } else { point.y })
+  splits_by_x = high.x - low.x > high.y - low.y
+  in_line = points.sorted_by(point => if splits_by_x { point.x } else { point.y })
   var patches = cover(in_line[..points.size / 2], spots, scale)
   for patch in cover(in_line[points.size / 2..], spots, scale) {
     add_patch(edit patches, patch, scale)

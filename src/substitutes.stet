@@ -107,7 +107,7 @@ pub fn suggest(
     }
 
     prove every option in options {
-      if not is_safe(option, borders, offers) {
+      if not keeps_colors_apart(option, borders, offers) {
         would_match(offers, flower_at, item.flower, option.to.color, sold_out)
       }
     } by {
@@ -115,7 +115,7 @@ pub fn suggest(
     }
 
     spec before = offers
-    if options.first_where(option => is_safe(option, borders, offers)) is some(offer) {
+    if options.first_where(option => keeps_colors_apart(option, borders, offers)) is some(offer) {
       offers.push(offer)
       prove every done in items[..at] {
         is_served(offers, flower_at, done.flower, width_cm, prices, sold_out)
@@ -298,7 +298,11 @@ spec fn listed_saving(
     - shopping.cost_of(to, item.cells + (listed?.cells else 0), width_cm, prices)
 }
 
-fn is_safe(option: Substitute, borders: Set<(Flower, Flower)>, offers: [Substitute]) -> Bool {
+fn keeps_colors_apart(
+  option: Substitute,
+  borders: Set<(Flower, Flower)>,
+  offers: [Substitute],
+) -> Bool {
   borders.all(((one, other)) => {
     not (one == option.from and could_have(other, option.to.color, offers))
       and not (other == option.from and could_have(one, option.to.color, offers))

@@ -2,7 +2,7 @@
 import extra/term_ui as ui
 import extra/tui { Run, Style }
 import ./app { App, Page }
-import ./pages/parts
+import ./pages/common
 import ./shopping
 
 // This runs again after every key or timer, so it changes the state only inside a handler.
@@ -34,11 +34,11 @@ fn header(app: App) {
     ui.styled_text(tabs, wraps: false)
     ui.spacer()
     if app.project.unreachable.is_empty() {
-      ui.label(parts.money(shopping.total_rupees(app.project.items)))
+      ui.label(common.money(shopping.total_rupees(app.project.items)))
     } else {
-      ui.label("× {app.project.unreachable.size} too far", style: parts.warning)
+      ui.label("× {app.project.unreachable.size} too far", style: common.warning)
     }
 
-    parts.key_row([("u U", "undo/redo"), ("q", "quit")])
+    common.key_row([("u U", "undo/redo"), ("q", "quit")])
   })
 }

@@ -37,7 +37,7 @@ proof fn refusal_has_cause(
     every offer in offers { sold_out.has(offer.from) }
   }
 
-  require not is_safe(option, borders, offers)
+  require not keeps_colors_apart(option, borders, offers)
   claim would_match(offers, flower_at, option.from, option.to.color, sold_out)
 }
 

@@ -5,7 +5,7 @@ import /src/flowers { Flower }
 import /src/project { Project }
 import /src/shopping { Item }
 import /src/substitutes { Substitute }
-import ./parts
+import ./common
 
 // The list's first row is the total, and the flowers follow.
 pub data BuyPage { row: Size = 0 }
@@ -15,15 +15,15 @@ const panel_columns = 42
 
 pub fn BuyPage.show(edit self, edit project: Project) {
   selected = project.items.get(@row - 1)?.flower
-  parts.beside(
+  common.beside(
     min_panel_columns: panel_columns,
-    draw: (edit frame, viewport) => parts.draw_carpet(edit frame, viewport, project, point => {
-      color = parts.color_at(project.carpet.value, point)
+    draw: (edit frame, viewport) => common.draw_carpet(edit frame, viewport, project, point => {
+      color = common.color_at(project.carpet.value, point)
       is_selected = selected is none or project.carpet.value.flower_under(point) == selected
-      if is_selected { color } else { parts.faded(color) }
+      if is_selected { color } else { common.faded(color) }
     }),
     panel: _ => {
-      parts.heading("Flowers to buy")
+      common.heading("Flowers to buy")
       @row = ui.list("items", project.items.size + 1, @row, row => {
         if row == 0 { return total_row(project.items) }
         item = project.items[row - 1]
@@ -50,11 +50,11 @@ pub fn BuyPage.show(edit self, edit project: Project) {
   }
 
   ui.label("Weights are estimates. Prices can be changed on the Fill page.")
-  parts.key_row([("↑↓", "flower"), ("Enter", "use the substitute"), ("s", "sold out/in stock")])
+  common.key_row([("↑↓", "flower"), ("Enter", "use the substitute"), ("s", "sold out/in stock")])
 }
 
 fn columns(title: Str, grams: Int, rupees: Int) -> Text {
-  "{title.pad_end(15)} {parts.weight(grams).pad_start(10)} {parts.money(rupees).pad_start(11)}"
+  "{title.pad_end(15)} {common.weight(grams).pad_start(10)} {common.money(rupees).pad_start(11)}"
 }
 
 fn total_row(items: [Item]) {
@@ -62,7 +62,7 @@ fn total_row(items: [Item]) {
 }
 
 fn item_row(item: Item) {
-  parts.flower_row("", item.flower, columns(item.flower.title, item.grams, item.rupees))
+  common.flower_row("", item.flower, columns(item.flower.title, item.grams, item.rupees))
 }
 
 // This has a line of its own, since the largest numbers fill the lines above and below it.
@@ -81,5 +81,5 @@ fn offer_row(offer: Substitute) {
     ("adds", Style { color: :yellow })
   }
 
-  ui.label("   ↳ {offer.to.title} {verb} {parts.money(offer.saving.abs())}", style: style)
+  ui.label("   ↳ {offer.to.title} {verb} {common.money(offer.saving.abs())}", style: style)
 }

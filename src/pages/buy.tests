@@ -79,7 +79,7 @@ test "each flower is shown with its own weight, cost and offer" (
   var due = List<Text>(), grams = 0, rupees = 0
   for item in project.items {
     (grams, rupees) = (grams + item.grams, rupees + item.rupees)
-    due.push("{item.flower.title} {parts.weight(item.grams)} ₹{item.rupees}")
+    due.push("{item.flower.title} {common.weight(item.grams)} ₹{item.rupees}")
     offers = project.offers.filter(offer => offer.from == item.flower)
     if sold_out.has(item.flower) {
       due.push("sold out")
@@ -92,7 +92,7 @@ test "each flower is shown with its own weight, cost and offer" (
     }
   }
 
-  due.insert(0, "Total {parts.weight(grams)} ₹{rupees}")
+  due.insert(0, "Total {common.weight(grams)} ₹{rupees}")
   expect rows_of(screen.press("")) == due
 }
 
@@ -127,7 +127,7 @@ test "Enter takes the selected flower's offer, and gives it no neighbor's color"
 test "a weight is shown to the gram" {
   // The widest carpet takes at most 130 kg.
   for grams in 0..=130_000 {
-    text = parts.weight(grams)
+    text = common.weight(grams)
     (number, unit) = text.cut(' ')
     shown = (
       (number.to_float() else panic("no number")) * if unit == "kg" { 1000.0 } else { 1.0 }

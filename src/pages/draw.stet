@@ -6,7 +6,7 @@ import /src/grid
 import /src/project { Project }
 import /src/redraw
 import /src/shapes { Kind, Setting, Shape }
-import ./parts
+import ./common
 
 // The list's first row is the whole carpet, and the shapes follow from the bottom up.
 pub data DrawPage { row: Size = 0, setting: Size = 0, is_asking_to_clear: Bool = false }
@@ -26,12 +26,12 @@ fn DrawPage.layer(self, design: Design) -> Size? {
 pub fn DrawPage.show(edit self, edit project: Project) {
   layer = @layer(project.design.value)
   shown = copy project
-  parts.beside(
-    draw: (edit frame, viewport) => parts.draw_carpet(edit frame, viewport, shown, point => {
-      color = parts.color_at(shown.carpet.value, point)
+  common.beside(
+    draw: (edit frame, viewport) => common.draw_carpet(edit frame, viewport, shown, point => {
+      color = common.color_at(shown.carpet.value, point)
       if layer is none { return color }
-      if shown.carpet.value.region_under(point)?.layer != layer { return parts.faded(color) }
-      if shown.carpet.value.flower_under(point) is none { parts.lit(color) } else { color }
+      if shown.carpet.value.region_under(point)?.layer != layer { return common.faded(color) }
+      if shown.carpet.value.flower_under(point) is none { common.lit(color) } else { color }
     }),
     panel: _ => {
       @shape_list(project.design.value)
@@ -48,8 +48,8 @@ pub fn DrawPage.show(edit self, edit project: Project) {
 
   if @is_asking_to_clear { return @ask_to_clear(edit project) }
   @edit_keys(edit project)
-  parts.key_row([("↑↓", "shape"), ("Tab", "setting"), ("←→", "adjust"), ("[ ]", "under/over")])
-  parts.key_row([
+  common.key_row([("↑↓", "shape"), ("Tab", "setting"), ("←→", "adjust"), ("[ ]", "under/over")])
+  common.key_row([
     ("r", "add ring"),
     ("a", "add arcs"),
     ("p", "add petals"),
@@ -62,8 +62,8 @@ pub fn DrawPage.show(edit self, edit project: Project) {
 fn DrawPage.ask_to_clear(edit self, edit project: Project) {
   count = project.design.layers.size
   doomed = if count == 1 { "1 shape" } else { "all {count} shapes" }
-  ui.label("Delete {doomed}? y/n", style: parts.warning)
-  parts.key_row([("y", "delete"), ("Any other key", "keep")])
+  ui.label("Delete {doomed}? y/n", style: common.warning)
+  common.key_row([("y", "delete"), ("Any other key", "keep")])
   ui.intercept_keys(event => {
     if event is :key(:char('c'), :ctrl) { return false }
     if event is :key(:char('y'), :plain) { project.change((edit design) => design.layers.clear()) }
@@ -73,7 +73,7 @@ fn DrawPage.ask_to_clear(edit self, edit project: Project) {
 }
 
 fn DrawPage.shape_list(edit self, design: Design) {
-  parts.heading("Shapes, from the bottom up")
+  common.heading("Shapes, from the bottom up")
   @row = ui.list("shapes", design.layers.size + 1, @row, row => {
     ui.label(if row == 0 { "Whole carpet" } else { summary(design.layers[row - 1].shape, design) })
   })
@@ -103,7 +103,7 @@ fn setting_row(title: Str, value: Str, is_selected: Bool) {
 
 fn width_setting(edit project: Project) {
   setting_row("Width", "{project.design.width_cm} cm", true)
-  steps = parts.step_keys(:left, :right) else return
+  steps = common.step_keys(:left, :right) else return
   width = grid.WidthCm.of(project.design.width_cm + steps * width_step_cm) else return
   project.change((edit design) => design.width_cm = width)
 }
@@ -118,7 +118,7 @@ fn DrawPage.shape_settings(edit self, edit project: Project, layer: Size) {
 
   if ui.is_pressed(:tab) { @setting = (selected + 1) % settings.size }
   if ui.is_pressed(:tab, mods: :shift) { @setting = (selected - 1).floor_mod(settings.size) }
-  steps = parts.step_keys(:left, :right) else return
+  steps = common.step_keys(:left, :right) else return
   adjusted = shape.adjusted(settings[selected], steps) else return
   project.change((edit design) => redraw.apply(edit design, :adjust(layer, adjusted)))
 }
@@ -148,7 +148,7 @@ fn DrawPage.edit_keys(edit self, edit project: Project) {
     project.change((edit design) => redraw.apply(edit design, :delete(layer)))
   }
 
-  steps = parts.step_keys(:char('['), :char(']')) else return
+  steps = common.step_keys(:char('['), :char(']')) else return
   if 0 <= layer + steps < project.design.layers.size {
     project.change((edit design) => redraw.apply(edit design, :swap(layer, layer + steps)))
     @row += steps

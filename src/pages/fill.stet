@@ -7,7 +7,7 @@ import /src/flowers { Flower }
 import /src/grid { Point }
 import /src/picture { Viewport }
 import /src/project { Project }
-import ./parts
+import ./common
 
 pub data FillPage {
   cursor: Point = Point { x: grid.radius, y: grid.radius },
@@ -28,15 +28,15 @@ const arrows: List<(tui.Key, Int, Int)> = [
 
 pub fn FillPage.show(edit self, edit project: Project) {
   (page, shown) = (copy self, copy project)
-  parts.beside(
+  common.beside(
     draw: (edit frame, viewport) => page.draw(edit frame, viewport, shown),
     panel: viewport => {
       @cursor_keys(viewport, project.carpet.value)
-      parts.heading("Here: {describe(project.carpet.value, @cursor)}")
+      common.heading("Here: {describe(project.carpet.value, @cursor)}")
       @flower_list(project.design.value)
 
       // The two rows of keys below are full at 80 columns.
-      parts.key_row([("s", "sold out/in stock")])
+      common.key_row([("s", "sold out/in stock")])
     },
   )
 
@@ -47,14 +47,14 @@ pub fn FillPage.show(edit self, edit project: Project) {
     project.change((edit design) => design.toggle_sold_out(@flower))
   }
 
-  parts.key_row([
+  common.key_row([
     ("←↑↓→", "move (Shift: finely)"),
     ("Tab", "next region"),
     ("a-p", "flower"),
     ("+ -", "its price"),
     ("< >", "by ₹1"),
   ])
-  parts.key_row([
+  common.key_row([
     ("Enter", "fill shape"),
     ("t", "every other repeat"),
     ("Space", "one region"),
@@ -65,13 +65,13 @@ pub fn FillPage.show(edit self, edit project: Project) {
 fn FillPage.draw(self, edit frame: Frame, viewport: Viewport, project: Project) {
   carpet = project.carpet.value
   current = carpet.region_under(@cursor)?.anchor
-  parts.draw_carpet(edit frame, viewport, project, point => {
-    color = parts.color_at(carpet, point)
+  common.draw_carpet(edit frame, viewport, project, point => {
+    color = common.color_at(carpet, point)
     is_current = current is not none and carpet.region_under(point)?.anchor == current
-    if @is_lit and is_current { parts.lit(color) } else { color }
+    if @is_lit and is_current { common.lit(color) } else { color }
   })
 
-  viewport.label(edit frame, @cursor, "+", parts.marker)
+  viewport.label(edit frame, @cursor, "+", common.marker)
 }
 
 fn describe(carpet: Carpet, point: Point) -> Text {
@@ -92,10 +92,10 @@ fn FillPage.flower_list(edit self, design: Design) {
     price = if design.sold_out.has(flower) {
       "sold out"
     } else {
-      "{parts.money(design.prices.of(flower))}/kg"
+      "{common.money(design.prices.of(flower))}/kg"
     }
 
-    parts.flower_row(
+    common.flower_row(
       "{key_for(flower)} ",
       flower,
       "{flower.title.pad_end(16)}{price.pad_start(10)}",
@@ -149,8 +149,8 @@ fn FillPage.fill(self, edit project: Project, spread: Spread, flower: Flower?) {
 }
 
 fn FillPage.price_keys(self, edit project: Project) {
-  rupees = parts.step_keys(:char('-'), :char('+')).map(steps => steps * price_step)
-    else parts.step_keys(:char('<'), :char('>'))
+  rupees = common.step_keys(:char('-'), :char('+')).map(steps => steps * price_step)
+    else common.step_keys(:char('<'), :char('>'))
     else return
   price = flowers.Price.of(project.design.prices.of(@flower) + rupees) else return
   project.change((edit design) => design.prices.changed[@flower] = price)

@@ -8,7 +8,7 @@ import /src/plan { Job }
 import /src/project { Project }
 import /src/reach
 import /src/shopping
-import ./parts
+import ./common
 
 // The list's first row is the whole team, and the children follow.
 pub data LayPage { round: Size = 0, row: Size = 0 }
@@ -22,13 +22,13 @@ pub fn LayPage.show(edit self, edit project: Project) {
   @round = min(@round, last_round)
 
   shown = copy self
-  parts.beside(
+  common.beside(
     margin: project.design.value.scale().cells_in(2 * reach.spot_radius_cm) + 1,
     draw: (edit frame, viewport) => shown.draw(edit frame, viewport, project),
     panel: _ => @panel(project),
   )
 
-  if parts.step_keys(:left, :right) is some(steps) and 0 <= @round + steps <= last_round {
+  if common.step_keys(:left, :right) is some(steps) and 0 <= @round + steps <= last_round {
     self = LayPage { round: @round + steps }
   }
 
@@ -38,7 +38,7 @@ pub fn LayPage.show(edit self, edit project: Project) {
   }
 
   ui.label("Kneel on the blue spots. Lay what's bright. What's dim is finished.")
-  parts.key_row([
+  common.key_row([
     ("←→", "round"),
     ("↑↓", "child"),
     ("< >", "scroll flowers"),
@@ -49,12 +49,12 @@ pub fn LayPage.show(edit self, edit project: Project) {
 }
 
 fn team_keys(edit project: Project) {
-  if parts.step_keys(:char('-'), :char('+')) is some(steps)
+  if common.step_keys(:char('-'), :char('+')) is some(steps)
       and reach.ReachCm.of(project.design.reach_cm + steps * reach_step_cm) is some(reach_cm) {
     project.change((edit design) => design.reach_cm = reach_cm)
   }
 
-  if parts.step_keys(:char('['), :char(']')) is some(steps)
+  if common.step_keys(:char('['), :char(']')) is some(steps)
       and plan.TeamSize.of(project.design.team + steps) is some(team) {
     project.change((edit design) => design.team = team)
   }
@@ -75,31 +75,31 @@ fn LayPage.shows(self, job: Job) -> Bool {
 fn LayPage.draw(self, edit frame: Frame, viewport: Viewport, project: Project) {
   spots = @spots(project)
   scale = project.design.value.scale()
-  parts.draw_carpet(edit frame, viewport, project, point => {
+  common.draw_carpet(edit frame, viewport, project, point => {
     job = project.plan.value.job_under(point)
     if job is :laid(round, _) and round <= @round {
-      color = parts.color_at(project.carpet.value, point)
-      return if @shows(job) { color } else { parts.faded(color) }
+      color = common.color_at(project.carpet.value, point)
+      return if @shows(job) { color } else { common.faded(color) }
     }
 
     child =
       spots.find_where(spot => scale.kneels_on(spot, point)) else return bare_color(project, point)
-    if @is_selected(child) { spot_color } else { parts.faded(spot_color) }
+    if @is_selected(child) { spot_color } else { common.faded(spot_color) }
   })
 
   for child, spot in spots {
-    viewport.label(edit frame, spot, "{child + 1}", parts.marker)
+    viewport.label(edit frame, spot, "{child + 1}", common.marker)
   }
 }
 
 // What isn't laid yet shows only as a faint drawing on the floor.
 fn bare_color(project: Project, point: Point) -> Rgb {
-  parts.floor.mixed(parts.chalk_at(project.carpet.value, point), 25)
+  common.floor_color.mixed(common.chalk_at(project.carpet.value, point), 25)
 }
 
 fn LayPage.panel(edit self, project: Project) {
   (design, spots) = (project.design.value, @spots(project))
-  parts.heading(
+  common.heading(
     if spots.is_empty() {
       "Nothing to lay"
     } else {
@@ -173,13 +173,13 @@ fn LayPage.basket(self, project: Project) {
   })
 
   items = shopping.list(flower_at, project.design.width_cm, project.design.prices)
-  if parts.step_keys(:char('<'), :char('>')) is some(steps) { ui.scroll_by("basket", steps) }
+  if common.step_keys(:char('<'), :char('>')) is some(steps) { ui.scroll_by("basket", steps) }
   ui.scroll_list("basket", items.size, takes_focus: false, index => {
     item = items[index]
-    parts.flower_row(
+    common.flower_row(
       "",
       item.flower,
-      "{item.flower.title.pad_end(15)} {parts.weight(item.grams).pad_start(10)}",
+      "{item.flower.title.pad_end(15)} {common.weight(item.grams).pad_start(10)}",
     )
   })
 }

@@ -174,9 +174,9 @@ fn Picture.read(frame: Frame, margin: Int) -> Picture {
     var x = -margin
     y = 2 * row - margin
     for run in runs {
-      if run.style == parts.marker { picture.labels.push((Point { x, y }, run.text)) }
+      if run.style == common.marker { picture.labels.push((Point { x, y }, run.text)) }
       for glyph in run.text.chars {
-        if glyph == '×' and run.style == parts.warning { picture.marks.push(Point { x, y }) }
+        if glyph == '×' and run.style == common.warning { picture.marks.push(Point { x, y }) }
         if x < grid.side + margin and not run.style.bold {
           (front, back) = (run.style.color, run.style.background)
           expect glyph is ' ' | '▀' | '▄' | '█'
@@ -197,19 +197,19 @@ fn due_color(project: Project, point: Point, round: Size, chosen: Size?) -> Rgb?
   if point.cell() is some(cell) and project.plan.job_at[cell] is :laid(when, child) {
     shade = rgb((project.carpet.flower_at[cell] else panic("a laid cell is filled")).shade)
     if when == round and (chosen is none or chosen == child) { return shade }
-    if when <= round { return parts.faded(shade) }
+    if when <= round { return common.faded(shade) }
   }
 
   child = try project.plan.rounds[round].find_where(post => {
     project.design.value.scale().kneels_on(post.spot, point)
   })
 
-  if chosen is none or chosen == child { spot_color } else { parts.faded(spot_color) }
+  if chosen is none or chosen == child { spot_color } else { common.faded(spot_color) }
 }
 
 // Every color that means petals or a spot.
 const signals: List<tui.Color> = (Flower.all.map(flower => rgb(flower.shade)) + [spot_color])
-  .flat_map(color => List.filled_by(2, i => if i == 0 { color } else { parts.faded(color) }))
+  .flat_map(color => List.filled_by(2, i => if i == 0 { color } else { common.faded(color) }))
   .map(color => color.color())
 
 fn expect_picture(picture: Picture, project: Project, round: Size, chosen: Size?) {
@@ -233,7 +233,7 @@ fn expect_basket(text: Str, project: Project, round: Size, chosen: Size?) {
 
   expect Flower.all.count(flower => text.contains("██ {flower.title} ")) == cells.size
   for flower, count in cells {
-    weight = parts.weight(shopping.grams_for(flower, count, project.design.width_cm))
+    weight = common.weight(shopping.grams_for(flower, count, project.design.width_cm))
     expect text.lines()
       .any(line => line.contains("██ {flower.title} ") and line.ends_with(" {weight}"))
   }

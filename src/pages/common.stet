@@ -7,7 +7,7 @@ import /src/grid { Point }
 import /src/picture { Rgb, Viewport, rgb }
 import /src/project { Project }
 
-pub const floor = rgb(0x171412)
+pub const floor_color = rgb(0x171412)
 const chalk = rgb(0xb5ada3)
 pub const marker = tui.Style { color: :rgb(0, 0, 0), background: :rgb(127, 233, 255), bold: true }
 
@@ -65,14 +65,14 @@ pub fn color_at(carpet: Carpet, point: Point) -> Rgb {
 // apart.
 pub fn chalk_at(carpet: Carpet, point: Point) -> Rgb {
   if carpet.region_under(point) is some(region) {
-    return floor.mixed(chalk, 25 + 15 * (region.layer % 4) + 7 * (region.repeat % 2))
+    return floor_color.mixed(chalk, 25 + 15 * (region.layer % 4) + 7 * (region.repeat % 2))
   }
 
-  if point.is_on_carpet() { floor.mixed(chalk, 8) } else { floor }
+  if point.is_on_carpet() { floor_color.mixed(chalk, 8) } else { floor_color }
 }
 
 // For what isn't selected.
-pub fn faded(color: Rgb) -> Rgb { color.mixed(floor, 60) }
+pub fn faded(color: Rgb) -> Rgb { color.mixed(floor_color, 60) }
 
 // For what's selected, where its own color wouldn't stand out.
 pub fn lit(color: Rgb) -> Rgb { color.mixed(rgb(0x7fe9ff), 50) }
