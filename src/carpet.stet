@@ -1,7 +1,8 @@
 // A design as it will lie on the floor.
-import ./design { Design, Layer }
+import ./design { Design }
 import ./flowers { Flower }
 import ./grid { Point }
+import ./layers { Layer }
 import ./regions { Region }
 
 // `region_at` and `flower_at` have an item for each cell.
@@ -10,11 +11,10 @@ pub data Carpet { regions: List<Region>, region_at: List<Size?>, flower_at: List
 pub fn Carpet.of(design: Design) -> Carpet { Carpet.of_layers(design.layers) }
 
 // The prover can tell from this that no other part of a design changes its carpet.
-fn Carpet.of_layers(layers: List<Layer>) -> Carpet {
-  design = Design { layers }
-  layout = design.layout()
+fn Carpet.of_layers(drawn: [Layer]) -> Carpet {
+  layout = layers.layout_of(drawn)
   var flower_at: List<Flower?> = List.filled(grid.cell_count, none)
-  for index, flower in design.flowers_of(layout) {
+  for index, flower in layers.flowers_of(drawn, layout) {
     for cell in layout.regions[index].cells { flower_at[cell] = flower }
   }
 

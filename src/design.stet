@@ -1,65 +1,11 @@
 // All that the pupils have chosen. Everything else is worked out from this.
 import json { Json }
 import ./flowers { Flower, Prices }
-import ./grid { Cell }
+import ./grid
+import ./layers { Layer }
 import ./plan { TeamSize }
 import ./reach { ReachCm, Scale }
-import ./regions { Layout, Region }
-import ./shapes { Shape }
-
-// Records what one region was filled with. Regions change whenever a shape does, so it says where
-// the region was. Its cells are left out if the whole repeat has one flower. A hidden fill keeps
-// the flower of cells that were under another shape when theirs was filled, and haven't shown
-// since.
-pub data Fill {
-  repeat: Repeat,
-  anchor: Cell,
-  flower: Flower?,
-  // Each step of the undo list has a design, and they share these.
-  cells: Frozen<List<Cell>> = Frozen.of([]),
-  is_hidden: Bool = false,
-  // Whether it's a region of the shape as it is now, whatever the layer's `filled_as` is.
-  is_in_view: Bool = false,
-}
-
-pub fn Fill.of(region: Region, flower: Flower?) -> Fill {
-  Fill { repeat: region.repeat, anchor: region.anchor, flower, cells: Frozen.of(region.cells) }
-}
-
-type Repeat = Int where 0 <= it < shapes.max_repeats
-
-// `filled_as` is the shape as it was when the fills were placed on it. Without that, they're
-// taken to be on the shape as it is now. Added repeats go on with the pattern of the first
-// `pattern_size` repeats, or else of all that have fills.
-pub data Layer {
-  shape: Shape,
-  fills: List<Fill> = [],
-  filled_as: Shape? = none,
-  pattern_size: shapes.Repeats? = none,
-}
-
-// Returns a layer whose repeats take turns at these flowers.
-pub fn Layer.patterned(shape: Shape, pattern: [Flower]) -> Layer {
-  Layer {
-    shape,
-    fills: List.filled_by(pattern.size, repeat => Fill {
-      repeat,
-      anchor: 0,
-      flower: pattern[repeat],
-    }),
-  }
-}
-
-pub Layer is Json {
-  version = 2
-  fn upgrade(take old: LayerV1) -> Layer {
-    Layer { shape: old.shape, fills: old.fills, filled_as: old.shape }
-  }
-}
-
-data LayerV1 { shape: Shape, fills: List<Fill> = [] }
-
-pub LayerV1 is Json
+import ./regions { Layout }
 
 // The layers go from the bottom to the top.
 pub data Design {
@@ -78,167 +24,7 @@ pub Design is Json { is_saved = true }
 
 pub fn Design.scale(self) -> Scale { Scale { width_cm: @width_cm, reach_cm: @reach_cm } }
 
-pub fn Design.layout(self) -> Layout { regions.divide(@layers.map(layer => layer.shape)) }
-
-// Returns the flower of each of the layout's regions.
-pub fn Design.flowers_of(self, layout: Layout) -> List<Flower?> {
-  layout.regions.chunks_by(region => (region.layer, region.repeat)).flat_map(pieces => {
-    fills = @layers[pieces[0].layer].fills_of(pieces[0].repeat)
-    pieces.map(piece => flower_for(piece, fills))
-  })
-}
-
-// Each fill counts as this many cells larger than it is. So of two that are wholly in a region the
-// larger wins, and a crumb doesn't outweigh most of a petal.
-const extra_cells = 10
-
-// A region has a fill of its own, since src/redraw.stet records them again when a shape changes.
-// But an older file may have the fills of an earlier drawing. So a region takes the fill that it
-// has the greatest share of, or else the nearest. Either way, a hidden fill comes last.
-pub fn flower_for(region: Region, fills: [Fill]) -> Flower? {
-  var is_inside = List.filled(grid.cell_count, false)
-  for cell in region.cells { is_inside[cell] = true }
-
-  overlapping = fills.filter(fill => fill.cells.value.any(cell => is_inside[cell]))
-  best = overlapping.max_by(fill => {
-    share = F64(fill.cells.value.count(cell => is_inside[cell]))
-      / F64(fill.cells.value.size + extra_cells)
-    (fill.is_in_view, not fill.is_hidden, share)
-  })
-
-  if best is some(fill) { return fill.flower }
-  fills.min_by(fill => (fill.is_hidden, squared_gap(fill.anchor, region.cells)))?.flower
-}
-
-// When repeats are added, the pattern goes on. A repeat that has no fills of its own gets all the
-// others, left where they are.
-pub fn Layer.stored_for(self, repeat: Repeat) -> List<Fill> {
-  last_repeat = @fills.map(fill => fill.repeat).max()
-    else return [Fill { repeat, anchor: 0, flower: none, is_in_view: true }]
-
-  own = @fills.filter(fill => fill.repeat == repeat % (last_repeat + 1))
-  if own.is_empty() {
-    @fills.map(fill => Fill { ..fill, repeat, is_in_view: true })
-  } else {
-    own
-  }
-}
-
-pub fn Layer.shape_when_filled(self) -> Shape { @filled_as else @shape }
-
-// Returns the shape that this fill's cells are placed on.
-pub fn Layer.shape_under(self, fill: Fill) -> Shape {
-  if fill.is_in_view { @shape } else { @shape_when_filled() }
-}
-
-// Returns a repeat's fills, placed on that repeat as it is now.
-pub fn Layer.fills_of(self, repeat: Repeat) -> List<Fill> {
-  @stored_for(repeat).map(fill => {
-    earlier = @shape_under(fill)
-    Fill {
-      ..fill,
-      repeat,
-      anchor: @shape.cell_at(repeat, earlier.place_of(fill.anchor, fill.repeat)),
-      cells: Frozen.of(
-        fill.cells.value.map(cell => @shape.cell_at(repeat, earlier.place_of(cell, fill.repeat)))
-      ),
-    }
-  })
-}
-
-pub fn squared_gap(anchor: Cell, cells: [Cell]) -> Int {
-  from = grid.point_of(anchor)
-  var least = Int.max_value()
-  for cell in cells {
-    least = min(least, from.squared_distance(grid.point_of(cell)))
-  }
-
-  least
-}
-
-// Which regions a fill covers, besides the one that was chosen.
-pub type Spread = one_region | alternate_repeats | whole_shape
-
-fn Spread.covers(self, chosen: Region, other: Fill) -> Bool {
-  match self {
-    :one_region => other.anchor == chosen.anchor and not other.is_hidden
-    :alternate_repeats => other.repeat % 2 == chosen.repeat % 2
-    :whole_shape => true
-  }
-}
-
-// Fills regions of one shape, or clears them if `flower` is none.
-pub fn Design.fill(edit self, chosen: Region, spread: Spread, flower: Flower?) {
-  siblings = @layout().regions.filter(region => region.layer == chosen.layer)
-  edit layer = @layers[chosen.layer]
-  hidden = hidden_cells(layer.shape, siblings)
-
-  // The rest of the shape is recorded too, or it would take the new flower as its nearest.
-  var recorded = List<Fill>()
-  for repeat, cells in hidden {
-    earlier = layer.fills_of(repeat)
-    var fills = siblings
-      .filter(piece => piece.repeat == repeat)
-      .map(piece => Fill.of(piece, flower_for(piece, earlier)))
-
-    fills.append(hidden_fills(earlier, cells))
-
-    // A repeat that's too thin to have any cells still has its place in the pattern.
-    if fills.is_empty() { fills = [Fill { ..earlier[0], is_hidden: true }] }
-    for edit fill in fills {
-      if spread.covers(chosen, fill) { fill.flower = flower }
-    }
-
-    recorded.append(shortened(fills))
-  }
-
-  layer = Layer { shape: layer.shape, fills: recorded, filled_as: layer.shape, pattern_size: none }
-}
-
-// Returns each repeat's cells that aren't in any of the shape's regions.
-fn hidden_cells(shape: Shape, regions: [Region]) -> List<List<Cell>> {
-  showing = Set.of(regions.flat_map(region => region.cells))
-  var hidden = List.filled(shape.repeats, List<Cell>())
-  for cell in 0..grid.cell_count {
-    if not showing.has(cell) and shape.repeat_at(grid.point_of(cell)) is some(repeat) {
-      hidden[repeat].push(cell)
-    }
-  }
-
-  hidden
-}
-
-// Leaves each of these cells with the earlier fill that had it, or else gives it to the nearest.
-fn hidden_fills(earlier: [Fill], cells: [Cell]) -> List<Fill> {
-  var owners = Map<Cell, Size>()
-  for index, fill in earlier {
-    for cell in fill.cells.value { owners[cell] = index }
-  }
-
-  var kept = List.filled(earlier.size, List<Cell>())
-  for cell in cells {
-    point = grid.point_of(cell)
-    owner = owners.get(cell)
-      else earlier.find_min_by(fill => point.squared_distance(grid.point_of(fill.anchor)))
-    kept[owner else panic("a repeat has a fill")].push(cell)
-  }
-
-  List
-    .filled_by(earlier.size, index => Fill {
-      ..earlier[index],
-      cells: Frozen.of(kept[index]),
-      is_hidden: true,
-      is_in_view: false,
-    })
-    .filter(fill => not fill.cells.value.is_empty())
-}
-
-// One fill is enough for a repeat that has one flower, which keeps the file and the undo list
-// small.
-pub fn shortened(take fills: List<Fill>) -> List<Fill> {
-  if fills.any(fill => fill.flower != fills[0].flower) { return fills }
-  [Fill { ..fills[0], cells: Frozen.of([]), is_hidden: false, is_in_view: false }]
-}
+pub fn Design.layout(self) -> Layout { layers.layout_of(@layers) }
 
 pub fn Design.replace_flower(edit self, from: Flower, to: Flower) {
   for edit layer in @layers {

@@ -1,15 +1,19 @@
 import ./carpet { Carpet }
 import ./fixtures { unfilled }
+import ./grid { Cell }
 import ./redraw
+import ./refill { Spread }
+import ./regions { Region }
+import ./shapes { Shape }
 
 const petals = Shape { kind: :petal, inner: 10, outer: 40, repeats: 4, girth: 60 }
 const band = Shape { kind: :ring, inner: 22, outer: 28 }
 
 fn Design.fill_at(edit self, index: Size, spread: Spread, flower: Flower?) {
-  @fill(@layout().regions[index], spread, flower)
+  refill.apply(edit self, @layout().regions[index], spread, flower)
 }
 
-fn Design.region_flowers(self) -> List<Flower?> { @flowers_of(@layout()) }
+fn Design.region_flowers(self) -> List<Flower?> { layers.flowers_of(@layers, @layout()) }
 
 // Earlier versions changed the shapes and left the fills alone. Their files still have to open with
 // the flowers that they showed.
@@ -83,7 +87,7 @@ test "filling one region changes its cells and no others" (layers: [Layer; 3], c
   var design = Design { layers: copy layers[..] }
   before = Carpet.of(design)
   index = before.region_at[cell] else return
-  design.fill(before.regions[index], :one_region, :tulsi)
+  refill.apply(edit design, before.regions[index], :one_region, :tulsi)
   for other, flower in Carpet.of(design).flower_at {
     expect flower == if before.region_at[other] == index { :tulsi } else { before.flower_at[other] }
   }
@@ -104,7 +108,12 @@ const long_petals = Shape { ..petals, inner: 6, outer: 45, girth: 80 }
 fn two_tone(repeats: shapes.Repeats) -> Design {
   var design = unfilled([Shape { ..long_petals, repeats }, band])
   for region in design.layout().regions.filter(region => region.layer == 0) {
-    design.fill(region, :one_region, if radius_of(region) < 25.0 { :fern } else { :lotus })
+    refill.apply(
+      edit design,
+      region,
+      :one_region,
+      if radius_of(region) < 25.0 { :fern } else { :lotus },
+    )
   }
 
   design
@@ -172,7 +181,7 @@ test "each piece keeps its flower at any other turn and number of repeats" (
   var design = halved(before, is_lengthwise)
   for region in design.bottom_regions() {
     half = half_of(region, before, is_lengthwise)
-    design.fill(region, :one_region, pattern[(2 * region.repeat + half) % 5])
+    refill.apply(edit design, region, :one_region, pattern[(2 * region.repeat + half) % 5])
   }
 
   // The halves would join while one shape has moved and the other hasn't, so they're hidden then.
@@ -197,7 +206,12 @@ test "a tip that's cut again keeps its flower on both sides of the cut" {
   var design = two_tone(4)
   design.adjust(1, Shape { ..band, inner: 10, outer: 13 }, version)
   for region in design.bottom_regions() {
-    design.fill(region, :one_region, if radius_of(region) < 12.0 { :fern } else { :lotus })
+    refill.apply(
+      edit design,
+      region,
+      :one_region,
+      if radius_of(region) < 12.0 { :fern } else { :lotus },
+    )
   }
 
   design.add(Shape { ..band, inner: 17, outer: 20 }, version)
@@ -222,9 +236,9 @@ test "petals stay alike when the ring across them is deleted" {
 fn patchwork(drawn: [Shape], pattern: [Flower?]) -> Design {
   var design = unfilled(drawn)
   pieces = design.bottom_regions()
-  if pieces.first() is some(first) { design.fill(first, :whole_shape, :tulsi) }
+  if pieces.first() is some(first) { refill.apply(edit design, first, :whole_shape, :tulsi) }
   for index, piece in pieces.first_items(pattern.size) {
-    design.fill(piece, :one_region, pattern[index])
+    refill.apply(edit design, piece, :one_region, pattern[index])
   }
 
   design
@@ -267,7 +281,8 @@ test "a hidden petal keeps its flower when another is filled" {
   design.fill_at(0, :alternate_repeats, :lotus)
   design.add(Shape { kind: :arc, inner: 0, outer: 50, girth: 20 }, version)
   expect design.bottom_regions().all(region => region.repeat != 0)
-  design.fill(
+  refill.apply(
+    edit design,
     design.layout().regions.first_where(region => region.repeat == 3) else panic("it shows"),
     :one_region,
     :red_rose,
@@ -306,7 +321,7 @@ test "a fill under a cover does to each region what it would have done without i
   showing = covered.bottom_regions()
   if showing.is_empty() { return }
   chosen = showing[pick % showing.size]
-  covered.fill(chosen, spread, :aster)
+  refill.apply(edit covered, chosen, spread, :aster)
   covered.delete_top(version)
 
   whole = Carpet.of(design).region_under(grid.point_of(chosen.anchor)) else panic("it shows")
@@ -314,7 +329,7 @@ test "a fill under a cover does to each region what it would have done without i
 
   // If only a part of a region was filled, either flower would be fair for the whole.
   if spread is :one_region and is_split { return }
-  design.fill(whole, spread, :aster)
+  refill.apply(edit design, whole, spread, :aster)
   expect covered.region_flowers() == design.region_flowers()
 }
 
@@ -371,7 +386,12 @@ test "bases and tips keep their flowers over any series of turns and counts, in 
   is_base =
     List.filled_by(grid.cell_count, cell => grid.point_of(cell).distance_from_center() < F64(cut))
   for region in design.bottom_regions() {
-    design.fill(region, :one_region, if is_base[region.anchor] { :fern } else { :lotus })
+    refill.apply(
+      edit design,
+      region,
+      :one_region,
+      if is_base[region.anchor] { :fern } else { :lotus },
+    )
   }
 
   if is_covered { design.add(Shape { ..band, inner: 0, outer: 50 }, :present) }

@@ -1,7 +1,8 @@
 // Designs for the tests of several modules.
-import ./design { Design, Layer }
+import ./design { Design }
 import ./flowers { Flower }
 import ./grid
+import ./layers { Layer }
 import ./reach { Scale }
 import ./shapes { Shape }
 

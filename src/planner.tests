@@ -1,6 +1,7 @@
-import ./design { Design, Layer }
+import ./design { Design }
 import ./fixtures { Cramped, beaded, filled, ring, usual_scale }
 import ./grid { Point }
+import ./layers { Layer }
 import ./sample
 import ./shapes
 

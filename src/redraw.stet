@@ -1,7 +1,8 @@
 // Changes the shapes, and carries each region's flower over from what showed just before.
-import ./design { Design, Fill, Layer }
+import ./design { Design }
 import ./flowers { Flower }
 import ./grid { Cell }
+import ./layers { Fill, Layer }
 import ./regions { Region }
 import ./shapes { Shape }
 
@@ -62,12 +63,12 @@ fn Draft.carry(self, source: Int, repeat: Int, pieces: [Region]) -> List<Fill> {
 
   showed = @showed.filter(piece => piece.repeat == source)
   earlier = @layer.fills_of(source)
-  seen = showed.map(piece => in_view(piece, design.flower_for(piece, earlier)))
+  seen = showed.map(piece => in_view(piece, layers.flower_for(piece, earlier)))
   before = seen + @out_of_view(stored, showed, Outline { shape: @layer.shape, repeat: source })
 
   outline = Outline { shape: @shape, repeat }
   moved = before.map(fill => Fill { ..fill, cells: Frozen.of(@cells_on(outline, fill)) })
-  design.shortened(inherit(pieces, moved) + @out_of_view(before, pieces, outline))
+  layers.shortened(inherit(pieces, moved) + @out_of_view(before, pieces, outline))
 }
 
 fn in_view(piece: Region, flower: Flower?) -> Fill {
@@ -110,7 +111,7 @@ fn inherit(pieces: [Region], fills: [Fill]) -> List<Fill> {
     best = bids[index].max_by(bid => (bid.was_in_view, bid.has_shown, bid.cells))
     if best is some(bid) { return in_view(piece, bid.flower) }
     nearest =
-      fills.min_by(fill => (fill.is_hidden, design.squared_gap(piece.anchor, fill.cells.value)))
+      fills.min_by(fill => (fill.is_hidden, layers.squared_gap(piece.anchor, fill.cells.value)))
     in_view(piece, nearest?.flower)
   })
 }

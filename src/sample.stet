@@ -1,5 +1,6 @@
 // The carpet that a new file starts with, so that there's something to try the keys on.
-import ./design { Design, Layer }
+import ./design { Design }
+import ./layers { Layer }
 import ./shapes { Shape }
 
 pub fn design() -> Design {

@@ -1,6 +1,7 @@
 import sim
 import system { FakeDisk }
 import tasks
+import ./layers
 
 with Fs, Disk, FileInfo, FileControl = FakeDisk.new()
 
@@ -66,7 +67,7 @@ test "the oldest files, whose fills have just an anchor, open with flowers that 
 
   // The tip is found first when the petal points up, and last when it points down.
   var design = stored()
-  expect design.flowers_of(design.layout()) == [:lotus, :fern, none]
+  expect layers.flowers_of(design.layers, design.layout()) == [:lotus, :fern, none]
   design.layers[0].shape.turn = 4
-  expect design.flowers_of(design.layout()) == [:fern, :lotus, none]
+  expect layers.flowers_of(design.layers, design.layout()) == [:fern, :lotus, none]
 }

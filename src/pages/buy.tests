@@ -1,9 +1,10 @@
 // The Buy page's keys, and what it shows. The team buys what the screen says, so these tests set it
 // against the proved list and offers.
-import /src/design { Design, Layer }
+import /src/design { Design }
 import /src/fixtures { bordered, disc, ring, unfilled }
 import /src/flowers { Prices }
 import /src/grid { WidthCm }
+import /src/layers { Layer }
 import /src/screens { Screen, down, left }
 
 test "the shopping list follows the fills and the width" {

@@ -1,9 +1,10 @@
 // The Draw page's keys, and what its edits do to the flowers.
 import json
-import /src/design { Layer }
 import /src/fixtures { ring }
 import /src/flowers { Flower }
 import /src/grid { Cell }
+import /src/layers { Layer }
+import /src/refill
 import /src/sample
 import /src/screens { Screen, down, left, right, shift_tab, up }
 import /src/shopping
@@ -235,7 +236,7 @@ fn patchwork(edges: (u8, u8), spokes: u8) -> Design {
   pattern: List<Flower?> = [:jasmine, :fern, none, :lotus, :aster]
   var design = Design { layers: drawn.map(shape => Layer { shape }), width_cm: 50 }
   for index, region in design.layout().regions.filter(region => region.layer == 0) {
-    design.fill(region, :one_region, pattern[index % pattern.size])
+    refill.apply(edit design, region, :one_region, pattern[index % pattern.size])
   }
 
   design

@@ -2,11 +2,12 @@
 import extra/term_ui as ui
 import extra/tui { Frame, Style }
 import /src/carpet { Carpet }
-import /src/design { Design, Spread }
+import /src/design { Design }
 import /src/flowers { Flower }
 import /src/grid { Point }
 import /src/picture { Viewport }
 import /src/project { Project }
+import /src/refill { Spread }
 import ./common
 
 pub data FillPage {
@@ -145,7 +146,7 @@ fn FillPage.fill_keys(self, edit project: Project) {
 fn FillPage.fill(self, edit project: Project, spread: Spread, flower: Flower?) {
   carpet = copy project.carpet
   region = carpet.value.region_under(@cursor) else return
-  project.change((edit design) => design.fill(region, spread, flower))
+  project.change((edit design) => refill.apply(edit design, region, spread, flower))
 }
 
 fn FillPage.price_keys(self, edit project: Project) {

@@ -1,7 +1,8 @@
 // The Lay page's keys, and what it shows. The children only see the screen, so these tests read it
 // and set it against the checked plan.
-import /src/design { Design, Layer }
+import /src/design { Design }
 import /src/fixtures { beaded, disc, every_flower_border, filled, ring }
+import /src/layers { Layer }
 import /src/sample
 import /src/screens { Screen, down, left, right }
 import /src/shapes

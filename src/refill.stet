@@ -1,0 +1,84 @@
+// Fills or clears regions of one shape, and records all of that shape's fills afresh.
+import ./design { Design }
+import ./flowers { Flower }
+import ./grid { Cell }
+import ./layers { Fill, Layer }
+import ./regions { Region }
+import ./shapes { Shape }
+
+// Which regions a fill covers, besides the one that was chosen.
+pub type Spread = one_region | alternate_repeats | whole_shape
+
+fn Spread.covers(self, chosen: Region, other: Fill) -> Bool {
+  match self {
+    :one_region => other.anchor == chosen.anchor and not other.is_hidden
+    :alternate_repeats => other.repeat % 2 == chosen.repeat % 2
+    :whole_shape => true
+  }
+}
+
+// Fills regions of one shape, or clears them if `flower` is none.
+pub fn apply(edit design: Design, chosen: Region, spread: Spread, flower: Flower?) {
+  siblings = design.layout().regions.filter(region => region.layer == chosen.layer)
+  edit layer = design.layers[chosen.layer]
+  hidden = hidden_cells(layer.shape, siblings)
+
+  // The rest of the shape is recorded too, or it would take the new flower as its nearest.
+  var recorded = List<Fill>()
+  for repeat, cells in hidden {
+    earlier = layer.fills_of(repeat)
+    var fills = siblings
+      .filter(piece => piece.repeat == repeat)
+      .map(piece => Fill.of(piece, layers.flower_for(piece, earlier)))
+
+    fills.append(hidden_fills(earlier, cells))
+
+    // A repeat that's too thin to have any cells still has its place in the pattern.
+    if fills.is_empty() { fills = [Fill { ..earlier[0], is_hidden: true }] }
+    for edit fill in fills {
+      if spread.covers(chosen, fill) { fill.flower = flower }
+    }
+
+    recorded.append(layers.shortened(fills))
+  }
+
+  layer = Layer { shape: layer.shape, fills: recorded, filled_as: layer.shape, pattern_size: none }
+}
+
+// Returns each repeat's cells that aren't in any of the shape's regions.
+fn hidden_cells(shape: Shape, regions: [Region]) -> List<List<Cell>> {
+  showing = Set.of(regions.flat_map(region => region.cells))
+  var hidden = List.filled(shape.repeats, List<Cell>())
+  for cell in 0..grid.cell_count {
+    if not showing.has(cell) and shape.repeat_at(grid.point_of(cell)) is some(repeat) {
+      hidden[repeat].push(cell)
+    }
+  }
+
+  hidden
+}
+
+// Leaves each of these cells with the earlier fill that had it, or else gives it to the nearest.
+fn hidden_fills(earlier: [Fill], cells: [Cell]) -> List<Fill> {
+  var owners = Map<Cell, Size>()
+  for index, fill in earlier {
+    for cell in fill.cells.value { owners[cell] = index }
+  }
+
+  var kept = List.filled(earlier.size, List<Cell>())
+  for cell in cells {
+    point = grid.point_of(cell)
+    owner = owners.get(cell)
+      else earlier.find_min_by(fill => point.squared_distance(grid.point_of(fill.anchor)))
+    kept[owner else panic("a repeat has a fill")].push(cell)
+  }
+
+  List
+    .filled_by(earlier.size, index => Fill {
+      ..earlier[index],
+      cells: Frozen.of(kept[index]),
+      is_hidden: true,
+      is_in_view: false,
+    })
+    .filter(fill => not fill.cells.value.is_empty())
+}
