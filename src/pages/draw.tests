@@ -1,10 +1,9 @@
 // The Draw page's keys, and what its edits do to the flowers.
 import json
-import /src/fixtures { ring }
+import /src/fixtures { ring, unfilled }
 import /src/flowers { Flower }
 import /src/grid { Cell }
-import /src/layers { Layer }
-import /src/refill
+import /src/patchworks { fill_each }
 import /src/sample
 import /src/screens { Screen, down, left, right, shift_tab, up }
 import /src/shopping
@@ -226,7 +225,7 @@ fn expect_no_older_flower(last_shown: Map<Cell, Flower?>, after: [Seen]) {
 }
 
 // Two rings part a disc, and spokes may cut it again. Its regions take turns at five fills.
-fn patchwork(edges: (u8, u8), spokes: u8) -> Design {
+fn ringed_disc(edges: (u8, u8), spokes: u8) -> Design {
   (first, second) = (2 + edges.0 % 20, 24 + edges.1 % 22)
   var drawn: List<Shape> = [ring(0, 50), ring(first, first + 2), ring(second, second + 2)]
   if spokes % 4 > 0 {
@@ -234,11 +233,8 @@ fn patchwork(edges: (u8, u8), spokes: u8) -> Design {
   }
 
   pattern: List<Flower?> = [:jasmine, :fern, none, :lotus, :aster]
-  var design = Design { layers: drawn.map(shape => Layer { shape }), width_cm: 50 }
-  for index, region in design.layout().regions.filter(region => region.layer == 0) {
-    refill.apply(edit design, region, :one_region, pattern[index % pattern.size])
-  }
-
+  var design = Design { ..unfilled(drawn), width_cm: 50 }
+  fill_each(edit design, (index, _) => pattern[index % pattern.size])
   design
 }
 
@@ -249,7 +245,7 @@ test "over any edits, a region keeps its flower unless it joins one that's at le
   edits: [(u8, Edit); 6],
 ) {
   set_time_limit(120s)
-  var screen = Screen(patchwork(edges, spokes)), last_shown = Map<Cell, Flower?>()
+  var screen = Screen(ringed_disc(edges, spokes)), last_shown = Map<Cell, Flower?>()
   for (pick, change) in edits {
     count = screen.app.project.design.layers.size
     if count == 0 { return }
