@@ -5,19 +5,27 @@ import ./grid { Cell }
 import ./regions { Layout, Region }
 import ./shapes { Shape }
 
-// Records what one region was filled with. Regions change whenever a shape does, so it says where
-// the region was. Its cells are left out if the whole repeat has one flower. A hidden fill keeps
-// the flower of cells that were under another shape when theirs was filled, and haven't shown
-// since.
+// Some cells of one repeat, and their flower. Regions change whenever a shape does, so a fill says
+// where its region was. It may be in view or under another shape, and neither flag says which.
 pub data Fill {
   repeat: Repeat,
   anchor: Cell,
   flower: Flower?,
-  // Each step of the undo list has a design, and they share these.
+  // These are left out if the whole repeat has one flower, and the oldest files have none. Each
+  // step of the undo list has a design, and they share these.
   cells: Frozen<List<Cell>> = Frozen.of([]),
-  is_hidden: Bool = false,
-  // Whether it's a region of the shape as it is now, whatever the layer's `filled_as` is.
-  is_in_view: Bool = false,
+  // Whether the cells were under another shape when theirs was last filled, and haven't shown
+  // since. Such a fill counts last.
+  has_stayed_hidden: Bool = false,
+  // Whether the cells are placed on the layer's `shape`, and not on its `filled_as`. A change of
+  // shapes sets this on the regions that it leaves in view, so it counts first. Filling has no need
+  // to, since it makes the two shapes the same.
+  is_on_present_shape: Bool = false,
+}
+
+pub Fill is Json {
+  has_stayed_hidden as "is_hidden"
+  is_on_present_shape as "is_in_view"
 }
 
 pub fn Fill.of(region: Region, flower: Flower?) -> Fill {
@@ -26,13 +34,12 @@ pub fn Fill.of(region: Region, flower: Flower?) -> Fill {
 
 type Repeat = Int where 0 <= it < shapes.max_repeats
 
-// `filled_as` is the shape as it was when the fills were placed on it. Without that, they're
-// taken to be on the shape as it is now. Added repeats go on with the pattern of the first
-// `pattern_size` repeats, or else of all that have fills.
 pub data Layer {
   shape: Shape,
   fills: List<Fill> = [],
+  // The shape as it was when it was last filled. Without this, it's taken to be the present one.
   filled_as: Shape? = none,
+  // Added repeats go on with the pattern of this many repeats, or else of all that have fills.
   pattern_size: shapes.Repeats? = none,
 }
 
@@ -57,6 +64,16 @@ pub fn Layer.patterned(shape: Shape, pattern: [Flower]) -> Layer {
       flower: pattern[repeat],
     }),
   }
+}
+
+// Whether the fills are just a flower for each repeat of the pattern, in order. Those hold whatever
+// the shape and its regions are.
+pub fn Layer.has_plain_pattern(self) -> Bool {
+  for index, fill in @fills {
+    if fill.repeat != index { return false }
+  }
+
+  @pattern_size is none
 }
 
 pub fn layout_of(layers: [Layer]) -> Layout { regions.divide(layers.map(layer => layer.shape)) }
@@ -84,22 +101,25 @@ pub fn flower_for(region: Region, fills: [Fill]) -> Flower? {
   best = overlapping.max_by(fill => {
     share = F64(fill.cells.value.count(cell => is_inside[cell]))
       / F64(fill.cells.value.size + extra_cells)
-    (fill.is_in_view, not fill.is_hidden, share)
+    (fill.is_on_present_shape, not fill.has_stayed_hidden, share)
   })
 
   if best is some(fill) { return fill.flower }
-  fills.min_by(fill => (fill.is_hidden, squared_gap(fill.anchor, region.cells)))?.flower
+  fills.min_by(fill => (fill.has_stayed_hidden, squared_gap(fill.anchor, region.cells)))?.flower
 }
+
+// Returns the last repeat that has a fill.
+pub fn Layer.last_repeat(self) -> Repeat? { @fills.map(fill => fill.repeat).max() }
 
 // When repeats are added, the pattern goes on. A repeat that has no fills of its own gets all the
 // others, left where they are.
 pub fn Layer.stored_for(self, repeat: Repeat) -> List<Fill> {
-  last_repeat = @fills.map(fill => fill.repeat).max()
-    else return [Fill { repeat, anchor: 0, flower: none, is_in_view: true }]
+  last_repeat =
+    @last_repeat() else return [Fill { repeat, anchor: 0, flower: none, is_on_present_shape: true }]
 
   own = @fills.filter(fill => fill.repeat == repeat % (last_repeat + 1))
   if own.is_empty() {
-    @fills.map(fill => Fill { ..fill, repeat, is_in_view: true })
+    @fills.map(fill => Fill { ..fill, repeat, is_on_present_shape: true })
   } else {
     own
   }
@@ -109,7 +129,7 @@ pub fn Layer.shape_when_filled(self) -> Shape { @filled_as else @shape }
 
 // Returns the shape that this fill's cells are placed on.
 pub fn Layer.shape_under(self, fill: Fill) -> Shape {
-  if fill.is_in_view { @shape } else { @shape_when_filled() }
+  if fill.is_on_present_shape { @shape } else { @shape_when_filled() }
 }
 
 // Returns a repeat's fills, placed on that repeat as it is now.
@@ -141,5 +161,5 @@ pub fn squared_gap(anchor: Cell, cells: [Cell]) -> Int {
 // small.
 pub fn shortened(take fills: List<Fill>) -> List<Fill> {
   if fills.any(fill => fill.flower != fills[0].flower) { return fills }
-  [Fill { ..fills[0], cells: Frozen.of([]), is_hidden: false, is_in_view: false }]
+  [Fill { ..fills[0], cells: Frozen.of([]), has_stayed_hidden: false, is_on_present_shape: false }]
 }

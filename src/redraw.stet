@@ -38,13 +38,9 @@ pub fn apply(edit redrawn: Design, change: Change) {
 
 // Records the fills again, for the new shape and its regions.
 fn Draft.finished(self, showing: [Region]) -> Layer {
-  // A repeat with one flower has it whatever its regions are.
-  repeats = @layer.fills.map(fill => Int(fill.repeat))
-  if @layer.pattern_size is none and repeats == List.filled_by(repeats.size, repeat => repeat) {
-    return Layer { ..@layer, shape: @shape }
-  }
+  if @layer.has_plain_pattern() { return Layer { ..@layer, shape: @shape } }
 
-  pattern_size = @layer.pattern_size else (1 + (repeats.max() else 0))
+  pattern_size = @layer.pattern_size else (1 + (@layer.last_repeat() else 0))
   var fills = List<Fill>()
   for repeat in 0..max(@shape.repeats, pattern_size) {
     source = if repeat < @layer.shape.repeats { repeat } else { repeat % pattern_size }
@@ -72,7 +68,7 @@ fn Draft.carry(self, source: Int, repeat: Int, pieces: [Region]) -> List<Fill> {
 }
 
 fn in_view(piece: Region, flower: Flower?) -> Fill {
-  Fill { ..Fill.of(piece, flower), is_in_view: true }
+  Fill { ..Fill.of(piece, flower), is_on_present_shape: true }
 }
 
 // What a fill has to say for itself in one piece.
@@ -98,9 +94,13 @@ fn inherit(pieces: [Region], fills: [Fill]) -> List<Fill> {
     most = counts.values().max()
     for piece, count in counts {
       bids[piece].push(Bid {
-        was_in_view: fill.is_in_view,
-        has_shown: not fill.is_hidden,
-        cells: if fill.is_in_view and count == most { fill.cells.value.size } else { count },
+        was_in_view: fill.is_on_present_shape,
+        has_shown: not fill.has_stayed_hidden,
+        cells: if fill.is_on_present_shape and count == most {
+          fill.cells.value.size
+        } else {
+          count
+        },
         flower: fill.flower,
       })
     }
@@ -110,8 +110,9 @@ fn inherit(pieces: [Region], fills: [Fill]) -> List<Fill> {
     piece = pieces[index]
     best = bids[index].max_by(bid => (bid.was_in_view, bid.has_shown, bid.cells))
     if best is some(bid) { return in_view(piece, bid.flower) }
-    nearest =
-      fills.min_by(fill => (fill.is_hidden, layers.squared_gap(piece.anchor, fill.cells.value)))
+    nearest = fills.min_by(
+      fill => (fill.has_stayed_hidden, layers.squared_gap(piece.anchor, fill.cells.value))
+    )
     in_view(piece, nearest?.flower)
   })
 }
@@ -130,7 +131,7 @@ fn Draft.out_of_view(self, fills: [Fill], pieces: [Region], outline: Outline) ->
     for index, cell in cells {
       if showing.has(cell) { continue }
       if is_gone or outline.shape.repeat_at(grid.point_of(cell)) == outline.repeat {
-        left.get_or_insert((fill.flower, fill.is_hidden), Set()).add(at_home[index])
+        left.get_or_insert((fill.flower, fill.has_stayed_hidden), Set()).add(at_home[index])
       }
     }
   }
@@ -140,7 +141,7 @@ fn Draft.out_of_view(self, fills: [Fill], pieces: [Region], outline: Outline) ->
     anchor: regions.middle(cells.keys()),
     flower,
     cells: Frozen.of(cells.keys()),
-    is_hidden,
+    has_stayed_hidden: is_hidden,
   })
 }
 

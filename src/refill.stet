@@ -11,7 +11,7 @@ pub type Spread = one_region | alternate_repeats | whole_shape
 
 fn Spread.covers(self, chosen: Region, other: Fill) -> Bool {
   match self {
-    :one_region => other.anchor == chosen.anchor and not other.is_hidden
+    :one_region => other.anchor == chosen.anchor and not other.has_stayed_hidden
     :alternate_repeats => other.repeat % 2 == chosen.repeat % 2
     :whole_shape => true
   }
@@ -34,7 +34,7 @@ pub fn apply(edit design: Design, chosen: Region, spread: Spread, flower: Flower
     fills.append(hidden_fills(earlier, cells))
 
     // A repeat that's too thin to have any cells still has its place in the pattern.
-    if fills.is_empty() { fills = [Fill { ..earlier[0], is_hidden: true }] }
+    if fills.is_empty() { fills = [Fill { ..earlier[0], has_stayed_hidden: true }] }
     for edit fill in fills {
       if spread.covers(chosen, fill) { fill.flower = flower }
     }
@@ -77,8 +77,8 @@ fn hidden_fills(earlier: [Fill], cells: [Cell]) -> List<Fill> {
     .filled_by(earlier.size, index => Fill {
       ..earlier[index],
       cells: Frozen.of(kept[index]),
-      is_hidden: true,
-      is_in_view: false,
+      has_stayed_hidden: true,
+      is_on_present_shape: false,
     })
     .filter(fill => not fill.cells.value.is_empty())
 }

@@ -71,3 +71,13 @@ test "the oldest files, whose fills have just an anchor, open with flowers that 
   design.layers[0].shape.turn = 4
   expect layers.flowers_of(design.layers, design.layout()) == [:fern, :lotus, none]
 }
+
+test "a layer is saved under the names that earlier versions read" {
+  ring = `{"kind":"ring","inner":0,"outer":9,"repeats":1,"girth":100,"turn":0}`
+  fill = `{"repeat":0,"anchor":7,"flower":"fern","cells":[7],"is_hidden":true,"is_in_view":false}`
+  rest = `,"fills":[` + fill + `],"filled_as":` + ring + `,"pattern_size":1}`
+  layer = `{"stet_version":2,"shape":` + ring + rest
+  design = json.decode_saved<Design>(`{"layers":[` + layer + `]}`)
+  expect design.layers[0].fills.all(each => each.has_stayed_hidden and not each.is_on_present_shape)
+  expect json.encode(design).contains(layer)
+}
