@@ -2,6 +2,7 @@
 import json { Json }
 import ./flowers { Flower }
 import ./grid { Cell }
+import ./matching
 import ./regions { Layout, Region }
 import ./shapes { Shape }
 
@@ -26,10 +27,6 @@ pub data Fill {
 pub Fill is Json {
   has_stayed_hidden as "is_hidden"
   is_on_present_shape as "is_in_view"
-}
-
-pub fn Fill.of(region: Region, flower: Flower?) -> Fill {
-  Fill { repeat: region.repeat, anchor: region.anchor, flower, cells: Frozen.of(region.cells) }
 }
 
 type Repeat = Int where 0 <= it < shapes.max_repeats
@@ -82,30 +79,8 @@ pub fn layout_of(layers: [Layer]) -> Layout { regions.divide(layers.map(layer =>
 pub fn flowers_of(layers: [Layer], layout: Layout) -> List<Flower?> {
   layout.regions.chunks_by(region => (region.layer, region.repeat)).flat_map(pieces => {
     fills = layers[pieces[0].layer].fills_of(pieces[0].repeat)
-    pieces.map(piece => flower_for(piece, fills))
+    matching.flowers_for(pieces, fills, :reading)
   })
-}
-
-// Each fill counts as this many cells larger than it is. So of two that are wholly in a region the
-// larger wins, and a crumb doesn't outweigh most of a petal.
-const extra_cells = 10
-
-// A region has a fill of its own, since src/redraw.stet records them again when a shape changes.
-// But an older file may have the fills of an earlier drawing. So a region takes the fill that it
-// has the greatest share of, or else the nearest. Either way, a hidden fill comes last.
-pub fn flower_for(region: Region, fills: [Fill]) -> Flower? {
-  var is_inside = List.filled(grid.cell_count, false)
-  for cell in region.cells { is_inside[cell] = true }
-
-  overlapping = fills.filter(fill => fill.cells.value.any(cell => is_inside[cell]))
-  best = overlapping.max_by(fill => {
-    share = F64(fill.cells.value.count(cell => is_inside[cell]))
-      / F64(fill.cells.value.size + extra_cells)
-    (fill.is_on_present_shape, not fill.has_stayed_hidden, share)
-  })
-
-  if best is some(fill) { return fill.flower }
-  fills.min_by(fill => (fill.has_stayed_hidden, squared_gap(fill.anchor, region.cells)))?.flower
 }
 
 // Returns the last repeat that has a fill.
@@ -145,16 +120,6 @@ pub fn Layer.fills_of(self, repeat: Repeat) -> List<Fill> {
       ),
     }
   })
-}
-
-pub fn squared_gap(anchor: Cell, cells: [Cell]) -> Int {
-  from = grid.point_of(anchor)
-  var least = Int.max_value()
-  for cell in cells {
-    least = min(least, from.squared_distance(grid.point_of(cell)))
-  }
-
-  least
 }
 
 // One fill is enough for a repeat that has one flower, which keeps the file and the undo list

@@ -3,6 +3,7 @@ import ./design { Design }
 import ./flowers { Flower }
 import ./grid { Cell }
 import ./layers { Fill, Layer }
+import ./matching
 import ./regions { Region }
 import ./shapes { Shape }
 
@@ -59,62 +60,17 @@ fn Draft.carry(self, source: Int, repeat: Int, pieces: [Region]) -> List<Fill> {
 
   showed = @showed.filter(piece => piece.repeat == source)
   earlier = @layer.fills_of(source)
-  seen = showed.map(piece => in_view(piece, layers.flower_for(piece, earlier)))
+  seen = in_view(showed, earlier, :reading)
   before = seen + @out_of_view(stored, showed, Outline { shape: @layer.shape, repeat: source })
 
   outline = Outline { shape: @shape, repeat }
   moved = before.map(fill => Fill { ..fill, cells: Frozen.of(@cells_on(outline, fill)) })
-  layers.shortened(inherit(pieces, moved) + @out_of_view(before, pieces, outline))
+  layers.shortened(in_view(pieces, moved, :carrying) + @out_of_view(before, pieces, outline))
 }
 
-fn in_view(piece: Region, flower: Flower?) -> Fill {
-  Fill { ..Fill.of(piece, flower), is_on_present_shape: true }
-}
-
-// What a fill has to say for itself in one piece.
-data Bid { was_in_view: Bool, has_shown: Bool, cells: Int, flower: Flower? }
-
-// Gives each piece the flower of the fill that has the most cells in it, or else of the nearest.
-//
-// A region that was in view counts at its full size in the piece that has the most of it, so of
-// those that join, the largest wins. What was out of view only counts where nothing was in view.
-fn inherit(pieces: [Region], fills: [Fill]) -> List<Fill> {
-  var piece_at = Map<Cell, Size>()
-  for index, piece in pieces {
-    for cell in piece.cells { piece_at[cell] = index }
-  }
-
-  var bids = List.filled(pieces.size, List<Bid>())
-  for fill in fills {
-    var counts = Map<Size, Int>()
-    for cell in fill.cells.value {
-      if piece_at.get(cell) is some(piece) { counts.increment(piece) }
-    }
-
-    most = counts.values().max()
-    for piece, count in counts {
-      bids[piece].push(Bid {
-        was_in_view: fill.is_on_present_shape,
-        has_shown: not fill.has_stayed_hidden,
-        cells: if fill.is_on_present_shape and count == most {
-          fill.cells.value.size
-        } else {
-          count
-        },
-        flower: fill.flower,
-      })
-    }
-  }
-
-  List.filled_by(pieces.size, index => {
-    piece = pieces[index]
-    best = bids[index].max_by(bid => (bid.was_in_view, bid.has_shown, bid.cells))
-    if best is some(bid) { return in_view(piece, bid.flower) }
-    nearest = fills.min_by(
-      fill => (fill.has_stayed_hidden, layers.squared_gap(piece.anchor, fill.cells.value))
-    )
-    in_view(piece, nearest?.flower)
-  })
+// Returns the fills of these pieces, which are in view.
+fn in_view(pieces: [Region], earlier: [Fill], rule: matching.Rule) -> List<Fill> {
+  matching.fills_for(pieces, earlier, rule).map(fill => Fill { ..fill, is_on_present_shape: true })
 }
 
 // Returns what these pieces leave of the fills, gathered by flower. What's under another shape is

@@ -3,6 +3,7 @@ import ./design { Design }
 import ./flowers { Flower }
 import ./grid { Cell }
 import ./layers { Fill, Layer }
+import ./matching
 import ./regions { Region }
 import ./shapes { Shape }
 
@@ -27,10 +28,8 @@ pub fn apply(edit design: Design, chosen: Region, spread: Spread, flower: Flower
   var recorded = List<Fill>()
   for repeat, cells in hidden {
     earlier = layer.fills_of(repeat)
-    var fills = siblings
-      .filter(piece => piece.repeat == repeat)
-      .map(piece => Fill.of(piece, layers.flower_for(piece, earlier)))
-
+    pieces = siblings.filter(piece => piece.repeat == repeat)
+    var fills = matching.fills_for(pieces, earlier, :reading)
     fills.append(hidden_fills(earlier, cells))
 
     // A repeat that's too thin to have any cells still has its place in the pattern.
