@@ -3,6 +3,7 @@ import json { Json }
 import ./flowers { Flower }
 import ./grid { Cell }
 import ./matching
+import ./outlines { Outline }
 import ./regions { Layout, Region }
 import ./shapes { Shape }
 
@@ -86,40 +87,50 @@ pub fn flowers_of(layers: [Layer], layout: Layout) -> List<Flower?> {
 // Returns the last repeat that has a fill.
 pub fn Layer.last_repeat(self) -> Repeat? { @fills.map(fill => fill.repeat).max() }
 
-// When repeats are added, the pattern goes on. A repeat that has no fills of its own gets all the
-// others, left where they are.
+// Returns a repeat's fills, with their cells where they were recorded. When repeats are added, the
+// pattern goes on.
 pub fn Layer.stored_for(self, repeat: Repeat) -> List<Fill> {
   last_repeat =
     @last_repeat() else return [Fill { repeat, anchor: 0, flower: none, is_on_present_shape: true }]
 
   own = @fills.filter(fill => fill.repeat == repeat % (last_repeat + 1))
-  if own.is_empty() {
-    @fills.map(fill => Fill { ..fill, repeat, is_on_present_shape: true })
-  } else {
-    own
-  }
+  if not own.is_empty() { return own }
+
+  // An older file has no fill for a repeat that was hidden when its shape was filled. That one gets
+  // all the others, left where they are.
+  @fills.map(fill => Fill { ..fill, repeat, is_on_present_shape: true })
 }
 
 pub fn Layer.shape_when_filled(self) -> Shape { @filled_as else @shape }
 
-// Returns the shape that this fill's cells are placed on.
-pub fn Layer.shape_under(self, fill: Fill) -> Shape {
-  if fill.is_on_present_shape { @shape } else { @shape_when_filled() }
+// Returns the outline that this fill's cells are placed on.
+fn Layer.outline_under(self, fill: Fill) -> Outline {
+  shape = if fill.is_on_present_shape { @shape } else { @shape_when_filled() }
+  Outline { shape, repeat: fill.repeat }
 }
 
-// Returns a repeat's fills, placed on that repeat as it is now.
+// Returns a repeat's fills, placed on that repeat as it is now, for reading. This rounds more
+// roughly than `carried_cells`, since older files were shown that way.
 pub fn Layer.fills_of(self, repeat: Repeat) -> List<Fill> {
+  outline = Outline { shape: @shape, repeat }
   @stored_for(repeat).map(fill => {
-    earlier = @shape_under(fill)
+    from = @outline_under(fill)
+    if from == outline { return fill }
     Fill {
       ..fill,
       repeat,
-      anchor: @shape.cell_at(repeat, earlier.place_of(fill.anchor, fill.repeat)),
-      cells: Frozen.of(
-        fill.cells.value.map(cell => @shape.cell_at(repeat, earlier.place_of(cell, fill.repeat)))
-      ),
+      anchor: outline.cell_for(fill.anchor, from),
+      cells: Frozen.of(fill.cells.value.map(cell => outline.cell_for(cell, from))),
     }
   })
+}
+
+// Returns where a fill's cells lie on this outline, for a change of shapes. A cell that strayed
+// across an edge would count as a join there. In the oldest files, the anchor has to stand for the
+// cells.
+pub fn Layer.carried_cells(self, fill: Fill, outline: Outline) -> List<Cell> {
+  cells: List<Cell> = if fill.cells.value.is_empty() { [fill.anchor] } else { fill.cells.value }
+  outline.cells_in_same_rings(cells, @outline_under(fill))
 }
 
 // One fill is enough for a repeat that has one flower, which keeps the file and the undo list

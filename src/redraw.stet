@@ -4,6 +4,7 @@ import ./flowers { Flower }
 import ./grid { Cell }
 import ./layers { Fill, Layer }
 import ./matching
+import ./outlines { Outline }
 import ./regions { Region }
 import ./shapes { Shape }
 
@@ -64,7 +65,7 @@ fn Draft.carry(self, source: Int, repeat: Int, pieces: [Region]) -> List<Fill> {
   before = seen + @out_of_view(stored, showed, Outline { shape: @layer.shape, repeat: source })
 
   outline = Outline { shape: @shape, repeat }
-  moved = before.map(fill => Fill { ..fill, cells: Frozen.of(@cells_on(outline, fill)) })
+  moved = before.map(fill => Fill { ..fill, cells: Frozen.of(@layer.carried_cells(fill, outline)) })
   layers.shortened(in_view(pieces, moved, :carrying) + @out_of_view(before, pieces, outline))
 }
 
@@ -82,11 +83,11 @@ fn Draft.out_of_view(self, fills: [Fill], pieces: [Region], outline: Outline) ->
   home = Outline { ..outline, shape: @layer.shape_when_filled() }
   var left = Map<(Flower?, Bool), Set<Cell>>()
   for fill in fills {
-    (cells, at_home) = (@cells_on(outline, fill), @cells_on(home, fill))
+    (cells, at_home) = (@layer.carried_cells(fill, outline), @layer.carried_cells(fill, home))
     is_gone = not cells.any(cell => showing.has(cell))
     for index, cell in cells {
       if showing.has(cell) { continue }
-      if is_gone or outline.shape.repeat_at(grid.point_of(cell)) == outline.repeat {
+      if is_gone or outline.has(cell) {
         left.get_or_insert((fill.flower, fill.has_stayed_hidden), Set()).add(at_home[index])
       }
     }
@@ -100,33 +101,3 @@ fn Draft.out_of_view(self, fills: [Fill], pieces: [Region], outline: Outline) ->
     has_stayed_hidden: is_hidden,
   })
 }
-
-// One repeat of a shape.
-data Outline { shape: Shape, repeat: Int }
-
-// Returns where the fill's cells lie on this outline. In the oldest files, it has just an anchor.
-fn Draft.cells_on(self, outline: Outline, fill: Fill) -> List<Cell> {
-  cells: List<Cell> = if fill.cells.value.is_empty() { [fill.anchor] } else { fill.cells.value }
-  from = @layer.shape_under(fill)
-  if (fill.repeat, from.repeats, from.turn)
-      == (outline.repeat, outline.shape.repeats, outline.shape.turn) {
-    return cells
-  }
-
-  cells.map(
-    cell => in_ring_of(
-      cell,
-      outline.shape.cell_at(outline.repeat, from.place_of(cell, fill.repeat)),
-    )
-  )
-}
-
-// Edges are at whole distances from the center. This returns a cell at or beside `near` that's
-// between the same two as `cell`, so that rounding doesn't take a fill across an edge.
-fn in_ring_of(cell: Cell, near: Cell) -> Cell {
-  if ring_of(near) == ring_of(cell) { return near }
-  beside = grid.point_of(near).beside().filter_map(point => point.cell())
-  beside.first_where(other => ring_of(other) == ring_of(cell)) else near
-}
-
-fn ring_of(cell: Cell) -> F64 { grid.point_of(cell).distance_from_center().floor() }
