@@ -1,4 +1,8 @@
 // A shape with its fills, as it's saved, and how each region's flower is read from those.
+//
+// Two edits record the fills again: src/refill.stet when regions are filled, and src/redraw.stet
+// when shapes change. Both give the regions in view their flowers by src/matching.stet, and keep
+// the rest by src/covered.stet.
 import json { Json }
 import ./flowers { Flower }
 import ./grid { Cell }
@@ -96,8 +100,8 @@ pub fn Layer.stored_for(self, repeat: Repeat) -> List<Fill> {
   own = @fills.filter(fill => fill.repeat == repeat % (last_repeat + 1))
   if not own.is_empty() { return own }
 
-  // An older file has no fill for a repeat that was hidden when its shape was filled. That one gets
-  // all the others, left where they are.
+  // An older file may have no fill for a repeat that was hidden when its shape was filled. That one
+  // gets all the others, left where they are.
   @fills.map(fill => Fill { ..fill, repeat, is_on_present_shape: true })
 }
 

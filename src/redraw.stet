@@ -1,7 +1,6 @@
 // Changes the shapes, and carries each region's flower over from what showed just before.
+import ./covered
 import ./design { Design }
-import ./flowers { Flower }
-import ./grid { Cell }
 import ./layers { Fill, Layer }
 import ./matching
 import ./outlines { Outline }
@@ -56,48 +55,25 @@ fn Draft.finished(self, showing: [Region]) -> Layer {
 
 // Returns the fills of a repeat that has these pieces, and takes over from the repeat `source`.
 fn Draft.carry(self, source: Int, repeat: Int, pieces: [Region]) -> List<Fill> {
-  stored = @layer.stored_for(source)
-  if stored is [only] { return [Fill { ..only, repeat }] }
+  if @layer.stored_for(source) is [only] { return [Fill { ..only, repeat }] }
 
-  showed = @showed.filter(piece => piece.repeat == source)
-  earlier = @layer.fills_of(source)
-  seen = in_view(showed, earlier, :reading)
-  before = seen + @out_of_view(stored, showed, Outline { shape: @layer.shape, repeat: source })
-
+  before = @fills_before(source)
   outline = Outline { shape: @shape, repeat }
   moved = before.map(fill => Fill { ..fill, cells: Frozen.of(@layer.carried_cells(fill, outline)) })
-  layers.shortened(in_view(pieces, moved, :carrying) + @out_of_view(before, pieces, outline))
+  out_of_view = covered.after_redraw(@layer, before, outline, pieces)
+  layers.shortened(in_view(pieces, moved, :carrying) + out_of_view)
+}
+
+// Returns a fill for each region that a repeat showed, and those of what was out of view. An older
+// file's fills may be for other regions, and a flower that they've lost mustn't come back.
+fn Draft.fills_before(self, repeat: Int) -> List<Fill> {
+  showed = @showed.filter(piece => piece.repeat == repeat)
+  outline = Outline { shape: @layer.shape, repeat }
+  in_view(showed, @layer.fills_of(repeat), :reading)
+    + covered.after_redraw(@layer, @layer.stored_for(repeat), outline, showed)
 }
 
 // Returns the fills of these pieces, which are in view.
 fn in_view(pieces: [Region], earlier: [Fill], rule: matching.Rule) -> List<Fill> {
   matching.fills_for(pieces, earlier, rule).map(fill => Fill { ..fill, is_on_present_shape: true })
-}
-
-// Returns what these pieces leave of the fills, gathered by flower. What's under another shape is
-// kept. What's beyond the shape's edge is only kept if none of that fill is left in view.
-//
-// These go on the shape as it was filled, and then stay there, so rounding doesn't add up.
-fn Draft.out_of_view(self, fills: [Fill], pieces: [Region], outline: Outline) -> List<Fill> {
-  showing = Set.of(pieces.flat_map(piece => piece.cells))
-  home = Outline { ..outline, shape: @layer.shape_when_filled() }
-  var left = Map<(Flower?, Bool), Set<Cell>>()
-  for fill in fills {
-    (cells, at_home) = (@layer.carried_cells(fill, outline), @layer.carried_cells(fill, home))
-    is_gone = not cells.any(cell => showing.has(cell))
-    for index, cell in cells {
-      if showing.has(cell) { continue }
-      if is_gone or outline.has(cell) {
-        left.get_or_insert((fill.flower, fill.has_stayed_hidden), Set()).add(at_home[index])
-      }
-    }
-  }
-
-  left.map(((flower, is_hidden), cells) => Fill {
-    repeat: outline.repeat,
-    anchor: regions.middle(cells.keys()),
-    flower,
-    cells: Frozen.of(cells.keys()),
-    has_stayed_hidden: is_hidden,
-  })
 }

@@ -5,6 +5,8 @@ import ./patchworks {
   Version, add_shape, adjust, band, bottom_regions, delete_top, fill_at, fill_each, grounds,
   long_petals, patchwork, petals, radius_of, region_flowers, repeat_flowers, two_tone,
 }
+import ./flowers { Flower }
+import ./grid
 
 test "a pattern survives turning, cutting and adding repeats" {
   version = each(Version.all)

@@ -1,4 +1,5 @@
 // Fills or clears regions of one shape, and records all of that shape's fills afresh.
+import ./covered
 import ./design { Design }
 import ./flowers { Flower }
 import ./grid { Cell }
@@ -22,15 +23,14 @@ fn Spread.covers(self, chosen: Region, other: Fill) -> Bool {
 pub fn apply(edit design: Design, chosen: Region, spread: Spread, flower: Flower?) {
   siblings = design.layout().regions.filter(region => region.layer == chosen.layer)
   edit layer = design.layers[chosen.layer]
-  hidden = hidden_cells(layer.shape, siblings)
 
   // The rest of the shape is recorded too, or it would take the new flower as its nearest.
   var recorded = List<Fill>()
-  for repeat, cells in hidden {
+  for repeat, cells in covered_cells(layer.shape, siblings) {
     earlier = layer.fills_of(repeat)
     pieces = siblings.filter(piece => piece.repeat == repeat)
     var fills = matching.fills_for(pieces, earlier, :reading)
-    fills.append(hidden_fills(earlier, cells))
+    fills.append(covered.after_refill(earlier, cells))
 
     // A repeat that's too thin to have any cells still has its place in the pattern.
     if fills.is_empty() { fills = [Fill { ..earlier[0], has_stayed_hidden: true }] }
@@ -45,39 +45,14 @@ pub fn apply(edit design: Design, chosen: Region, spread: Spread, flower: Flower
 }
 
 // Returns each repeat's cells that aren't in any of the shape's regions.
-fn hidden_cells(shape: Shape, regions: [Region]) -> List<List<Cell>> {
+fn covered_cells(shape: Shape, regions: [Region]) -> List<List<Cell>> {
   showing = Set.of(regions.flat_map(region => region.cells))
-  var hidden = List.filled(shape.repeats, List<Cell>())
+  var found = List.filled(shape.repeats, List<Cell>())
   for cell in 0..grid.cell_count {
     if not showing.has(cell) and shape.repeat_at(grid.point_of(cell)) is some(repeat) {
-      hidden[repeat].push(cell)
+      found[repeat].push(cell)
     }
   }
 
-  hidden
-}
-
-// Leaves each of these cells with the earlier fill that had it, or else gives it to the nearest.
-fn hidden_fills(earlier: [Fill], cells: [Cell]) -> List<Fill> {
-  var owners = Map<Cell, Size>()
-  for index, fill in earlier {
-    for cell in fill.cells.value { owners[cell] = index }
-  }
-
-  var kept = List.filled(earlier.size, List<Cell>())
-  for cell in cells {
-    point = grid.point_of(cell)
-    owner = owners.get(cell)
-      else earlier.find_min_by(fill => point.squared_distance(grid.point_of(fill.anchor)))
-    kept[owner else panic("a repeat has a fill")].push(cell)
-  }
-
-  List
-    .filled_by(earlier.size, index => Fill {
-      ..earlier[index],
-      cells: Frozen.of(kept[index]),
-      has_stayed_hidden: true,
-      is_on_present_shape: false,
-    })
-    .filter(fill => not fill.cells.value.is_empty())
+  found
 }
