@@ -12,11 +12,25 @@ pub type Change =
   | adjust(layer: Size, shape: Shape)
   | delete(layer: Size)
   | swap(layer: Size, other: Size)
+  | delete_all
 
 // A layer as it was, with its regions then, and the shape that it's to have.
 data Draft { layer: Layer, showed: List<Region>, shape: Shape }
 
 pub fn apply(edit redrawn: Design, change: Change) {
+  match change {
+    :add(shape) => carry_over(edit redrawn, (edit drafts) => {
+      drafts.push(Draft { layer: Layer { shape }, showed: [], shape })
+    })
+    :adjust(layer, shape) => carry_over(edit redrawn, (edit drafts) => drafts[layer].shape = shape)
+    :delete(layer) => carry_over(edit redrawn, (edit drafts) => _ = drafts.remove(layer))
+    :swap(layer, other) => carry_over(edit redrawn, (edit drafts) => drafts.swap(layer, other))
+    :delete_all => redrawn.layers.clear()  // No flower is left to carry over.
+  }
+}
+
+// Lets `change` edit a draft of each layer, and makes the design's layers from what it leaves.
+fn carry_over(edit redrawn: Design, change: fn(edit List<Draft>)) {
   before = redrawn.layout()
   var drafts = List.filled_by(redrawn.layers.size, index => Draft {
     layer: redrawn.layers[index],
@@ -24,13 +38,7 @@ pub fn apply(edit redrawn: Design, change: Change) {
     shape: redrawn.layers[index].shape,
   })
 
-  match change {
-    :add(shape) => drafts.push(Draft { layer: Layer { shape }, showed: [], shape })
-    :adjust(layer, shape) => drafts[layer].shape = shape
-    :delete(layer) => _ = drafts.remove(layer)
-    :swap(layer, other) => drafts.swap(layer, other)
-  }
-
+  change(edit drafts)
   after = regions.divide(drafts.map(draft => draft.shape))
   redrawn.layers = List.filled_by(drafts.size, index => {
     drafts[index].finished(after.regions.filter(region => region.layer == index))

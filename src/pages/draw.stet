@@ -66,7 +66,7 @@ fn DrawPage.ask_to_clear(edit self, edit project: Project) {
   common.key_row([("y", "delete"), ("Any other key", "keep")])
   ui.intercept_keys(event => {
     if event is :key(:char('c'), :ctrl) { return false }
-    if event is :key(:char('y'), :plain) { project.change((edit design) => design.layers.clear()) }
+    if event is :key(:char('y'), :plain) { change_shapes(edit project, :delete_all) }
     @is_asking_to_clear = false
     true
   })
@@ -120,7 +120,7 @@ fn DrawPage.shape_settings(edit self, edit project: Project, layer: Size) {
   if ui.is_pressed(:tab, mods: :shift) { @setting = (selected - 1).floor_mod(settings.size) }
   steps = common.step_keys(:left, :right) else return
   adjusted = shape.adjusted(settings[selected], steps) else return
-  project.change((edit design) => redraw.apply(edit design, :adjust(layer, adjusted)))
+  change_shapes(edit project, :adjust(layer, adjusted))
 }
 
 fn value_text(shape: Shape, setting: Setting, design: Design) -> Text {
@@ -136,7 +136,7 @@ fn value_text(shape: Shape, setting: Setting, design: Design) -> Text {
 fn DrawPage.edit_keys(edit self, edit project: Project) {
   for tool in Tool.all {
     if ui.is_pressed(:char(tool.key)) {
-      project.change((edit design) => redraw.apply(edit design, :add(tool.shape)))
+      change_shapes(edit project, :add(tool.shape))
       self = DrawPage { row: project.design.layers.size }
     }
   }
@@ -144,13 +144,15 @@ fn DrawPage.edit_keys(edit self, edit project: Project) {
   if ui.is_pressed(:char('N')) { @is_asking_to_clear = not project.design.layers.is_empty() }
 
   layer = @layer(project.design.value) else return
-  if ui.is_pressed(:char('x')) {
-    project.change((edit design) => redraw.apply(edit design, :delete(layer)))
-  }
+  if ui.is_pressed(:char('x')) { change_shapes(edit project, :delete(layer)) }
 
   steps = common.step_keys(:char('['), :char(']')) else return
   if 0 <= layer + steps < project.design.layers.size {
-    project.change((edit design) => redraw.apply(edit design, :swap(layer, layer + steps)))
+    change_shapes(edit project, :swap(layer, layer + steps))
     @row += steps
   }
+}
+
+fn change_shapes(edit project: Project, change: redraw.Change) {
+  project.change((edit design) => redraw.apply(edit design, change))
 }
