@@ -42,8 +42,7 @@ spec fn is_plan_for(found: Plan, carpet: Carpet, design: Design) -> Bool {
 
 pub fn Project.new(take design: Design) -> Project {
   carpet = Carpet.of(design)
-  items = shopping.list(carpet.flower_at, design.width_cm, design.prices)
-  offers = substitutes.suggest(carpet.flower_at, design.width_cm, design.prices, design.sold_out)
+  (items, offers) = list_and_offers(carpet, design)
   plan = if design.lays_in_parts {
     planner.plan_in_parts(carpet, design.scale(), design.team)
   } else {
@@ -60,6 +59,14 @@ pub fn Project.new(take design: Design) -> Project {
     plan: Frozen.of(plan),
     unreachable,
   }
+}
+
+// This is all that depends on the prices, or on what's sold out.
+fn list_and_offers(carpet: Carpet, design: Design) -> (List<Item>, List<Substitute>) {
+  (
+    shopping.list(carpet.flower_at, design.width_cm, design.prices),
+    substitutes.suggest(carpet.flower_at, design.width_cm, design.prices, design.sold_out),
+  )
 }
 
 // Every edit goes through here, so nothing that's shown can be out of date.
@@ -95,7 +102,6 @@ fn Project.switch_to(edit self, take design: Design) {
     return
   }
 
-  @items = shopping.list(@carpet.flower_at, design.width_cm, design.prices)
-  @offers = substitutes.suggest(@carpet.flower_at, design.width_cm, design.prices, design.sold_out)
+  (@items, @offers) = list_and_offers(@carpet.value, design)
   @design = Frozen.of(design)
 }
