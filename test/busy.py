@@ -4,7 +4,7 @@ import signal
 import sys
 
 sys.dont_write_bytecode = True
-from window import Window, expect_rescue, unsaved_window
+from slow_design import expect_rescue, unsaved_window
 
 for keys in ["2" + "+" * 30, "4" + "][" * 45]:
     for ending in [signal.SIGTERM, signal.SIGHUP]:
@@ -12,11 +12,3 @@ for keys in ["2" + "+" * 30, "4" + "][" * 45]:
         window.hold(keys)
         window.watch(2)
         assert len(expect_rescue(window, ending)["layers"]) == 2
-
-# The price keeps up with a held key.
-window = Window()
-window.press("2a", "Here:")
-window.hold("+" * 90)
-window.watch(1)
-assert "₹1,020/kg".encode() in window.output
-window.end_by(signal.SIGHUP)

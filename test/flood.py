@@ -1,14 +1,13 @@
 #!/usr/bin/env python3
 """Ends the program with thousands of keys waiting, and looks for its rescue copy."""
-import os
 import signal
 import sys
 
 sys.dont_write_bytecode = True
-from window import expect_rescue, unsaved_window
+from slow_design import expect_rescue, unsaved_window
+from window import DOWN, LEFT, RIGHT, UP
 
 # It doesn't matter which keys wait, or how many. These are each page's edits, and undo.
-UP, DOWN, RIGHT, LEFT = "\x1b[A", "\x1b[B", "\x1b[C", "\x1b[D"
 FLOODS = [
     (UP + UP, RIGHT + LEFT),
     ("", RIGHT + LEFT),
@@ -27,6 +26,6 @@ FLOODS = [
 
 for index, (start, keys) in enumerate(FLOODS):
     window = unsaved_window()
-    os.write(window.terminal, (start + keys * 500).encode())
+    window.type(start + keys * 500)
     window.watch(0.3)
     expect_rescue(window, [signal.SIGTERM, signal.SIGHUP][index % 2])

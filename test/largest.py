@@ -1,13 +1,10 @@
 #!/usr/bin/env python3
 """Opens very intricate designs at the limits of each setting, and visits every page."""
-import fcntl
 import itertools
-import json
-import os
-import pty
-import signal
-import struct
-import termios
+import sys
+
+sys.dont_write_bytecode = True
+from window import Window, write_design
 
 FILLS = [
     {"repeat": repeat, "anchor": 0, "flower": flower}
@@ -25,25 +22,11 @@ SLIVERS = DISC + [
 
 
 def visit_pages(design):
-    with open("carpet.json", "w") as file:
-        json.dump(design, file)
-    pid, terminal = pty.fork()
-    if pid == 0:
-        fcntl.ioctl(0, termios.TIOCSWINSZ, struct.pack("HHHH", 70, 240, 0, 0))
-        os.execv(os.environ["PROGRAM"], ["pookkalam", "carpet.json"])
-
-    output = b""
-    for awaited, key in [(b"Shapes,", b"2"), (b"Here:", b"3"), (b"Total", b"4"), (b"reaching", b"q")]:
-        while awaited not in output:
-            output += os.read(terminal, 1 << 16)
-        os.write(terminal, key)
-    try:
-        while chunk := os.read(terminal, 1 << 16):
-            output += chunk
-    except OSError:
-        pass  # Linux reports a closed terminal as an error.
-    os.close(terminal)
-    assert os.waitpid(pid, 0)[1] == 0 and b"panic" not in output
+    write_design("carpet.json", design)
+    window = Window("carpet.json", "Shapes,", columns=240, rows=70)
+    for key, awaited in [("2", "Here:"), ("3", "Total"), ("4", "reaching")]:
+        window.press(key, awaited)
+    assert window.quit() == 0 and b"panic" not in window.output
 
 
 # At the last two sizes, hundreds of regions block each other, and each mark has to be tried.
@@ -58,7 +41,6 @@ CASES = [
 ]
 
 for shapes, (width, reach), team, in_parts in CASES:
-    signal.alarm(60)
     layers = [{"shape": shape, "fills": FILLS} for shape in shapes]
     settings = {"width_cm": width, "reach_cm": reach, "team": team, "lays_in_parts": in_parts}
     visit_pages({"layers": layers, **settings})

@@ -1,4 +1,4 @@
-"""Runs the built program on a design that's slow to plan. A simulated one takes no time to."""
+"""Runs the built program on a real terminal, for the scripts in this folder."""
 import fcntl
 import json
 import os
@@ -9,77 +9,82 @@ import struct
 import termios
 import time
 
-# This is among the slowest to plan.
-DESIGN = {
-    "layers": [
-        {
-            "shape": {"kind": "ring", "inner": 0, "outer": 50},
-            "fills": [{"repeat": 0, "anchor": 0, "flower": "red_rose"}],
-        }
-    ],
-    "width_cm": 650,
-    "reach_cm": 30,
-    "team": 1,
-    "lays_in_parts": True,
-}
+UP, DOWN, RIGHT, LEFT = "\x1b[A", "\x1b[B", "\x1b[C", "\x1b[D"
+
+
+def write_design(path, design):
+    with open(path, "w") as file:
+        json.dump(design, file)
+
+
+def read_design(path):
+    with open(path) as file:
+        return json.load(file)
 
 
 class Window:
-    def __init__(self):
+    def __init__(self, file, awaited, columns=80, rows=24, folder="."):
+        """Starts the program in `folder`, and waits until it shows `awaited`.
+
+        The script is killed if it's still running a minute after its last window was opened.
+        """
         signal.alarm(60)
-        with open("d.json", "w") as file:
-            json.dump(DESIGN, file)
         self.pid, self.terminal = pty.fork()
         if self.pid == 0:
+            os.chdir(folder)
             signal.signal(signal.SIGHUP, signal.SIG_DFL)  # It would inherit nohup's setting.
-            fcntl.ioctl(0, termios.TIOCSWINSZ, struct.pack("HHHH", 24, 80, 0, 0))
-            os.execv(os.environ["PROGRAM"], ["pookkalam", "d.json"])
+            fcntl.ioctl(0, termios.TIOCSWINSZ, struct.pack("HHHH", rows, columns, 0, 0))
+            os.execv(os.environ["PROGRAM"], ["pookkalam", file])
         self.output = b""
-        self.press("", "650 cm")
+        self.press("", awaited)
 
-    def watch(self, seconds):
-        end = time.monotonic() + seconds
-        while select.select([self.terminal], [], [], max(end - time.monotonic(), 0))[0]:
-            self.output += os.read(self.terminal, 1 << 16)
+    def type(self, keys):
+        os.write(self.terminal, keys.encode())
 
     def press(self, keys, awaited):
-        os.write(self.terminal, keys.encode())
-        while awaited.encode() not in self.output:
-            self.watch(0.01)
+        """Types the keys, and waits until the program then writes `awaited`."""
+        start = len(self.output)
+        self.type(keys)
+        while awaited.encode() not in self.output[start:]:
+            assert self._read(), f"it ended without showing {awaited}"
 
     def hold(self, keys):
         """Presses 30 keys a second."""
         for key in keys:
-            os.write(self.terminal, key.encode())
+            self.type(key)
             self.watch(1 / 30)
 
+    def watch(self, seconds):
+        end = time.monotonic() + seconds
+        while select.select([self.terminal], [], [], max(end - time.monotonic(), 0))[0]:
+            assert self._read(), "it ended by itself"
+
+    def quit(self):
+        """Presses q, and returns the exit code."""
+        self.type("q")
+        self._read_to_end()
+        return self._close()
+
     def end_by(self, ending):
-        if ending == signal.SIGTERM:
+        """Sends the signal, or closes the terminal for SIGHUP. The program has to end by it."""
+        if ending != signal.SIGHUP:
             os.kill(self.pid, ending)
-            try:
-                while os.read(self.terminal, 1 << 16):
-                    pass
-            except OSError:
-                pass  # Linux reports a closed terminal as an error.
+            self._read_to_end()
+        assert self._close() == -ending
+
+    def _read(self):
+        """Waits for more output, and returns whether there was any."""
+        try:
+            chunk = os.read(self.terminal, 1 << 16)
+        except OSError:
+            return False  # Linux reports a closed terminal as an error.
+        self.output += chunk
+        return chunk != b""
+
+    def _read_to_end(self):
+        while self._read():
+            pass
+
+    def _close(self):
         os.close(self.terminal)
         return os.waitstatus_to_exitcode(os.waitpid(self.pid, 0)[1])
-
-
-def unsaved_window():
-    window = Window()
-    with open("d.json", "w") as file:
-        file.write("{}")
-    window.press("p", "Not saved")
-    return window
-
-
-def expect_rescue(window, ending):
-    """Ends the program, and returns the design in its rescue copy."""
-    code = window.end_by(ending)
-    assert sorted(os.listdir()) == ["d-rescued-1.json", "d.json"], os.listdir()
-    assert code == -ending
-    with open("d.json") as theirs, open("d-rescued-1.json") as ours:
-        assert theirs.read() == "{}"
-        design = json.load(ours)
-    os.remove("d-rescued-1.json")
-    return design
