@@ -47,20 +47,21 @@ data Overlap { fill: Size, cells: Int, is_greatest: Bool }
 
 // Returns the overlaps of each piece.
 fn overlaps_of(pieces: [Region], fills: [Fill]) -> List<List<Overlap>> {
-  var piece_at = Map<Cell, Size>()
+  var piece_at: List<u16?> = List.filled(grid.cell_count, none)
   for index, piece in pieces {
-    for cell in piece.cells { piece_at[cell] = index }
+    for cell in piece.cells { piece_at[cell] = u16(index) }
   }
 
   var overlaps = List.filled(pieces.size, List<Overlap>())
   for index, fill in fills {
-    var counts = Map<Size, Int>()
+    var counts = List.filled(pieces.size, 0)
     for cell in fill.cells.value {
-      if piece_at.get(cell) is some(piece) { counts.increment(piece) }
+      if piece_at[cell] is some(piece) { counts[piece] += 1 }
     }
 
-    most = counts.values().max()
+    most = counts.max()
     for piece, cells in counts {
+      if cells == 0 { continue }
       overlaps[piece].push(Overlap { fill: index, cells, is_greatest: cells == most })
     }
   }
