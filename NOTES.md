@@ -10,7 +10,8 @@ There are none.
 2. Nobody is asked to reach beyond the set distance.
 3. Nobody is walled in by petals, or shares a kneeling spot with another child.
 4. Every filled region is either laid completely, or marked as unreachable and left wholly bare. No
-   region is marked that could be laid along with all the unmarked ones, in parts if the switch says so.
+   region is marked that could be laid along with all the unmarked ones, in parts if the switch says
+   so.
 5. A wide region is one that "whole" marks at the same width and reach. The switch to "parts" only
    lets those be laid in parts. It never marks or splits any other region, and never changes the
    shopping list, the substitutes or a plan that has no marks.
@@ -23,8 +24,8 @@ There are none.
 10. Marking a flower as sold out changes no weight, cost or laying order.
 11. When shapes are added, adjusted, reordered or deleted, a region that stays in view keeps its
     flower, unless it joins one that's at least as large. Pieces that join take the flower of the one
-    that was larger just before that edit, even if it's bare, or differs from one repeat to the next.
-    What showed of the other flower comes back only by undo or a fill.
+    that was larger just before that edit, even if it's bare, or differs from one repeat to the
+    next. What showed of the other flower comes back only by undo or a fill.
 12. `N` never deletes the shapes without a plain `y`, which is one step to undo. It asks "Delete all 7
     shapes? y/n", or "Delete 1 shape? y/n", and does nothing if there are none. Ctrl-C still ends
     the program, and any other key or a paste only closes the question.
